@@ -1,0 +1,60 @@
+// Points and rectangles, in pixels. All displays share one plane, where y grows downward.
+
+// Window systems hold a coordinate in 32 bits. Displays and lengths get half of that range each, so
+// a window that hangs off a display still has a position that fits.
+const half_range = 1 << 30
+
+pub type Coordinate = Int where -2 * half_range <= it < 2 * half_range
+pub type Length = Int where 1 <= it <= half_range
+
+pub data Point { x: Coordinate, y: Coordinate }
+pub data Extent { width: Length, height: Length }
+pub data Rect { x: Coordinate, y: Coordinate, width: Length, height: Length }
+
+// A rectangle that a display can have.
+pub type Area = Rect where it.is_area()
+
+pub fn Point.new(x: Coordinate, y: Coordinate) -> Point { Point { x, y } }
+
+pub fn Extent.new(width: Length, height: Length) -> Extent { Extent { width, height } }
+
+pub fn Rect.new(x: Coordinate, y: Coordinate, width: Length, height: Length) -> Rect {
+  Rect { x, y, width, height }
+}
+
+pub fn Rect.extent(self) -> Extent { Extent(@width, @height) }
+
+// The first column past the rectangle.
+pub fn Rect.right(self) -> Int { @x + @width }
+
+// The first row past the rectangle.
+pub fn Rect.bottom(self) -> Int { @y + @height }
+
+pub fn Rect.has(self, point: Point) -> Bool {
+  @x <= point.x < @right() and @y <= point.y < @bottom()
+}
+
+pub fn Rect.contains(self, inner: Rect) -> Bool {
+  @x <= inner.x and inner.right() <= @right() and @y <= inner.y and inner.bottom() <= @bottom()
+}
+
+internal fn Rect.is_area(self) -> Bool {
+  -half_range <= @x and @right() <= half_range and -half_range <= @y and @bottom() <= half_range
+}
+
+// Returns the rectangle in the area that's nearest to the one asked for. It only shrinks along an
+// axis on which it wouldn't fit.
+pub fn fit_inside(area: Area, x: Int, y: Int, extent: Extent) -> Rect {
+  claim area.contains(result)
+  claim result.width == min(extent.width, area.width)
+  claim result.height == min(extent.height, area.height)
+
+  width = min(extent.width, area.width)
+  height = min(extent.height, area.height)
+  Rect(
+    x.clamp(area.x, area.right() - width),
+    y.clamp(area.y, area.bottom() - height),
+    width,
+    height,
+  )
+}
