@@ -5,6 +5,7 @@ pub module
 must only panic explicitly
 
 import ./geometry
+import ./stack
 import ./title_bar
 
 pub type Coordinate = geometry.Coordinate
@@ -13,3 +14,5 @@ pub type Point = geometry.Point
 pub type Extent = geometry.Extent
 pub type Rect = geometry.Rect
 pub type TitleBar = title_bar.TitleBar
+pub type WindowId = stack.WindowId
+pub type UnknownWindow = stack.UnknownWindow
