@@ -1,4 +1,5 @@
-// The order of the windows, and who owns whom. Nothing here knows where a window is on a display.
+// The order of the windows, who owns whom, and which one is active. Nothing here knows where a
+// window is on a display.
 
 // Ids are given out in rising order, and never reused.
 pub type WindowId = distinct Int
@@ -10,11 +11,15 @@ UnknownWindow is Shown {
   fn text(self) -> Text { "window {Int(@id)} isn't open" }
 }
 
+// What a window keeps the user from, while it's open. It never blocks the windows that it owns.
+pub type Blocks = nothing | family | everything
+
 pub type Entry {
   pub readonly id: WindowId,
   // Its family's root, each owner in between, and then the window itself.
   pub readonly lineage: List<WindowId>,
   pub readonly layer: Int,
+  pub readonly blocks: Blocks,
 } where lineage.size > 0
   claim @lineage[@lineage.size - 1] == @id
 
@@ -27,10 +32,27 @@ pub fn Entry.leads(self, other: Entry) -> Bool {
     and every i in 0..@lineage.size { @lineage[i] == other.lineage[i] }
 }
 
-// The entries go from back to front.
-pub type Stack { pub readonly entries: List<Entry> = [], next_id: Int = 1 }
+fn Entry.blocks_family(self, family: WindowId) -> Bool {
+  @blocks is not :nothing and @family() == family
+}
+
+pub type Stack {
+  // From back to front.
+  pub readonly entries: List<Entry> = [],
+  // The same windows, in the order that they were last opened or active.
+  history: List<WindowId> = [],
+  next_id: Int = 1,
+}
   // An owned window is above its owner, and a higher layer is above a lower one.
   claim owners_are_behind(@entries) and layers_ascend(@entries)
+  // While any window is open, one of them is active, and no dialog blocks it.
+  claim if @entries.is_empty() {
+    @history.is_empty()
+  } else {
+    any entry in @entries {
+      @history.last() == entry.id and is_unblocked(@entries, entry)
+    }
+  }
   claim @entries.all_distinct(entry => entry.id)
   claim every entry in @entries {
     Int(entry.id) < @next_id and every id in entry.lineage { Int(id) < @next_id }
@@ -45,6 +67,31 @@ pub spec fn owners_are_behind(entries: [Entry]) -> Bool {
 pub spec fn layers_ascend(entries: [Entry]) -> Bool {
   every front in 0..entries.size {
     every back in 0..front { entries[back].layer <= entries[front].layer }
+  }
+}
+
+spec fn layers_follow_owners(entries: [Entry]) -> Bool {
+  every owner in entries {
+    every entry in entries {
+      if owner.leads(entry) { owner.layer <= entry.layer }
+    }
+  }
+}
+
+// Each dialog that would block this window has had its place taken by a newer one.
+pub spec fn is_unblocked(entries: [Entry], window: Entry) -> Bool {
+  every dialog in entries {
+    if dialog.blocks is :everything and dialog.family() != window.family() {
+      any newer in entries {
+        Int(newer.id) > Int(dialog.id) and newer.blocks is :everything
+      }
+    } else if dialog.blocks_family(window.family()) and not dialog.leads(window) {
+      any newer in entries {
+        Int(newer.id) > Int(dialog.id) and newer.blocks_family(window.family())
+      }
+    } else {
+      true
+    }
   }
 }
 
@@ -70,30 +117,76 @@ pub fn Stack.get(self, id: WindowId) -> read Entry fails UnknownWindow {
   @entries.first_where(entry => entry.id == id) else fail UnknownWindow { id }
 }
 
-// Adds a window, and brings its family forward.
-pub fn Stack.open(edit self, owner: WindowId?, layer: Int) -> WindowId fails UnknownWindow {
+pub fn Stack.active(self) -> WindowId? { @history.last() }
+
+// Adds a window, brings its family forward and activates it, or the dialog that blocks it.
+pub fn Stack.open(edit self, owner: WindowId?, layer: Int, blocks: Blocks = :nothing) -> WindowId
+    fails UnknownWindow {
+  claim if succeeds and owner is some(owner_id) {
+    @get(owner_id).leads(@get(result)) and result != owner_id
+  }
+
   id = WindowId(@next_id)
-  var entry = Entry { id, lineage: [id], layer }
+  var entry = Entry { id, lineage: [id], layer, blocks }
   if owner is some(owner_id) {
-    above = @get(owner_id)
-    entry.lineage = above.lineage + [id]
-    entry.layer = max(layer, above.layer)
+    parent = @get(owner_id)
+    entry = Entry { id, lineage: parent.lineage + [id], layer: max(layer, parent.layer), blocks }
   }
 
   @next_id += 1
   @entries.push(entry)
+  @history.push(id)
+
+  // This puts it in its layer, even if a dialog then takes the activation.
   raise(edit @entries, entry.lineage)
+  _ = give_activation(edit @entries, edit @history, entry)
   id
 }
 
-pub fn Stack.activate(edit self, id: WindowId) fails UnknownWindow {
+// Activates a window, or the dialog that blocks it, and returns which.
+pub fn Stack.activate(edit self, id: WindowId) -> WindowId fails UnknownWindow {
   claim fails == not (old @entries).any(entry => entry.id == id)
+  claim if succeeds { @active() == result }
+  claim if succeeds and is_unblocked(old @entries, (old self).get(id)) { result == id }
   claim if succeeds {
-    was_raised((old self).get(id).family(), old @entries, @entries)
+    was_raised((old self).get(result).family(), old @entries, @entries)
   }
 
-  target = @get(id)
-  raise(edit @entries, target.lineage)
+  wanted = @get(id)
+  give_activation(edit @entries, edit @history, wanted)
+}
+
+// This takes a Stack's fields, since its callers are partway through a change.
+fn give_activation(edit entries: [Entry], edit history: List<WindowId>, wanted: Entry) -> WindowId {
+  proved require entries.has(wanted) and entries.all_distinct(entry => entry.id)
+  proved require owners_are_behind(entries) and layers_follow_owners(entries)
+  spec chosen = input_target(old entries, wanted)
+
+  claim result == chosen.id and history.last() == result
+  claim is_permutation(entries, old entries)
+  claim owners_are_behind(entries) and layers_ascend(entries)
+  claim entries.has(chosen) and is_unblocked(entries, chosen)
+  claim if layers_ascend(old entries) { was_raised(chosen.family(), old entries, entries) }
+
+  target = input_target(entries, wanted)
+  raise(edit entries, target.lineage)
+  history.retain(id => id != target.id)
+  history.push(target.id)
+  target.id
+}
+
+// Returns the window that gets the input that's meant for `wanted`. Only the newest dialog counts,
+// so two dialogs can never block each other.
+fn input_target(entries: [Entry], wanted: Entry) -> Entry {
+  proved require entries.all_distinct(entry => entry.id)
+  claim is_unblocked(entries, result) and (result == wanted or entries.has(result))
+  claim if is_unblocked(entries, wanted) { result == wanted }
+
+  alerts = entries.filter(entry => entry.blocks is :everything)
+  family = alerts.max_by(entry => Int(entry.id))?.family() else wanted.family()
+  dialogs = entries.filter(entry => entry.blocks_family(family))
+  dialog = dialogs.max_by(entry => Int(entry.id)) else return wanted
+  if dialog.leads(wanted) { wanted } else { dialog }
 }
 
 // Brings each window of a family to the front of its layer, with the branch that has this lineage
@@ -101,12 +194,7 @@ pub fn Stack.activate(edit self, id: WindowId) fails UnknownWindow {
 // window shares at least as much as its owner does, so it stays in front of it.
 fn raise(edit entries: [Entry], lineage: [WindowId]) {
   proved require owners_are_behind(entries) and lineage.size > 0
-  proved require every a in entries {
-    every b in entries {
-      if a.leads(b) { a.layer <= b.layer }
-    }
-  }
-
+  proved require layers_follow_owners(entries)
   claim is_permutation(entries, old entries)
   claim owners_are_behind(entries) and layers_ascend(entries)
   claim if layers_ascend(old entries) { was_raised(lineage[0], old entries, entries) }

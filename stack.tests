@@ -6,7 +6,7 @@ test "a family comes forward together, and the others keep their order" {
   find = stack.open(editor, 0)
   mail = stack.open(none, 0)
   music = stack.open(none, 0)
-  stack.activate(each(editor, find))
+  _ = stack.activate(each(editor, find))
   expect stack.ids() == [mail, music, editor, find]
 }
 
@@ -17,9 +17,9 @@ test "within a family, the chosen window's branch comes foremost" {
   help = stack.open(find, 0)
   colors = stack.open(editor, 0)
   expect stack.ids() == [editor, find, help, colors]
-  stack.activate(find)
+  _ = stack.activate(find)
   expect stack.ids() == [editor, colors, find, help]
-  stack.activate(editor)
+  _ = stack.activate(editor)
   expect stack.ids() == [editor, colors, find, help]
 }
 
@@ -30,7 +30,7 @@ test "a family that spans layers comes to the front of each" {
   clock = stack.open(none, 1)
   mail = stack.open(none, 0)
   expect stack.ids() == [editor, mail, tools, clock]
-  stack.activate(editor)
+  _ = stack.activate(editor)
   expect stack.ids() == [mail, editor, clock, tools]
 }
 
@@ -47,4 +47,45 @@ test "an unknown window can't be activated or be an owner" {
   expect stack.open(WindowId(1), 0) fails UnknownWindow { .. }
   expect stack.activate(WindowId(1)) fails UnknownWindow { .. }
   expect stack == Stack()
+}
+
+test "a dialog takes its family's input, apart from that of the windows that it owns" {
+  var stack = Stack()
+  mail = stack.open(none, 0)
+  editor = stack.open(none, 0)
+  tools = stack.open(editor, 0)
+  save = stack.open(editor, 0, :family)
+  help = stack.open(save, 0)
+  expect stack.activate(mail) == mail
+  expect stack.activate(each(editor, tools, save)) == save
+  expect stack.active() == save and stack.ids() == [mail, editor, tools, save, help]
+  expect stack.activate(help) == help
+}
+
+test "of two dialogs in a family, the newer one gets the input" {
+  var stack = Stack()
+  editor = stack.open(none, 0)
+  save = stack.open(editor, 0, each(:family, :everything))
+  warning = stack.open(each(editor, save), 0, each(:family, :everything))
+  expect stack.activate(each(editor, save)) == warning
+}
+
+test "a dialog that blocks everything outranks a newer one in another family" {
+  var stack = Stack()
+  editor = stack.open(none, 0)
+  sign_in = stack.open(none, 0, :everything)
+  save = stack.open(editor, 0, :family)
+  expect stack.active() == sign_in and stack.ids() == [editor, save, sign_in]
+  expect stack.activate(each(editor, save)) == sign_in
+
+  shutdown = stack.open(none, 0, :everything)
+  expect stack.activate(sign_in) == shutdown
+}
+
+test "a window that opens while it's blocked goes behind the dialog" {
+  var stack = Stack()
+  editor = stack.open(none, 0)
+  save = stack.open(editor, 0, :family)
+  tools = stack.open(editor, 0)
+  expect stack.active() == save and stack.ids() == [editor, tools, save]
 }
