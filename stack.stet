@@ -26,6 +26,8 @@ pub type Entry {
 // A family is named by the one window in it that has no owner.
 pub fn Entry.family(self) -> WindowId { @lineage[0] }
 
+pub fn Entry.owner(self) -> WindowId? { @lineage.get(@lineage.size - 2) }
+
 // Whether the other window is this one, or is owned by it, directly or through other windows.
 pub fn Entry.leads(self, other: Entry) -> Bool {
   @lineage.size <= other.lineage.size
@@ -45,6 +47,7 @@ pub type Stack {
 }
   // An owned window is above its owner, and a higher layer is above a lower one.
   claim owners_are_behind(@entries) and layers_ascend(@entries)
+  claim owners_are_open(@entries)
   // While any window is open, one of them is active, and no dialog blocks it.
   claim if @entries.is_empty() {
     @history.is_empty()
@@ -53,6 +56,7 @@ pub type Stack {
       @history.last() == entry.id and is_unblocked(@entries, entry)
     }
   }
+  claim are_open(@history, @entries)
   claim @entries.all_distinct(entry => entry.id)
   claim every entry in @entries {
     Int(entry.id) < @next_id and every id in entry.lineage { Int(id) < @next_id }
@@ -61,6 +65,20 @@ pub type Stack {
 pub spec fn owners_are_behind(entries: [Entry]) -> Bool {
   every front in 0..entries.size {
     every back in 0..front { not entries[front].leads(entries[back]) }
+  }
+}
+
+pub spec fn owners_are_open(entries: [Entry]) -> Bool {
+  every entry in entries {
+    if entry.owner() is some(id) {
+      id != entry.id and any owner in entries { owner.id == id and owner.leads(entry) }
+    }
+  }
+}
+
+spec fn are_open(ids: [WindowId], entries: [Entry]) -> Bool {
+  every id in ids {
+    any entry in entries { entry.id == id }
   }
 }
 
@@ -156,15 +174,69 @@ pub fn Stack.activate(edit self, id: WindowId) -> WindowId fails UnknownWindow {
   give_activation(edit @entries, edit @history, wanted)
 }
 
-// This takes a Stack's fields, since its callers are partway through a change.
+// Closes a window and all that it owns, and returns their ids. If one of them was active, the
+// closed window's owner takes over, or else the window that was active before.
+pub fn Stack.close(edit self, id: WindowId) -> List<WindowId> fails UnknownWindow {
+  claim fails == not (old @entries).any(entry => entry.id == id)
+  claim if (old self).get(id) returns closed_entry {
+    is_permutation(@entries, (old @entries).filter(entry => not closed_entry.leads(entry)))
+  }
+
+  closing = copy @get(id)
+  active = @active()
+  closed = remove_branch(edit @entries, edit @history, closing)
+  if @entries.is_empty() { return closed }
+
+  // Even a window that stays active is checked again, since an older dialog may now block it.
+  heir = if active != @history.last() and closing.owner() is some(owner) {
+    some(owner)
+  } else {
+    @history.last()
+  }
+
+  wanted = @entries.first_where(entry => entry.id == heir) else panic("the heir is still open")
+  _ = give_activation(edit @entries, edit @history, wanted)
+  closed
+}
+
+// The helpers below take a Stack's fields, since their callers are partway through a change.
+
+fn remove_branch(
+  edit entries: List<Entry>,
+  edit history: List<WindowId>,
+  top: Entry,
+) -> List<WindowId> {
+  proved require are_open(history, entries) and owners_are_open(entries)
+  claim entries == (old entries).filter(entry => not top.leads(entry))
+  claim are_open(history, entries) and owners_are_open(entries)
+
+  removed = entries.filter(entry => top.leads(entry)).map(entry => entry.id)
+
+  // Nothing is orphaned, because a window goes whenever its owner does.
+  prove every owner in entries {
+    every entry in entries {
+      if top.leads(owner) and owner.leads(entry) { top.leads(entry) }
+    }
+  }
+
+  proof filter_is(entries, entry => not top.leads(entry))
+
+  entries.retain(entry => not top.leads(entry))
+  gone = Set.of(removed)
+  history.retain(id => not gone.has(id))
+  removed
+}
+
 fn give_activation(edit entries: [Entry], edit history: List<WindowId>, wanted: Entry) -> WindowId {
   proved require entries.has(wanted) and entries.all_distinct(entry => entry.id)
   proved require owners_are_behind(entries) and layers_follow_owners(entries)
+  proved require are_open(history, entries) and owners_are_open(entries)
   spec chosen = input_target(old entries, wanted)
 
   claim result == chosen.id and history.last() == result
   claim is_permutation(entries, old entries)
   claim owners_are_behind(entries) and layers_ascend(entries)
+  claim are_open(history, entries) and owners_are_open(entries)
   claim entries.has(chosen) and is_unblocked(entries, chosen)
   claim if layers_ascend(old entries) { was_raised(chosen.family(), old entries, entries) }
 
@@ -197,6 +269,7 @@ fn raise(edit entries: [Entry], lineage: [WindowId]) {
   proved require layers_follow_owners(entries)
   claim is_permutation(entries, old entries)
   claim owners_are_behind(entries) and layers_ascend(entries)
+  claim if owners_are_open(old entries) { owners_are_open(entries) }
   claim if layers_ascend(old entries) { was_raised(lineage[0], old entries, entries) }
 
   entries.sort_by(entry => (entry.layer, shared_depth(entry.lineage, lineage)))

@@ -89,3 +89,48 @@ test "a window that opens while it's blocked goes behind the dialog" {
   tools = stack.open(editor, 0)
   expect stack.active() == save and stack.ids() == [editor, tools, save]
 }
+
+test "closing a window closes all that it owns" {
+  var stack = Stack()
+  editor = stack.open(none, 0)
+  find = stack.open(editor, 0)
+  help = stack.open(find, 1)
+  tools = stack.open(editor, 0)
+  expect stack.close(find) == [find, help]
+  expect stack.active() == tools
+  expect stack.close(help) fails UnknownWindow { .. }
+  expect stack.close(editor) == [editor, tools]
+  expect stack.active() is none
+}
+
+test "a closed dialog gives the activation back to its owner" {
+  var stack = Stack()
+  editor = stack.open(none, 0)
+  save = stack.open(editor, 0, :family)
+  mail = stack.open(none, 0)
+  _ = stack.activate(save)
+  _ = stack.close(save)
+  expect stack.active() == editor and stack.ids() == [mail, editor]
+}
+
+test "with no owner, the last active window takes over, and not the frontmost" {
+  var stack = Stack()
+  _clock = stack.open(none, 9)
+  editor = stack.open(none, 0)
+  _tools = stack.open(editor, 0)
+  _ = stack.activate(editor)
+  mail = stack.open(none, 0)
+  _ = stack.close(mail)
+  expect stack.active() == editor
+}
+
+test "closing an inactive dialog can put an older one back in charge" {
+  var stack = Stack()
+  sign_in = stack.open(none, 0, :everything)
+  editor = stack.open(none, 0)
+  shutdown = stack.open(editor, 0, :everything)
+  save = stack.open(editor, 0, :family)
+  expect stack.active() == save
+  _ = stack.close(shutdown)
+  expect stack.active() == sign_in
+}
