@@ -38,6 +38,23 @@ pub fn Rect.contains(self, inner: Rect) -> Bool {
   @x <= inner.x and inner.right() <= @right() and @y <= inner.y and inner.bottom() <= @bottom()
 }
 
+// Whether it's no wider and no taller than the other, wherever the two are.
+pub fn Rect.fits(self, other: Rect) -> Bool { @width <= other.width and @height <= other.height }
+
+// The number of pixels that are in both rectangles.
+internal fn Rect.overlap(self, other: Rect) -> Int {
+  width = min(@right(), other.right()) - max(@x, other.x)
+  height = min(@bottom(), other.bottom()) - max(@y, other.y)
+  if width > 0 and height > 0 { width * height } else { 0 }
+}
+
+// The steps across plus the steps down from the point to the rectangle's nearest pixel.
+internal fn Rect.distance_to(self, point: Point) -> Int {
+  across = point.x - point.x.clamp(@x, @right() - 1)
+  down = point.y - point.y.clamp(@y, @bottom() - 1)
+  across.abs() + down.abs()
+}
+
 internal fn Rect.is_area(self) -> Bool {
   -half_range <= @x and @right() <= half_range and -half_range <= @y and @bottom() <= half_range
 }

@@ -4,9 +4,12 @@ pub module
 
 must only panic explicitly
 
+import ./display
 import ./geometry
 import ./stack
 import ./title_bar
+
+pub type Area = geometry.Area
 
 pub type Coordinate = geometry.Coordinate
 pub type Length = geometry.Length
@@ -16,3 +19,6 @@ pub type Rect = geometry.Rect
 pub type TitleBar = title_bar.TitleBar
 pub type WindowId = stack.WindowId
 pub type UnknownWindow = stack.UnknownWindow
+pub type DisplayId = display.DisplayId
+pub type Display = display.Display
+pub type BadDisplays = display.BadDisplays

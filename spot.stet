@@ -1,0 +1,45 @@
+// Where a floating window was put, and where it shows on the displays that there are now.
+import ./display { Display, Displays }
+import ./geometry { Rect, fit_inside }
+import ./title_bar { TitleBar }
+
+// A window's rectangle, and its display as that was at the time. A change of displays never
+// rewrites a Spot, which is why a window goes back when its display does.
+pub data Spot { display: Display, rect: Rect }
+
+// Returns the nearest spot where the title bar is reachable. If that's so on several displays, the
+// window belongs to the one that shows the most of it.
+pub fn Spot.near(asked: Rect, displays: Displays, bar: TitleBar) -> Spot {
+  claim displays.all.has(result.display) and bar.is_reachable(result.rect, result.display.work_area)
+  claim result.rect.extent() == asked.extent()
+  claim if displays.all.any(display => bar.is_reachable(asked, display.work_area)) {
+    result.rect == asked
+  }
+
+  display = displays.all.min_by(each => {
+    rect = bar.keep_in_reach(each.work_area, asked.x, asked.y, asked.extent())
+    ((rect.x - asked.x).abs() + (rect.y - asked.y).abs(), -rect.overlap(each.bounds))
+  }) else never
+
+  Spot { display, rect: bar.keep_in_reach(display.work_area, asked.x, asked.y, asked.extent()) }
+}
+
+// On its own display, a window stays where it was put. On another, or at another resolution, its
+// center keeps its share of the way across and down, and all of the window is brought into view.
+pub fn Spot.rect_on(self, display: Display, bar: TitleBar) -> Rect {
+  claim bar.is_reachable(result, display.work_area)
+  claim if @rect.fits(display.work_area) { result.extent() == @rect.extent() }
+  claim if display == @display and bar.is_reachable(@rect, display.work_area) { result == @rect }
+  claim if display.id != @display.id { display.work_area.contains(result) }
+
+  (was, now) = (@display.bounds, display.bounds)
+  (across, down) = (@rect.x - was.x, @rect.y - was.y)
+  if display.id == @display.id and now.extent() == was.extent() {
+    return bar.keep_in_reach(display.work_area, now.x + across, now.y + down, @rect.extent())
+  }
+
+  (half_width, half_height) = (@rect.width / 2, @rect.height / 2)
+  x = now.x + (across + half_width) * now.width / was.width - half_width
+  y = now.y + (down + half_height) * now.height / was.height - half_height
+  fit_inside(display.work_area, x, y, @rect.extent())
+}
