@@ -129,6 +129,13 @@ pub spec fn was_raised(family: WindowId, was: [Entry], now: [Entry]) -> Bool {
   }
 }
 
+// The window is active, and its family was raised.
+pub spec fn Stack.has_raised(self, id: WindowId, was: Stack) -> Bool {
+  @active() == id and any entry in @entries {
+    entry.id == id and was_raised(entry.family(), was.entries, @entries)
+  }
+}
+
 pub fn Stack.new() -> Stack { Stack {} }
 
 pub fn Stack.get(self, id: WindowId) -> read Entry fails UnknownWindow {
@@ -136,6 +143,14 @@ pub fn Stack.get(self, id: WindowId) -> read Entry fails UnknownWindow {
 }
 
 pub fn Stack.active(self) -> WindowId? { @history.last() }
+
+// Returns the dialog that would get this window's input, if there is one.
+pub fn Stack.blocker(self, id: WindowId) -> WindowId? fails UnknownWindow {
+  claim if succeeds { (result is none) == is_unblocked(@entries, @get(id)) }
+
+  target = input_target(@entries, @get(id))
+  if target.id == id { none } else { target.id }
+}
 
 // Adds a window, brings its family forward and activates it, or the dialog that blocks it.
 pub fn Stack.open(edit self, owner: WindowId?, layer: Int, blocks: Blocks = :nothing) -> WindowId
@@ -164,11 +179,8 @@ pub fn Stack.open(edit self, owner: WindowId?, layer: Int, blocks: Blocks = :not
 // Activates a window, or the dialog that blocks it, and returns which.
 pub fn Stack.activate(edit self, id: WindowId) -> WindowId fails UnknownWindow {
   claim fails == not (old @entries).any(entry => entry.id == id)
-  claim if succeeds { @active() == result }
+  claim if succeeds { @has_raised(result, old self) }
   claim if succeeds and is_unblocked(old @entries, (old self).get(id)) { result == id }
-  claim if succeeds {
-    was_raised((old self).get(result).family(), old @entries, @entries)
-  }
 
   wanted = @get(id)
   give_activation(edit @entries, edit @history, wanted)

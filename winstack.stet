@@ -4,21 +4,169 @@ pub module
 
 must only panic explicitly
 
-import ./display
-import ./geometry
-import ./stack
+import ./display { Displays }
+import ./geometry { fit_inside }
+import ./spot { Spot }
+import ./stack { Stack }
 import ./title_bar
-
-pub type Area = geometry.Area
 
 pub type Coordinate = geometry.Coordinate
 pub type Length = geometry.Length
 pub type Point = geometry.Point
 pub type Extent = geometry.Extent
 pub type Rect = geometry.Rect
+pub type Area = geometry.Area
 pub type TitleBar = title_bar.TitleBar
 pub type WindowId = stack.WindowId
+pub type Blocks = stack.Blocks
 pub type UnknownWindow = stack.UnknownWindow
 pub type DisplayId = display.DisplayId
 pub type Display = display.Display
 pub type BadDisplays = display.BadDisplays
+
+// An open window, as it should be drawn. Its rectangle includes its title bar.
+pub data Window { id: WindowId, rect: Rect, owner: WindowId?, layer: Int, display: DisplayId }
+
+// The windows go from back to front.
+pub data Layout { windows: List<Window>, active: WindowId? }
+
+// What a click landed on. `redirected` names the dialog that took a click on a blocked window.
+pub type Click = background | title_bar(WindowId) | content(WindowId) | redirected(WindowId)
+
+pub type Desktop {
+  pub readonly title_bar: TitleBar,
+  displays: Displays,
+  stack: Stack,
+  spots: Map<WindowId, Spot> = Map(),
+}
+
+// The first display is the primary one.
+pub fn Desktop.new(displays: [Display], title_bar: TitleBar = TitleBar {}) -> Desktop
+    fails BadDisplays {
+  Desktop { title_bar, displays: Displays(displays), stack: Stack() }
+}
+
+pub fn Desktop.layout(self) -> Layout {
+  // Every title bar is reachable on some display.
+  claim every window in result.windows {
+    any shown in @displays.all { @title_bar.is_reachable(window.rect, shown.work_area) }
+  }
+
+  // An owned window is above its owner, and no window is above one of a higher layer.
+  claim every front, window in result.windows {
+    (window.owner is none or any back in 0..front { result.windows[back].id == window.owner })
+      and every back in 0..front { result.windows[back].layer <= window.layer }
+  }
+
+  // The stack's claims about order and activation carry over to what's returned.
+  claim result.windows.map(window => window.id) == @stack.entries.map(entry => entry.id)
+  claim result.active == @stack.active()
+
+  Layout { windows: @stack.entries.map(entry => @describe(entry)), active: @active() }
+}
+
+// This is only none if no window is open.
+pub fn Desktop.active(self) -> WindowId? { @stack.active() }
+
+pub fn Desktop.window(self, id: WindowId) -> Window fails UnknownWindow {
+  @describe(@stack.get(id))
+}
+
+// Returns the frontmost window at a point.
+pub fn Desktop.window_at(self, point: Point) -> Window? {
+  entry = try @stack.entries.last_where(each => @describe(each).rect.has(point))
+  @describe(entry)
+}
+
+// Returns the dialog that a click on this window would go to, if it's blocked.
+pub fn Desktop.blocker(self, id: WindowId) -> WindowId? fails UnknownWindow { @stack.blocker(id) }
+
+// Opens a window, with its top left corner `at` a point. Without one, it's centered over its owner,
+// or else on the active window's display. It becomes active, unless a dialog blocks it.
+//
+// Higher layers are in front, and a window is lifted to its owner's layer if that's higher.
+pub fn Desktop.open(
+  edit self,
+  extent: Extent,
+  at: Point? = none,
+  owner: WindowId? = none,
+  layer: Int = 0,
+  blocks: Blocks = :nothing,
+) -> WindowId fails UnknownWindow {
+  spot = if at is some(corner) {
+    Spot.near(Rect(corner.x, corner.y, extent.width, extent.height), @displays, @title_bar)
+  } else {
+    @centered(extent, owner)
+  }
+
+  id = @stack.open(owner, layer, blocks)
+  @spots[id] = spot
+  id
+}
+
+// Closes a window and all that it owns, and returns their ids from back to front.
+pub fn Desktop.close(edit self, id: WindowId) -> List<WindowId> fails UnknownWindow {
+  closed = @stack.close(id)
+  for each in closed { _ = @spots.swap_remove(each) }
+  closed
+}
+
+// Activates a window, or the dialog that blocks it, and raises its family. Returns the active one.
+pub fn Desktop.activate(edit self, id: WindowId) -> WindowId fails UnknownWindow {
+  claim if succeeds { @stack.has_raised(result, old @stack) }
+
+  @stack.activate(id)
+}
+
+// Activates the window at a point, as `activate` does. A click on the background changes nothing.
+pub fn Desktop.click(edit self, point: Point) -> Click {
+  claim match result {
+    :background => @stack == old @stack
+    :title_bar(id) | :content(id) | :redirected(id) => @stack.has_raised(id, old @stack)
+  }
+
+  window = @window_at(point) else return :background
+  active = @activate(window.id) catch _ { panic("a window that was just found is open") }
+  if active != window.id { return :redirected(active) }
+  if @title_bar.within(window.rect).has(point) { :title_bar(active) } else { :content(active) }
+}
+
+// Moves or resizes a window. It's nudged if its title bar would be out of reach.
+pub fn Desktop.place(edit self, id: WindowId, rect: Rect) fails UnknownWindow {
+  _ = @stack.get(id)
+  @spots[id] = Spot.near(rect, @displays, @title_bar)
+}
+
+// Replaces the displays. A window whose display is missing shows on the primary one, and goes back
+// when that display does, unless it's been placed again by then.
+pub fn Desktop.set_displays(edit self, displays: [Display]) fails BadDisplays {
+  claim if succeeds { @displays.all == displays } else { @displays == old @displays }
+  claim @stack == old @stack
+
+  @displays = Displays(displays)
+}
+
+fn Desktop.describe(self, entry: stack.Entry) -> Window {
+  spot = @spots.get(entry.id) else panic("every open window has a place")
+  shown = @displays.stand_in_for(spot.display.id)
+  Window {
+    id: entry.id,
+    rect: spot.rect_on(shown, @title_bar),
+    owner: entry.owner(),
+    layer: entry.layer,
+    display: shown.id,
+  }
+}
+
+fn Desktop.centered(self, extent: Extent, owner: WindowId?) -> Spot fails UnknownWindow {
+  var shown = @displays.all[0], over = shown.work_area
+  if (owner else @active()) is some(id) {
+    neighbor = @window(id)
+    shown = @displays.stand_in_for(neighbor.display)
+    over = if owner is none { shown.work_area } else { neighbor.rect }
+  }
+
+  x = over.x + (over.width - extent.width) / 2
+  y = over.y + (over.height - extent.height) / 2
+  Spot { display: shown, rect: fit_inside(shown.work_area, x, y, extent) }
+}

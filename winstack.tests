@@ -1,0 +1,70 @@
+import ./fixtures { laptop, monitor }
+
+const medium = Extent(400, 300)
+
+fn two_displays() -> Desktop { Desktop([laptop(), monitor()]) }
+
+fn Desktop.order(self) -> List<WindowId> { @layout().windows.map(window => window.id) }
+
+test "a new window is centered over its owner, or on the active window's display" {
+  var desktop = two_displays()
+  first = desktop.open(medium)
+  expect desktop.window(first).rect == Rect(300, 160, 400, 300)
+  editor = desktop.open(medium, at: Point(2900, 100))
+  dialog = desktop.open(Extent(200, 100), owner: editor)
+  expect desktop.window(dialog).rect == Rect(2800, 200, 200, 100)
+  mail = desktop.open(medium)
+  expect desktop.window(mail).rect == Rect(1800, 450, 400, 300)
+}
+
+test "a click raises the frontmost window at its point, and says which part it hit" {
+  var desktop = two_displays()
+  editor = desktop.open(medium, at: Point(100, 100))
+  mail = desktop.open(medium, at: Point(200, 200))
+  expect desktop.click(Point(250, 228)) == :content(mail)
+  expect desktop.click(Point(100, 127)) == :title_bar(editor)
+  expect desktop.click(Point(250, 228)) == :content(editor)
+  expect desktop.click(Point(99, 100)) == :background
+  expect desktop.order() == [mail, editor] and desktop.layout().active == editor
+}
+
+test "a click on a blocked window goes to its dialog, until that closes" {
+  var desktop = two_displays()
+  editor = desktop.open(medium, at: Point(100, 100))
+  save = desktop.open(Extent(100, 80), owner: editor, blocks: :family)
+  mail = desktop.open(medium, at: Point(200, 200))
+  expect desktop.blocker(editor) == save and desktop.blocker(mail) is none
+  expect desktop.click(Point(110, 150)) == :redirected(save)
+  expect desktop.order() == [mail, editor, save] and desktop.active() == save
+  expect desktop.close(save) == [save]
+  expect desktop.click(Point(110, 150)) == :content(editor)
+}
+
+test "windows are rescued from an unplugged display, and go back unless they were placed again" {
+  var desktop = two_displays()
+  mail = desktop.open(medium, at: Point(-300, 500))
+  editor = desktop.open(Extent(1500, 900), at: Point(1100, 100))
+  music = desktop.open(medium, at: Point(1800, 450))
+  desktop.set_displays([laptop()])
+  expect desktop.window(mail).rect == Rect(-300, 500, 400, 300)
+  expect desktop.window(editor).rect == Rect(0, 20, 1000, 580)
+
+  desktop.place(music, Rect(10, 30, 200, 200))
+  desktop.set_displays([laptop(), monitor()])
+  expect desktop.window(editor).rect == Rect(1100, 100, 1500, 900)
+  expect desktop.window(music).rect == Rect(10, 30, 200, 200)
+}
+
+test "a call that's refused changes nothing" {
+  var desktop = two_displays()
+  _ = desktop.open(medium)
+  gone = desktop.open(medium)
+  _ = desktop.close(gone)
+  before = copy desktop
+  expect desktop.open(medium, at: each(none, Point(0, 0)), owner: gone) fails UnknownWindow { .. }
+  expect desktop.close(gone) fails UnknownWindow { .. }
+  expect desktop.activate(gone) fails UnknownWindow { .. }
+  expect desktop.place(gone, Rect(0, 0, 9, 9)) fails UnknownWindow { .. }
+  expect desktop.set_displays([]) fails :none_given
+  expect desktop == before
+}
