@@ -6,8 +6,10 @@ must only panic explicitly
 
 import ./display { Displays }
 import ./geometry { fit_inside }
+import ./placement { Placement, Tiling }
 import ./spot { Spot }
 import ./stack { Stack }
+import ./tile
 import ./title_bar
 
 pub type Coordinate = geometry.Coordinate
@@ -17,6 +19,7 @@ pub type Extent = geometry.Extent
 pub type Rect = geometry.Rect
 pub type Area = geometry.Area
 pub type TitleBar = title_bar.TitleBar
+pub type Tile = tile.Tile
 pub type WindowId = stack.WindowId
 pub type Blocks = stack.Blocks
 pub type UnknownWindow = stack.UnknownWindow
@@ -25,7 +28,14 @@ pub type Display = display.Display
 pub type BadDisplays = display.BadDisplays
 
 // An open window, as it should be drawn. Its rectangle includes its title bar.
-pub data Window { id: WindowId, rect: Rect, owner: WindowId?, layer: Int, display: DisplayId }
+pub data Window {
+  id: WindowId,
+  rect: Rect,
+  owner: WindowId?,
+  layer: Int,
+  display: DisplayId,
+  tile: Tile?,
+}
 
 // The windows go from back to front.
 pub data Layout { windows: List<Window>, active: WindowId? }
@@ -37,7 +47,7 @@ pub type Desktop {
   pub readonly title_bar: TitleBar,
   displays: Displays,
   stack: Stack,
-  spots: Map<WindowId, Spot> = Map(),
+  placements: Map<WindowId, Placement> = Map(),
 }
 
 // The first display is the primary one.
@@ -100,14 +110,14 @@ pub fn Desktop.open(
   }
 
   id = @stack.open(owner, layer, blocks)
-  @spots[id] = spot
+  @placements[id] = Placement { floating: spot }
   id
 }
 
 // Closes a window and all that it owns, and returns their ids from back to front.
 pub fn Desktop.close(edit self, id: WindowId) -> List<WindowId> fails UnknownWindow {
   closed = @stack.close(id)
-  for each in closed { _ = @spots.swap_remove(each) }
+  for each in closed { _ = @placements.swap_remove(each) }
   closed
 }
 
@@ -131,10 +141,22 @@ pub fn Desktop.click(edit self, point: Point) -> Click {
   if @title_bar.within(window.rect).has(point) { :title_bar(active) } else { :content(active) }
 }
 
-// Moves or resizes a window. It's nudged if its title bar would be out of reach.
+// Moves or resizes a window, which then floats. It's nudged if its title bar would be out of reach.
 pub fn Desktop.place(edit self, id: WindowId, rect: Rect) fails UnknownWindow {
   _ = @stack.get(id)
-  @spots[id] = Spot.near(rect, @displays, @title_bar)
+  @placements[id] = Placement { floating: Spot.near(rect, @displays, @title_bar) }
+}
+
+// Tiles a window on the display where it shows, as a maximize button or a shortcut would.
+pub fn Desktop.tile(edit self, id: WindowId, tile: Tile) fails UnknownWindow {
+  tiling = Tiling { display: @window(id).display, tile }
+  @placements[id] = @placement_of(id).tiled(tiling, @displays, @title_bar)
+}
+
+// Lets a tiled window float again, as it did before. A floating window is left alone.
+pub fn Desktop.restore(edit self, id: WindowId) fails UnknownWindow {
+  _ = @stack.get(id)
+  @placements[id] = @placement_of(id).restored(@displays, @title_bar)
 }
 
 // Replaces the displays. A window whose display is missing shows on the primary one, and goes back
@@ -146,15 +168,20 @@ pub fn Desktop.set_displays(edit self, displays: [Display]) fails BadDisplays {
   @displays = Displays(displays)
 }
 
+fn Desktop.placement_of(self, id: WindowId) -> Placement {
+  @placements.get(id) else panic("every open window has a placement")
+}
+
 fn Desktop.describe(self, entry: stack.Entry) -> Window {
-  spot = @spots.get(entry.id) else panic("every open window has a place")
-  shown = @displays.stand_in_for(spot.display.id)
+  placement = @placement_of(entry.id)
+  shown = placement.shown(@displays, @title_bar)
   Window {
     id: entry.id,
-    rect: spot.rect_on(shown, @title_bar),
+    rect: shown.rect,
     owner: entry.owner(),
     layer: entry.layer,
-    display: shown.id,
+    display: shown.display.id,
+    tile: placement.tiling?.tile,
   }
 }
 

@@ -65,6 +65,41 @@ test "a call that's refused changes nothing" {
   expect desktop.close(gone) fails UnknownWindow { .. }
   expect desktop.activate(gone) fails UnknownWindow { .. }
   expect desktop.place(gone, Rect(0, 0, 9, 9)) fails UnknownWindow { .. }
+  expect desktop.tile(gone, :left) fails UnknownWindow { .. }
+  expect desktop.restore(gone) fails UnknownWindow { .. }
   expect desktop.set_displays([]) fails :none_given
   expect desktop == before
+}
+
+test "a window that's been through several tiles is restored exactly, even across two displays" {
+  var desktop = two_displays()
+  earlier = each(Rect(-77, 333, 401, 299), Rect(10, 100, 2900, 400))
+  editor = desktop.open(earlier.extent(), at: Point(earlier.x, earlier.y))
+  desktop.tile(editor, each(Tile.all))
+  desktop.tile(editor, :maximized)
+  expect desktop.window(editor).tile == :maximized
+  desktop.restore(editor)
+  expect desktop.window(editor).rect == earlier and desktop.window(editor).tile is none
+}
+
+test "a tiled window keeps its tile when its display goes, and is restored as far as it fits" {
+  var desktop = two_displays()
+  (earlier, restored) = each((medium, medium), (Extent(1500, 580), Extent(1000, 580)))
+  editor = desktop.open(earlier, at: Point(1100, 100))
+  desktop.tile(editor, :right)
+  expect desktop.window(editor).rect == Rect(2000, 0, 1000, 1200)
+  desktop.set_displays([laptop()])
+  expect desktop.window(editor).rect == Rect(500, 20, 500, 580)
+  desktop.restore(editor)
+  expect desktop.window(editor).rect.extent() == restored
+}
+
+test "a spell on a small display doesn't cost a tiled window its earlier size" {
+  var desktop = two_displays()
+  editor = desktop.open(Extent(1500, 900), at: Point(1100, 100))
+  desktop.tile(editor, :right)
+  desktop.set_displays([laptop()])
+  desktop.set_displays([laptop(), monitor()])
+  desktop.restore(editor)
+  expect desktop.window(editor).rect == Rect(1100, 100, 1500, 900)
 }
