@@ -48,11 +48,14 @@ internal fn Rect.overlap(self, other: Rect) -> Int {
   if width > 0 and height > 0 { width * height } else { 0 }
 }
 
+internal fn Rect.nearest_to(self, point: Point) -> Point {
+  Point(point.x.clamp(@x, @right() - 1), point.y.clamp(@y, @bottom() - 1))
+}
+
 // The steps across plus the steps down from the point to the rectangle's nearest pixel.
 internal fn Rect.distance_to(self, point: Point) -> Int {
-  across = point.x - point.x.clamp(@x, @right() - 1)
-  down = point.y - point.y.clamp(@y, @bottom() - 1)
-  across.abs() + down.abs()
+  nearest = @nearest_to(point)
+  (point.x - nearest.x).abs() + (point.y - nearest.y).abs()
 }
 
 internal fn Rect.is_area(self) -> Bool {

@@ -5,6 +5,7 @@ pub module
 must only panic explicitly
 
 import ./display { Displays }
+import ./drag { Drag }
 import ./geometry { fit_inside }
 import ./placement { Placement, Tiling }
 import ./spot { Spot }
@@ -19,6 +20,7 @@ pub type Extent = geometry.Extent
 pub type Rect = geometry.Rect
 pub type Area = geometry.Area
 pub type TitleBar = title_bar.TitleBar
+pub type DragSettings = drag.DragSettings
 pub type Tile = tile.Tile
 pub type WindowId = stack.WindowId
 pub type Blocks = stack.Blocks
@@ -45,15 +47,20 @@ pub type Click = background | title_bar(WindowId) | content(WindowId) | redirect
 
 pub type Desktop {
   pub readonly title_bar: TitleBar,
+  drag_settings: DragSettings,
   displays: Displays,
   stack: Stack,
   placements: Map<WindowId, Placement> = Map(),
+  drag: Drag? = none,
 }
 
 // The first display is the primary one.
-pub fn Desktop.new(displays: [Display], title_bar: TitleBar = TitleBar {}) -> Desktop
-    fails BadDisplays {
-  Desktop { title_bar, displays: Displays(displays), stack: Stack() }
+pub fn Desktop.new(
+  displays: [Display],
+  title_bar: TitleBar = TitleBar {},
+  drag_settings: DragSettings = DragSettings {},
+) -> Desktop fails BadDisplays {
+  Desktop { title_bar, drag_settings, displays: Displays(displays), stack: Stack() }
 }
 
 pub fn Desktop.layout(self) -> Layout {
@@ -117,7 +124,11 @@ pub fn Desktop.open(
 // Closes a window and all that it owns, and returns their ids from back to front.
 pub fn Desktop.close(edit self, id: WindowId) -> List<WindowId> fails UnknownWindow {
   closed = @stack.close(id)
-  for each in closed { _ = @placements.swap_remove(each) }
+  for each in closed {
+    @cancel_drag_of(each)
+    _ = @placements.swap_remove(each)
+  }
+
   closed
 }
 
@@ -141,22 +152,51 @@ pub fn Desktop.click(edit self, point: Point) -> Click {
   if @title_bar.within(window.rect).has(point) { :title_bar(active) } else { :content(active) }
 }
 
+// Takes hold of the title bar at a point, if there is one, and activates its window as a click
+// does. Returns the window that's now being dragged.
+pub fn Desktop.begin_drag(edit self, point: Point) -> WindowId? {
+  @cancel_drag()
+  window = try @window_at(point)
+  if not @title_bar.within(window.rect).has(point) { return none }
+
+  // A blocked window can be dragged too, or one in a higher layer could hide its dialog for good.
+  _ = @click(point)
+  @drag = Drag { window: window.id, grabbed: window.rect, start: point }
+  window.id
+}
+
+// Moves the dragged window with the pointer. If there's no drag, this does nothing.
+pub fn Desktop.drag_to(edit self, point: Point) {
+  if edit @drag is some(held) { held.move_to(point, @drag_settings) }
+}
+
+// Lets go of the dragged window. If there's no drag, this does nothing.
+pub fn Desktop.end_drag(edit self, point: Point) {
+  @drag_to(point)
+  held = @drag else return
+  before = @placement_of(held.window)
+  @set_placement(held.window, held.carry(before, @displays, @title_bar))
+}
+
+// Puts the dragged window back as it was, though it stays raised.
+pub fn Desktop.cancel_drag(edit self) { @drag = none }
+
 // Moves or resizes a window, which then floats. It's nudged if its title bar would be out of reach.
 pub fn Desktop.place(edit self, id: WindowId, rect: Rect) fails UnknownWindow {
   _ = @stack.get(id)
-  @placements[id] = Placement { floating: Spot.near(rect, @displays, @title_bar) }
+  @set_placement(id, Placement { floating: Spot.near(rect, @displays, @title_bar) })
 }
 
 // Tiles a window on the display where it shows, as a maximize button or a shortcut would.
 pub fn Desktop.tile(edit self, id: WindowId, tile: Tile) fails UnknownWindow {
   tiling = Tiling { display: @window(id).display, tile }
-  @placements[id] = @placement_of(id).tiled(tiling, @displays, @title_bar)
+  @set_placement(id, @placement_of(id).tiled(tiling, @displays, @title_bar))
 }
 
 // Lets a tiled window float again, as it did before. A floating window is left alone.
 pub fn Desktop.restore(edit self, id: WindowId) fails UnknownWindow {
   _ = @stack.get(id)
-  @placements[id] = @placement_of(id).restored(@displays, @title_bar)
+  @set_placement(id, @placement_of(id).restored(@displays, @title_bar))
 }
 
 // Replaces the displays. A window whose display is missing shows on the primary one, and goes back
@@ -165,7 +205,19 @@ pub fn Desktop.set_displays(edit self, displays: [Display]) fails BadDisplays {
   claim if succeeds { @displays.all == displays } else { @displays == old @displays }
   claim @stack == old @stack
 
+  // Window systems often report a change when there was none, and that mustn't interrupt a drag.
+  if displays == @displays.all { return }
   @displays = Displays(displays)
+  @cancel_drag()
+}
+
+fn Desktop.set_placement(edit self, id: WindowId, placement: Placement) {
+  @cancel_drag_of(id)
+  @placements[id] = placement
+}
+
+fn Desktop.cancel_drag_of(edit self, id: WindowId) {
+  if @drag?.window == id { @cancel_drag() }
 }
 
 fn Desktop.placement_of(self, id: WindowId) -> Placement {
@@ -173,7 +225,11 @@ fn Desktop.placement_of(self, id: WindowId) -> Placement {
 }
 
 fn Desktop.describe(self, entry: stack.Entry) -> Window {
-  placement = @placement_of(entry.id)
+  var placement = @placement_of(entry.id)
+  if @drag is some(held) and held.window == entry.id {
+    placement = held.carry(placement, @displays, @title_bar)
+  }
+
   shown = placement.shown(@displays, @title_bar)
   Window {
     id: entry.id,

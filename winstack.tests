@@ -103,3 +103,70 @@ test "a spell on a small display doesn't cost a tiled window its earlier size" {
   desktop.restore(editor)
   expect desktop.window(editor).rect == Rect(1100, 100, 1500, 900)
 }
+
+fn Desktop.drag_between(edit self, start: Point, end: Point) {
+  expect @begin_drag(start) is not none
+  @end_drag(end)
+}
+
+test "a dragged window follows the pointer, and stays where it's dropped" {
+  var desktop = two_displays()
+  editor = desktop.open(medium, at: Point(100, 100))
+  _mail = desktop.open(medium, at: Point(300, 50))
+  expect desktop.begin_drag(each(Point(5, 5), Point(150, 128), Point(350, 110))) is none
+  expect desktop.begin_drag(Point(150, 110)) == editor
+  expect desktop.active() == editor
+  desktop.drag_to(Point(500, 5))
+  expect desktop.window(editor).rect == Rect(450, 20, 400, 300)
+  desktop.drag_to(Point(151, 110))
+  expect desktop.window(editor).rect == Rect(101, 100, 400, 300)
+  desktop.end_drag(Point(1550, 810))
+  desktop.drag_to(Point(200, 200))
+  expect desktop.window(editor).rect == Rect(1500, 800, 400, 300)
+  expect desktop.window(editor).display == monitor().id
+}
+
+test "a tiled window is only pulled out once the pointer passes the threshold" {
+  var desktop = two_displays()
+  editor = desktop.open(medium)
+  desktop.tile(editor, :maximized)
+  desktop.drag_between(Point(750, 40), Point(753, 43))
+  expect desktop.window(editor).tile == :maximized
+  desktop.drag_between(Point(750, 40), Point(750, 44))
+  expect desktop.window(editor).rect == Rect(450, 24, 400, 300)
+}
+
+test "a window that's pulled out of a tile and across a small display gets its size back" {
+  var desktop = two_displays()
+  editor = desktop.open(Extent(1500, 900), at: Point(1100, 100))
+  desktop.tile(editor, :maximized)
+  _ = desktop.begin_drag(Point(2000, 10))
+  desktop.drag_to(Point(500, 110))
+  expect desktop.window(editor).rect == Rect(0, 100, 1000, 580)
+  desktop.end_drag(Point(2000, 110))
+  expect desktop.window(editor).rect == Rect(1250, 100, 1500, 900)
+}
+
+test "a drag is undone if it's canceled, or if the displays really change" {
+  var desktop = two_displays()
+  editor = desktop.open(medium)
+  desktop.tile(editor, :left)
+  before = desktop.layout()
+  _ = desktop.begin_drag(Point(100, 30))
+  desktop.drag_to(Point(1500, 300))
+  desktop.set_displays([laptop(), monitor()])
+  expect desktop.window(editor).tile is none
+  if each(true, false) { desktop.cancel_drag() } else { desktop.set_displays([laptop()]) }
+  desktop.end_drag(Point(500, 300))
+  expect desktop.layout() == before
+}
+
+test "a drag ends if its window is closed" {
+  var desktop = two_displays()
+  editor = desktop.open(medium)
+  find = desktop.open(medium, at: Point(100, 100), owner: editor)
+  expect desktop.begin_drag(Point(150, 110)) == find
+  _ = desktop.close(editor)
+  desktop.end_drag(Point(500, 300))
+  expect desktop.layout() == Layout { windows: [], active: none }
+}
