@@ -1,20 +1,26 @@
-// Dragging a window by its title bar.
+// Dragging a window by its title bar, and dropping it at an edge.
 import ./display { Displays }
 import ./geometry { Extent, Length, Point, Rect }
-import ./placement { Placement }
+import ./placement { Placement, Tiling }
 import ./spot { Spot }
 import ./stack { WindowId }
+import ./tile { Tile }
 import ./title_bar { TitleBar }
 
 // These are in pixels.
 pub data DragSettings {
   // How far the pointer has to go before the window follows, so that a shaky click doesn't move it.
   threshold: Length = 4,
+  // The width of the strip along each side of a work area where a drop tiles the window.
+  edge: Length = 8,
+  // How far a corner extends along those strips.
+  corner: Length = 64,
 }
 
 // The window's Placement isn't changed until it's dropped, so canceling has nothing to undo.
 pub data Drag {
   window: WindowId,
+  tiles_at_edges: Bool,
   // The window's rectangle when the drag began.
   grabbed: Rect,
   start: Point,
@@ -49,6 +55,14 @@ pub fn Drag.carry(self, before: Placement, displays: Displays, bar: TitleBar) ->
   Placement { floating: Spot { display, rect } }
 }
 
+// Returns the tile that the window would get if it were dropped now.
+pub fn Drag.target(self, displays: Displays, settings: DragSettings) -> Tiling? {
+  if not @tiles_at_edges { return none }
+  pointer = try @pointer
+  display = displays.nearest(pointer)
+  Tiling { display: display.id, tile: try tile_at(pointer, display.work_area, settings) }
+}
+
 // Returns the window of this size that has the pointer the same share of the way along its title
 // bar as when it was grabbed. A pointer that has left the displays counts as being at their edge.
 fn Drag.held_at(self, pointer: Point, extent: Extent, displays: Displays) -> Rect {
@@ -58,4 +72,36 @@ fn Drag.held_at(self, pointer: Point, extent: Extent, displays: Displays) -> Rec
   across = (@start.x - @grabbed.x) * extent.width / @grabbed.width
   down = min(@start.y - @grabbed.y, extent.height - 1)
   Rect(hand.x - across, hand.y - down, extent.width, extent.height)
+}
+
+// Where the pointer is along one axis of a work area.
+type Zone = start | middle | end
+
+// A pointer past an end, as it is over a panel, is at that end. If the ends overlap, the nearer
+// wins.
+fn zone(offset: Int, length: Length, reach: Length) -> Zone {
+  if offset < min(reach, length / 2) { return :start }
+  if offset >= length - reach { :end } else { :middle }
+}
+
+fn tile_at(pointer: Point, area: Rect, settings: DragSettings) -> Tile? {
+  (across, down) = (pointer.x - area.x, pointer.y - area.y)
+  edge = settings.edge
+  if zone(across, area.width, edge) is :middle and zone(down, area.height, edge) is :middle {
+    return none
+  }
+
+  corner = max(settings.corner, edge)
+  tile_for(zone(across, area.width, corner), zone(down, area.height, corner))
+}
+
+table tile_for(across: Zone, down: Zone) -> Tile? {
+  :start  | :start  => :top_left
+  :start  | :middle => :left
+  :start  | :end    => :bottom_left
+  :middle | :start  => :maximized
+  :middle | _       => none
+  :end    | :start  => :top_right
+  :end    | :middle => :right
+  :end    | :end    => :bottom_right
 }

@@ -51,6 +51,8 @@ pub type Desktop {
   displays: Displays,
   stack: Stack,
   placements: Map<WindowId, Placement> = Map(),
+  // The windows that aren't tiled when they're dropped at an edge.
+  ignores_edges: Set<WindowId> = Set(),
   drag: Drag? = none,
 }
 
@@ -109,6 +111,7 @@ pub fn Desktop.open(
   owner: WindowId? = none,
   layer: Int = 0,
   blocks: Blocks = :nothing,
+  tiles_at_edges: Bool = true,
 ) -> WindowId fails UnknownWindow {
   spot = if at is some(corner) {
     Spot.near(Rect(corner.x, corner.y, extent.width, extent.height), @displays, @title_bar)
@@ -118,6 +121,7 @@ pub fn Desktop.open(
 
   id = @stack.open(owner, layer, blocks)
   @placements[id] = Placement { floating: spot }
+  if not tiles_at_edges { @ignores_edges.add(id) }
   id
 }
 
@@ -127,6 +131,7 @@ pub fn Desktop.close(edit self, id: WindowId) -> List<WindowId> fails UnknownWin
   for each in closed {
     @cancel_drag_of(each)
     _ = @placements.swap_remove(each)
+    _ = @ignores_edges.swap_remove(each)
   }
 
   closed
@@ -161,7 +166,8 @@ pub fn Desktop.begin_drag(edit self, point: Point) -> WindowId? {
 
   // A blocked window can be dragged too, or one in a higher layer could hide its dialog for good.
   _ = @click(point)
-  @drag = Drag { window: window.id, grabbed: window.rect, start: point }
+  tiles_at_edges = not @ignores_edges.has(window.id)
+  @drag = Drag { window: window.id, tiles_at_edges, grabbed: window.rect, start: point }
   window.id
 }
 
@@ -170,12 +176,26 @@ pub fn Desktop.drag_to(edit self, point: Point) {
   if edit @drag is some(held) { held.move_to(point, @drag_settings) }
 }
 
-// Lets go of the dragged window. If there's no drag, this does nothing.
+// Returns the tile that the dragged window would fill if it were dropped now, to draw as a hint.
+pub fn Desktop.drop_preview(self) -> Rect? {
+  held = try @drag
+  tiling = try held.target(@displays, @drag_settings)
+  tiling.tile.rect_in(@displays.stand_in_for(tiling.display).work_area)
+}
+
+// Lets go of the dragged window, and tiles it if the pointer is at an edge. If there's no drag,
+// this does nothing.
 pub fn Desktop.end_drag(edit self, point: Point) {
   @drag_to(point)
   held = @drag else return
   before = @placement_of(held.window)
-  @set_placement(held.window, held.carry(before, @displays, @title_bar))
+  dropped = if held.target(@displays, @drag_settings) is some(tiling) {
+    before.tiled(tiling, @displays, @title_bar)
+  } else {
+    held.carry(before, @displays, @title_bar)
+  }
+
+  @set_placement(held.window, dropped)
 }
 
 // Puts the dragged window back as it was, though it stays raised.

@@ -170,3 +170,51 @@ test "a drag ends if its window is closed" {
   desktop.end_drag(Point(500, 300))
   expect desktop.layout() == Layout { windows: [], active: none }
 }
+
+test "a window dropped at an edge fills the preview, and is restored to where the drag began" {
+  var desktop = two_displays()
+  editor = desktop.open(medium, at: Point(100, 100))
+  _ = desktop.begin_drag(Point(150, 110))
+  desktop.drag_to(Point(50, 300))
+  expect desktop.drop_preview() is none
+  desktop.drag_to(Point(0, 300))
+  expect desktop.drop_preview() == Rect(0, 20, 500, 580)
+  desktop.end_drag(Point(0, 300))
+  expect desktop.window(editor).rect == Rect(0, 20, 500, 580) and desktop.drop_preview() is none
+  desktop.restore(editor)
+  expect desktop.window(editor).rect == Rect(100, 100, 400, 300)
+}
+
+test "a window dragged from tile to tile, by way of a small display, keeps its earlier size" {
+  var desktop = two_displays()
+  editor = desktop.open(Extent(1500, 900), at: Point(1100, 100))
+  desktop.drag_between(Point(1200, 110), Point(999, 300))
+  expect desktop.window(editor).rect == Rect(500, 20, 500, 580)
+  desktop.drag_between(Point(600, 30), Point(1000, 300))
+  expect desktop.window(editor).rect == Rect(1000, 0, 1000, 1200)
+  desktop.restore(editor)
+  expect desktop.window(editor).rect == Rect(1100, 100, 1500, 900)
+}
+
+test "a click on a title bar at the top edge doesn't maximize its window" {
+  var desktop = two_displays()
+  editor = desktop.open(medium, at: Point(100, 20))
+  desktop.drag_between(Point(200, 22), Point(201, 21))
+  expect desktop.window(editor).rect == Rect(100, 20, 400, 300)
+}
+
+test "a window can opt out of being tiled at an edge" {
+  var desktop = two_displays()
+  about = desktop.open(medium, at: Point(100, 100), tiles_at_edges: false)
+  desktop.drag_between(Point(150, 110), Point(0, 300))
+  expect desktop.window(about).rect == Rect(-50, 290, 400, 300)
+}
+
+test "a blocked window that hides its dialog can be dragged off it" {
+  var desktop = two_displays()
+  clock = desktop.open(medium, layer: 1)
+  sign_in = desktop.open(Extent(200, 100), blocks: :everything)
+  expect desktop.window_at(Point(500, 300))?.id == clock
+  desktop.drag_between(Point(310, 170), Point(610, 170))
+  expect desktop.window_at(Point(500, 300))?.id == sign_in and desktop.active() == sign_in
+}
