@@ -48,7 +48,7 @@ pub type Click = background | title_bar(WindowId) | content(WindowId) | redirect
 pub type Desktop {
   pub readonly title_bar: TitleBar,
   drag_settings: DragSettings,
-  displays: Displays,
+  connected: Displays,
   stack: Stack,
   placements: Map<WindowId, Placement> = Map(),
   // The windows that aren't tiled when they're dropped at an edge.
@@ -62,13 +62,13 @@ pub fn Desktop.new(
   title_bar: TitleBar = TitleBar {},
   drag_settings: DragSettings = DragSettings {},
 ) -> Desktop fails BadDisplays {
-  Desktop { title_bar, drag_settings, displays: Displays(displays), stack: Stack() }
+  Desktop { title_bar, drag_settings, connected: Displays(displays), stack: Stack() }
 }
 
 pub fn Desktop.layout(self) -> Layout {
   // Every title bar is reachable on some display.
   claim every window in result.windows {
-    any shown in @displays.all { @title_bar.is_reachable(window.rect, shown.work_area) }
+    any shown in @connected.all { @title_bar.is_reachable(window.rect, shown.work_area) }
   }
 
   // An owned window is above its owner, and no window is above one of a higher layer.
@@ -86,6 +86,10 @@ pub fn Desktop.layout(self) -> Layout {
 
 // This is only none if no window is open.
 pub fn Desktop.active(self) -> WindowId? { @stack.active() }
+
+pub fn Desktop.dragged(self) -> WindowId? { @drag?.window }
+
+pub fn Desktop.displays(self) -> [Display] { @connected.all }
 
 pub fn Desktop.window(self, id: WindowId) -> Window fails UnknownWindow {
   @describe(@stack.get(id))
@@ -114,7 +118,7 @@ pub fn Desktop.open(
   tiles_at_edges: Bool = true,
 ) -> WindowId fails UnknownWindow {
   spot = if at is some(corner) {
-    Spot.near(Rect(corner.x, corner.y, extent.width, extent.height), @displays, @title_bar)
+    Spot.near(Rect(corner.x, corner.y, extent.width, extent.height), @connected, @title_bar)
   } else {
     @centered(extent, owner)
   }
@@ -179,8 +183,8 @@ pub fn Desktop.drag_to(edit self, point: Point) {
 // Returns the tile that the dragged window would fill if it were dropped now, to draw as a hint.
 pub fn Desktop.drop_preview(self) -> Rect? {
   held = try @drag
-  tiling = try held.target(@displays, @drag_settings)
-  tiling.tile.rect_in(@displays.stand_in_for(tiling.display).work_area)
+  tiling = try held.target(@connected, @drag_settings)
+  tiling.tile.rect_in(@connected.stand_in_for(tiling.display).work_area)
 }
 
 // Lets go of the dragged window, and tiles it if the pointer is at an edge. If there's no drag,
@@ -189,10 +193,10 @@ pub fn Desktop.end_drag(edit self, point: Point) {
   @drag_to(point)
   held = @drag else return
   before = @placement_of(held.window)
-  dropped = if held.target(@displays, @drag_settings) is some(tiling) {
-    before.tiled(tiling, @displays, @title_bar)
+  dropped = if held.target(@connected, @drag_settings) is some(tiling) {
+    before.tiled(tiling, @connected, @title_bar)
   } else {
-    held.carry(before, @displays, @title_bar)
+    held.carry(before, @connected, @title_bar)
   }
 
   @set_placement(held.window, dropped)
@@ -204,30 +208,30 @@ pub fn Desktop.cancel_drag(edit self) { @drag = none }
 // Moves or resizes a window, which then floats. It's nudged if its title bar would be out of reach.
 pub fn Desktop.place(edit self, id: WindowId, rect: Rect) fails UnknownWindow {
   _ = @stack.get(id)
-  @set_placement(id, Placement { floating: Spot.near(rect, @displays, @title_bar) })
+  @set_placement(id, Placement { floating: Spot.near(rect, @connected, @title_bar) })
 }
 
 // Tiles a window on the display where it shows, as a maximize button or a shortcut would.
 pub fn Desktop.tile(edit self, id: WindowId, tile: Tile) fails UnknownWindow {
   tiling = Tiling { display: @window(id).display, tile }
-  @set_placement(id, @placement_of(id).tiled(tiling, @displays, @title_bar))
+  @set_placement(id, @placement_of(id).tiled(tiling, @connected, @title_bar))
 }
 
 // Lets a tiled window float again, as it did before. A floating window is left alone.
 pub fn Desktop.restore(edit self, id: WindowId) fails UnknownWindow {
   _ = @stack.get(id)
-  @set_placement(id, @placement_of(id).restored(@displays, @title_bar))
+  @set_placement(id, @placement_of(id).restored(@connected, @title_bar))
 }
 
 // Replaces the displays. A window whose display is missing shows on the primary one, and goes back
 // when that display does, unless it's been placed again by then.
 pub fn Desktop.set_displays(edit self, displays: [Display]) fails BadDisplays {
-  claim if succeeds { @displays.all == displays } else { @displays == old @displays }
+  claim if succeeds { @connected.all == displays } else { @connected == old @connected }
   claim @stack == old @stack
 
   // Window systems often report a change when there was none, and that mustn't interrupt a drag.
-  if displays == @displays.all { return }
-  @displays = Displays(displays)
+  if displays == @connected.all { return }
+  @connected = Displays(displays)
   @cancel_drag()
 }
 
@@ -247,10 +251,10 @@ fn Desktop.placement_of(self, id: WindowId) -> Placement {
 fn Desktop.describe(self, entry: stack.Entry) -> Window {
   var placement = @placement_of(entry.id)
   if @drag is some(held) and held.window == entry.id {
-    placement = held.carry(placement, @displays, @title_bar)
+    placement = held.carry(placement, @connected, @title_bar)
   }
 
-  shown = placement.shown(@displays, @title_bar)
+  shown = placement.shown(@connected, @title_bar)
   Window {
     id: entry.id,
     rect: shown.rect,
@@ -262,14 +266,23 @@ fn Desktop.describe(self, entry: stack.Entry) -> Window {
 }
 
 fn Desktop.centered(self, extent: Extent, owner: WindowId?) -> Spot fails UnknownWindow {
-  var shown = @displays.all[0], over = shown.work_area
+  var shown = @connected.all[0], over = shown.work_area
   if (owner else @active()) is some(id) {
     neighbor = @window(id)
-    shown = @displays.stand_in_for(neighbor.display)
+    shown = @connected.stand_in_for(neighbor.display)
     over = if owner is none { shown.work_area } else { neighbor.rect }
   }
 
   x = over.x + (over.width - extent.width) / 2
   y = over.y + (over.height - extent.height) / 2
   Spot { display: shown, rect: fit_inside(shown.work_area, x, y, extent) }
+}
+
+// The window is tiled, and last floated with this rectangle.
+internal spec fn Desktop.remembers(self, id: WindowId, rect: Rect) -> Bool {
+  @placements.get(id) is some(placed) and placed.tiling is not none and placed.floating.rect == rect
+}
+
+internal spec fn Desktop.was_put_on(self, id: WindowId, home: Display) -> Bool {
+  @placements.get(id)?.home() == home.id
 }
