@@ -159,6 +159,10 @@ pub fn Stack.open(edit self, owner: WindowId?, layer: Int, blocks: Blocks = :not
     @get(owner_id).leads(@get(result)) and result != owner_id
   }
 
+  claim if succeeds {
+    @get(result).owner() == owner and @get(result).blocks == blocks
+  }
+
   id = WindowId(@next_id)
   var entry = Entry { id, lineage: [id], layer, blocks }
   if owner is some(owner_id) {

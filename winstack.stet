@@ -117,6 +117,10 @@ pub fn Desktop.open(
   blocks: Blocks = :nothing,
   tiles_at_edges: Bool = true,
 ) -> WindowId fails UnknownWindow {
+  claim if succeeds {
+    @stack.get(result).owner() == owner and @stack.get(result).blocks == blocks
+  }
+
   spot = if at is some(corner) {
     Spot.near(Rect(corner.x, corner.y, extent.width, extent.height), @connected, @title_bar)
   } else {
@@ -164,6 +168,8 @@ pub fn Desktop.click(edit self, point: Point) -> Click {
 // Takes hold of the title bar at a point, if there is one, and activates its window as a click
 // does. Returns the window that's now being dragged.
 pub fn Desktop.begin_drag(edit self, point: Point) -> WindowId? {
+  claim @stack == old @stack or (@active() is some(id) and @stack.has_raised(id, old @stack))
+
   @cancel_drag()
   window = try @window_at(point)
   if not @title_bar.within(window.rect).has(point) { return none }
