@@ -174,9 +174,15 @@ pub fn Stack.open(edit self, owner: WindowId?, layer: Int, blocks: Blocks = :not
   @entries.push(entry)
   @history.push(id)
 
+  // The new window's owner is open, since it was just looked up.
+  prove entry.owner() == owner and @entries.has(entry) and owners_are_open(@entries)
+
   // This puts it in its layer, even if a dialog then takes the activation.
   raise(edit @entries, entry.lineage)
   _ = give_activation(edit @entries, edit @history, entry)
+
+  // Raising only reorders the entries, so the new id still finds this one.
+  prove @entries.has(entry) and every other in @entries { other.id != id or other == entry }
   id
 }
 
