@@ -15,3 +15,18 @@
 4. Restoring a tiled window gives me back its exact earlier size, when that fits.
 5. While any window is open, one is active, and it's never one that a dialog blocks.
 6. Unplugging a display doesn't move the windows on my other displays.
+
+## Other rules
+- A window's owner, layer and blocking are fixed when it opens. Its id is never reused.
+- Within a family, the activated window, its owners and what it owns come in front of their siblings.
+- In a family with several blocking dialogs, the newest one counts. The newest dialog that blocks everything keeps the input in its family.
+- A window that's blocked as it opens doesn't become active, and goes behind the dialog if they share a layer.
+- When the active window closes, the closed window's owner takes over. With no owner, the window that was last active or opened does.
+- A click on the background leaves the active window as it is.
+- `place`, `tile` and `restore` don't raise or activate a window. Moving an owner doesn't move what it owns.
+- A drag is canceled by another `begin_drag`, a real change of displays, or a `place`, `tile`, `restore` or `close` of its window.
+- An edge that two displays share tiles too. The middle of the bottom edge doesn't, and a pointer over a panel or off the displays is at the nearest edge.
+- The right or bottom tile gets an odd pixel. Windows have no minimum size, so a tile's size is always used.
+- A window that was tiled by a drop is restored to where that drag began, or to the matching place on its tile's display.
+- A window across several displays belongs to the one that shows the most of it, of those where its title bar is reachable. It moves when that display does.
+- On another display or at another resolution, a window keeps its relative position and is brought wholly into view. A change of work area alone only moves the floating windows whose title bars it would put out of reach.
