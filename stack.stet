@@ -61,6 +61,8 @@ pub type Stack {
   claim every entry in @entries {
     Int(entry.id) < @next_id and every id in entry.lineage { Int(id) < @next_id }
   }
+  // So an id is never reused.
+  claim every method { @next_id >= old @next_id }
 
 pub spec fn owners_are_behind(entries: [Entry]) -> Bool {
   every front in 0..entries.size {
@@ -136,6 +138,33 @@ pub spec fn Stack.has_raised(self, id: WindowId, was: Stack) -> Bool {
   }
 }
 
+// The window is new, and is as it was declared, apart from being lifted to its owner's layer. No
+// other window was added, lost or changed.
+pub spec fn Stack.has_opened(
+  self,
+  id: WindowId,
+  owner: WindowId?,
+  layer: Int,
+  blocks: Blocks,
+  was: Stack,
+) -> Bool {
+  Int(id) == was.next_id and any entry in @entries {
+    entry.id == id
+      and entry.owner() == owner
+      and entry.blocks == blocks
+      and is_permutation(@entries, was.entries + [entry])
+      and if owner is none {
+        entry.lineage == [id] and entry.layer == layer
+      } else {
+        any parent in was.entries {
+          parent.id == owner
+            and entry.lineage == parent.lineage + [id]
+            and entry.layer == max(layer, parent.layer)
+        }
+      }
+  }
+}
+
 pub fn Stack.new() -> Stack { Stack {} }
 
 pub fn Stack.get(self, id: WindowId) -> read Entry fails UnknownWindow {
@@ -159,9 +188,7 @@ pub fn Stack.open(edit self, owner: WindowId?, layer: Int, blocks: Blocks = :not
     @get(owner_id).leads(@get(result)) and result != owner_id
   }
 
-  claim if succeeds {
-    @get(result).owner() == owner and @get(result).blocks == blocks
-  }
+  claim if succeeds { @has_opened(result, owner, layer, blocks, old self) }
 
   id = WindowId(@next_id)
   var entry = Entry { id, lineage: [id], layer, blocks }
@@ -182,6 +209,7 @@ pub fn Stack.open(edit self, owner: WindowId?, layer: Int, blocks: Blocks = :not
   _ = give_activation(edit @entries, edit @history, entry)
 
   // Raising only reorders the entries, so the new id still finds this one.
+  prove is_permutation(@entries, old @entries + [entry])
   prove @entries.has(entry) and every other in @entries { other.id != id or other == entry }
   id
 }

@@ -55,6 +55,8 @@ pub type Desktop {
   ignores_edges: Set<WindowId> = Set(),
   drag: Drag? = none,
 }
+  // Only `open` and `close` change which windows there are, or how one was declared.
+  claim every method except [open, close] { is_permutation(@stack.entries, old @stack.entries) }
 
 // The first display is the primary one.
 pub fn Desktop.new(
@@ -80,6 +82,13 @@ pub fn Desktop.layout(self) -> Layout {
   // The stack's claims about order and activation carry over to what's returned.
   claim result.windows.map(window => window.id) == @stack.entries.map(entry => entry.id)
   claim result.active == @stack.active()
+
+  // Each window has the owner and the layer that the stack recorded, and is as `window` gives it.
+  claim every at, window in result.windows {
+    window.owner == @stack.entries[at].owner() and window.layer == @stack.entries[at].layer
+  }
+
+  claim every window in result.windows { window == @window(window.id) }
 
   Layout { windows: @stack.entries.map(entry => @describe(entry)), active: @active() }
 }
@@ -117,9 +126,7 @@ pub fn Desktop.open(
   blocks: Blocks = :nothing,
   tiles_at_edges: Bool = true,
 ) -> WindowId fails UnknownWindow {
-  claim if succeeds {
-    @stack.get(result).owner() == owner and @stack.get(result).blocks == blocks
-  }
+  claim if succeeds { @stack.has_opened(result, owner, layer, blocks, old @stack) }
 
   spot = if at is some(corner) {
     Spot.near(Rect(corner.x, corner.y, extent.width, extent.height), @connected, @title_bar)

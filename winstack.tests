@@ -17,6 +17,16 @@ test "a new window is centered over its owner, or on the active window's display
   expect desktop.window(mail).rect == Rect(1800, 450, 400, 300)
 }
 
+test "a window reports its layer, or its owner's if that's higher" {
+  var desktop = two_displays()
+  clock = desktop.open(medium, layer: 5)
+  alarm = desktop.open(medium, owner: clock, layer: -1)
+  menu = desktop.open(medium, owner: alarm, layer: Int.max_value())
+  wallpaper = desktop.open(medium, layer: Int.min_value())
+  expect desktop.layout().windows.map(window => (window.id, window.layer))
+    == [(wallpaper, Int.min_value()), (clock, 5), (alarm, 5), (menu, Int.max_value())]
+}
+
 test "a click raises the frontmost window at its point, and says which part it hit" {
   var desktop = two_displays()
   editor = desktop.open(medium, at: Point(100, 100))

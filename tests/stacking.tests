@@ -18,9 +18,11 @@ fn Model.chain(self, id: WindowId) -> List<WindowId> {
   chain
 }
 
-fn Model.order(self) -> List<WindowId> {
-  @pile.sorted_by(id => @chain(id).map(link => @windows[link].layer).max() else never)
+fn Model.layer(self, id: WindowId) -> Int {
+  @chain(id).map(link => @windows[link].layer).max() else never
 }
+
+fn Model.order(self) -> List<WindowId> { @pile.sorted_by(id => @layer(id)) }
 
 fn Model.receiver(self, id: WindowId) -> WindowId {
   var root = @chain(id).last(), receiver = id
@@ -107,6 +109,7 @@ test "the order and the active window agree with the model" (steps: List<Step>) 
     expect layout.active == model.used.last()
     for window in layout.windows {
       expect window.owner == model.windows[window.id].owner
+      expect window.layer == model.layer(window.id)
       expect (desktop.blocker(window.id) else window.id) == model.receiver(window.id)
     }
   }
