@@ -55,6 +55,10 @@ pub type Desktop {
   ignores_edges: Set<WindowId> = Set(),
   drag: Drag? = none,
 }
+  // The settings stay as the caller gave them.
+  claim every method {
+    @title_bar == old @title_bar and @drag_settings == old @drag_settings
+  }
   // Only `open` and `close` change which windows there are, or how one was declared.
   claim every method except [open, close] { is_permutation(@stack.entries, old @stack.entries) }
 
@@ -64,6 +68,14 @@ pub fn Desktop.new(
   title_bar: TitleBar = TitleBar {},
   drag_settings: DragSettings = DragSettings {},
 ) -> Desktop fails BadDisplays {
+  claim if succeeds {
+    result.title_bar == title_bar and result.drag_settings == drag_settings
+  }
+
+  claim if succeeds {
+    result.displays() == displays and result.stack.entries.is_empty()
+  }
+
   Desktop { title_bar, drag_settings, connected: Displays(displays), stack: Stack() }
 }
 

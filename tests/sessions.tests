@@ -1,5 +1,7 @@
 // Plays generated sessions, and checks the rules about placement as a user would see them.
-import winstack { Desktop, Display, Extent, Point, Rect, Tile, Window, WindowId }
+import winstack {
+  Desktop, Display, DragSettings, Extent, Point, Rect, Tile, TitleBar, Window, WindowId,
+}
 
 // Most positions are on a grid around the displays, so that windows often meet each other's edges.
 type Column = Int where -12 <= it <= 32
@@ -46,16 +48,17 @@ fn Setup.displays(self) -> List<Display> {
   }
 }
 
-fn can_be_grabbed(window: Rect, area: Rect) -> Bool {
-  width = [48, window.width, area.width].min() else never
-  height = [28, window.height, area.height].min() else never
+fn can_be_grabbed(window: Rect, area: Rect, bar: TitleBar) -> Bool {
+  width = [bar.grip, window.width, area.width].min() else never
+  height = [bar.height, window.height, area.height].min() else never
   piece = Rect(max(window.x, area.x), window.y, width, height)
   area.contains(piece) and window.contains(piece)
 }
 
 fn expect_title_bars_in_reach(desktop: Desktop) {
   for window in desktop.layout().windows {
-    expect desktop.displays().any(display => can_be_grabbed(window.rect, display.work_area))
+    expect desktop.displays()
+      .any(display => can_be_grabbed(window.rect, display.work_area, desktop.title_bar))
   }
 }
 
@@ -106,8 +109,8 @@ fn expect_restorable(desktop: Desktop, id: WindowId, earlier: Rect) {
   if earlier.fits(display.work_area) { expect now.rect.extent() == earlier.extent() }
 }
 
-test "title bars stay in reach, and tiled windows can get their size back" (steps: List<Step>) {
-  var desktop = Desktop(Setup.docked.displays()), last_floating = Map<WindowId, Rect>()
+fn play_session(take desktop: Desktop, steps: [Step]) {
+  var last_floating = Map<WindowId, Rect>()
   for step in steps {
     if desktop.active() is none {
       id = desktop.open(Extent(1201, 701), at: Point(1100, 100))
@@ -121,4 +124,16 @@ test "title bars stay in reach, and tiled windows can get their size back" (step
       expect_restorable(desktop, window.id, last_floating[window.id])
     }
   }
+}
+
+test "title bars stay in reach, and tiled windows can get their size back" (steps: List<Step>) {
+  desktop = Desktop(Setup.docked.displays())
+  expect desktop.title_bar == TitleBar { height: 28, grip: 48 }
+  play_session(desktop, steps)
+}
+
+test "the same holds with any settings" (bar: TitleBar, dragging: DragSettings, steps: List<Step>) {
+  desktop = Desktop(Setup.docked.displays(), bar, dragging)
+  expect desktop.title_bar == bar
+  play_session(desktop, steps)
 }
