@@ -61,6 +61,18 @@ pub type Desktop {
   }
   // Only `open` and `close` change which windows there are, or how one was declared.
   claim every method except [open, close] { is_permutation(@stack.entries, old @stack.entries) }
+  // Each of these exceptions says for itself what becomes of a drag.
+  claim every pub method except [
+    begin_drag,
+    drag_to,
+    end_drag,
+    cancel_drag,
+    place,
+    tile,
+    restore,
+    close,
+    set_displays,
+  ] { @drag == old @drag }
 
 // The first display is the primary one.
 pub fn Desktop.new(
@@ -154,6 +166,9 @@ pub fn Desktop.open(
 
 // Closes a window and all that it owns, and returns their ids from back to front.
 pub fn Desktop.close(edit self, id: WindowId) -> List<WindowId> fails UnknownWindow {
+  claim @drag
+    == if succeeds and result.any(each => each == (old self).dragged()) { none } else { old @drag }
+
   closed = @stack.close(id)
   for each in closed {
     @cancel_drag_of(each)
@@ -189,6 +204,9 @@ pub fn Desktop.click(edit self, point: Point) -> Click {
 pub fn Desktop.begin_drag(edit self, point: Point) -> WindowId? {
   claim @stack == old @stack or (@active() is some(id) and @stack.has_raised(id, old @stack))
 
+  // Any earlier drag is over, whether or not a new one begins.
+  claim @dragged() == result and @drag?.pointer is none
+
   @cancel_drag()
   window = try @window_at(point)
   if not @title_bar.within(window.rect).has(point) { return none }
@@ -202,6 +220,8 @@ pub fn Desktop.begin_drag(edit self, point: Point) -> WindowId? {
 
 // Moves the dragged window with the pointer. If there's no drag, this does nothing.
 pub fn Desktop.drag_to(edit self, point: Point) {
+  claim @dragged() == (old self).dragged()
+
   if edit @drag is some(held) { held.move_to(point, @drag_settings) }
 }
 
@@ -215,6 +235,12 @@ pub fn Desktop.drop_preview(self) -> Rect? {
 // Lets go of the dragged window, and tiles it if the pointer is at an edge. If there's no drag,
 // this does nothing.
 pub fn Desktop.end_drag(edit self, point: Point) {
+  claim if (old self).dragged() is some(id) {
+    @has_moved_only(id, old self)
+  } else {
+    identical(self, old self)
+  }
+
   @drag_to(point)
   held = @drag else return
   before = @placement_of(held.window)
@@ -228,22 +254,32 @@ pub fn Desktop.end_drag(edit self, point: Point) {
 }
 
 // Puts the dragged window back as it was, though it stays raised.
-pub fn Desktop.cancel_drag(edit self) { @drag = none }
+pub fn Desktop.cancel_drag(edit self) {
+  claim identical(self, Desktop { ..old self, drag: none })
+
+  @drag = none
+}
 
 // Moves or resizes a window, which then floats. It's nudged if its title bar would be out of reach.
 pub fn Desktop.place(edit self, id: WindowId, rect: Rect) fails UnknownWindow {
+  claim if succeeds { @has_moved_only(id, old self) } else { identical(self, old self) }
+
   _ = @stack.get(id)
   @set_placement(id, Placement { floating: Spot.near(rect, @connected, @title_bar) })
 }
 
 // Tiles a window on the display where it shows, as a maximize button or a shortcut would.
 pub fn Desktop.tile(edit self, id: WindowId, tile: Tile) fails UnknownWindow {
+  claim if succeeds { @has_moved_only(id, old self) } else { identical(self, old self) }
+
   tiling = Tiling { display: @window(id).display, tile }
   @set_placement(id, @placement_of(id).tiled(tiling, @connected, @title_bar))
 }
 
 // Lets a tiled window float again, as it did before. A floating window is left alone.
 pub fn Desktop.restore(edit self, id: WindowId) fails UnknownWindow {
+  claim if succeeds { @has_moved_only(id, old self) } else { identical(self, old self) }
+
   _ = @stack.get(id)
   @set_placement(id, @placement_of(id).restored(@connected, @title_bar))
 }
@@ -253,6 +289,7 @@ pub fn Desktop.restore(edit self, id: WindowId) fails UnknownWindow {
 pub fn Desktop.set_displays(edit self, displays: [Display]) fails BadDisplays {
   claim if succeeds { @connected.all == displays } else { @connected == old @connected }
   claim @stack == old @stack
+  claim @drag == if @connected == old @connected { old @drag } else { none }
 
   // Window systems often report a change when there was none, and that mustn't interrupt a drag.
   if displays == @connected.all { return }
@@ -301,6 +338,16 @@ fn Desktop.centered(self, extent: Extent, owner: WindowId?) -> Spot fails Unknow
   x = over.x + (over.width - extent.width) / 2
   y = over.y + (over.height - extent.height) / 2
   Spot { display: shown, rect: fit_inside(shown.work_area, x, y, extent) }
+}
+
+// Only this window's placement may have changed. A drag of it is over, and one of another goes on.
+spec fn Desktop.has_moved_only(self, id: WindowId, was: Desktop) -> Bool {
+  @stack == was.stack
+    and @connected == was.connected
+    and @drag == (if was.dragged() == id { none } else { was.drag })
+    and every other: WindowId {
+      other == id or @placements.get(other) == was.placements.get(other)
+    }
 }
 
 // The window is tiled, and last floated with this rectangle.

@@ -181,6 +181,72 @@ test "a drag ends if its window is closed" {
   expect desktop.layout() == Layout { windows: [], active: none }
 }
 
+type Change = place | tile | restore | close
+
+fn Desktop.apply(edit self, change: Change, id: WindowId) {
+  match change {
+    :place => @place(id, Rect(1200, 700, 200, 200))
+    :tile => @tile(id, :right)
+    :restore => @restore(id)
+    :close => _ = @close(id)
+  }
+}
+
+test "a drag goes on while other windows open, close or move" {
+  var desktop = two_displays()
+  mail = desktop.open(medium, at: Point(1500, 100))
+  desktop.tile(mail, :left)
+  editor = desktop.open(medium, at: Point(100, 100))
+  _ = desktop.begin_drag(Point(150, 110))
+  desktop.drag_to(Point(250, 210))
+  desktop.apply(each(Change.all), mail)
+  _ = desktop.activate(desktop.open(medium))
+  expect desktop.dragged() == editor and desktop.window(editor).rect == Rect(200, 200, 400, 300)
+  desktop.end_drag(Point(350, 310))
+  expect desktop.dragged() is none and desktop.window(editor).rect == Rect(300, 300, 400, 300)
+}
+
+test "placing, tiling, restoring or closing the dragged window cancels its drag" {
+  var desktop = two_displays()
+  editor = desktop.open(medium, at: Point(100, 100))
+  _ = desktop.begin_drag(Point(150, 110))
+  desktop.drag_to(Point(1550, 210))
+
+  // The tile is on the monitor, since that's where the window shows as it's carried.
+  (change, rect): (Change, Rect?) = each(
+    (:place, Rect(1200, 700, 200, 200)),
+    (:tile, Rect(2000, 0, 1000, 1200)),
+    (:restore, Rect(100, 100, 400, 300)),
+    (:close, none),
+  )
+
+  desktop.apply(change, editor)
+  expect desktop.dragged() is none
+  desktop.end_drag(Point(350, 310))
+  expect desktop.layout().windows.first()?.rect == rect
+}
+
+test "a new press cancels the drag under way, even if it misses every title bar" {
+  var desktop = two_displays()
+  mail = desktop.open(medium, at: Point(1500, 100))
+  editor = desktop.open(medium, at: Point(100, 100))
+  _ = desktop.begin_drag(Point(150, 110))
+  desktop.drag_to(Point(650, 210))
+
+  // The third is on the editor's title bar as it's carried, which goes back before the press lands.
+  (point, grabbed): (Point, WindowId?) = each(
+    (Point(5, 5), none),
+    (Point(1600, 300), none),
+    (Point(650, 210), none),
+    (Point(1600, 110), mail),
+  )
+
+  expect desktop.begin_drag(point) == grabbed and desktop.dragged() == grabbed
+  expect desktop.active() == (grabbed else editor)
+  desktop.end_drag(Point(350, 310))
+  expect desktop.window(editor).rect == Rect(100, 100, 400, 300)
+}
+
 test "a window dropped at an edge fills the preview, and is restored to where the drag began" {
   var desktop = two_displays()
   editor = desktop.open(medium, at: Point(100, 100))
