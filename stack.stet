@@ -90,6 +90,17 @@ pub spec fn layers_ascend(entries: [Entry]) -> Bool {
   }
 }
 
+// A window that has just been added isn't in its layer yet, but those of other families are.
+spec fn others_are_in_layers(family: WindowId, entries: [Entry]) -> Bool {
+  every front in 0..entries.size {
+    every back in 0..front {
+      if entries[back].family() != family and entries[front].family() != family {
+        entries[back].layer <= entries[front].layer
+      }
+    }
+  }
+}
+
 spec fn layers_follow_owners(entries: [Entry]) -> Bool {
   every owner in entries {
     every entry in entries {
@@ -132,9 +143,55 @@ pub spec fn was_raised(family: WindowId, was: [Entry], now: [Entry]) -> Bool {
 }
 
 // The window is active, and its family was raised.
-pub spec fn Stack.has_raised(self, id: WindowId, was: Stack) -> Bool {
-  @active() == id and any entry in @entries {
-    entry.id == id and was_raised(entry.family(), was.entries, @entries)
+pub spec fn Stack.has_raised(self, id: WindowId, was: [Entry]) -> Bool {
+  @active() == id
+    and any entry in @entries { entry.id == id and was_raised(entry.family(), was, @entries) }
+}
+
+// The windows outside these two families are in the order that they had, and each is behind the
+// families' windows of the same layer.
+pub spec fn were_raised(first: WindowId, second: WindowId, was: [Entry], now: [Entry]) -> Bool {
+  every front in 0..now.size {
+    every back in 0..front {
+      if now[front].family() != first and now[front].family() != second {
+        if now[back].family() == first or now[back].family() == second {
+          now[back].layer < now[front].layer
+        } else {
+          appears_before(was, now[back], now[front])
+        }
+      }
+    }
+  }
+}
+
+// Only the new window's family came forward, and then that of any dialog that blocks it.
+pub spec fn Stack.has_raised_new(self, id: WindowId, was: Stack) -> Bool {
+  any entry in @entries {
+    entry.id == id and any active in @entries {
+      @active() == active.id
+        and (active == entry or not is_unblocked(@entries, entry))
+        and were_raised(entry.family(), active.family(), was.entries, @entries)
+    }
+  }
+}
+
+// Just this window and what it owns are gone, and only the active window's family came forward.
+pub spec fn Stack.has_closed(self, top: Entry, was: Stack) -> Bool {
+  left = was.entries.filter(entry => not top.leads(entry))
+  if @active() is some(id) {
+    @has_raised(id, left)
+  } else {
+    left.is_empty() and @entries.is_empty()
+  }
+}
+
+// The active window stays so if it's still open. If it closed along with `top`, the owner of `top`
+// takes over. Either way, a dialog may block it.
+pub spec fn Stack.has_passed_activation(self, top: Entry, was: Stack) -> Bool {
+  lost_active = any entry in was.entries { was.active() == entry.id and top.leads(entry) }
+  heir = if lost_active { top.owner() } else { was.active() }
+  every entry in @entries {
+    if heir == entry.id and is_unblocked(@entries, entry) { @active() == entry.id }
   }
 }
 
@@ -189,6 +246,7 @@ pub fn Stack.open(edit self, owner: WindowId?, layer: Int, blocks: Blocks = :not
   }
 
   claim if succeeds { @has_opened(result, owner, layer, blocks, old self) }
+  claim if succeeds { @has_raised_new(result, old self) }
 
   id = WindowId(@next_id)
   var entry = Entry { id, lineage: [id], layer, blocks }
@@ -206,7 +264,11 @@ pub fn Stack.open(edit self, owner: WindowId?, layer: Int, blocks: Blocks = :not
 
   // This puts it in its layer, even if a dialog then takes the activation.
   raise(edit @entries, entry.lineage)
+  spec halfway = @entries
+  spec active = input_target(@entries, entry)
   _ = give_activation(edit @entries, edit @history, entry)
+  proof raised_twice(old @entries, entry, halfway, active.family(), @entries)
+  prove @entries.has(active) and (active == entry or not is_unblocked(@entries, entry))
 
   // Raising only reorders the entries, so the new id still finds this one.
   prove is_permutation(@entries, old @entries + [entry])
@@ -217,7 +279,7 @@ pub fn Stack.open(edit self, owner: WindowId?, layer: Int, blocks: Blocks = :not
 // Activates a window, or the dialog that blocks it, and returns which.
 pub fn Stack.activate(edit self, id: WindowId) -> WindowId fails UnknownWindow {
   claim fails == not (old @entries).any(entry => entry.id == id)
-  claim if succeeds { @has_raised(result, old self) }
+  claim if succeeds { @has_raised(result, old @entries) }
   claim if succeeds and is_unblocked(old @entries, (old self).get(id)) { result == id }
 
   wanted = @get(id)
@@ -228,9 +290,13 @@ pub fn Stack.activate(edit self, id: WindowId) -> WindowId fails UnknownWindow {
 // closed window's owner takes over, or else the window that was active before.
 pub fn Stack.close(edit self, id: WindowId) -> List<WindowId> fails UnknownWindow {
   claim fails == not (old @entries).any(entry => entry.id == id)
-  claim if (old self).get(id) returns closed_entry {
-    is_permutation(@entries, (old @entries).filter(entry => not closed_entry.leads(entry)))
+  claim if (old self).get(id) returns top {
+    succeeds
+      and @has_closed(top, old self)
+      and result == (old @entries).filter(entry => top.leads(entry)).map(entry => entry.id)
   }
+
+  claim if (old self).get(id) returns top { @has_passed_activation(top, old self) }
 
   closing = copy @get(id)
   active = @active()
@@ -245,7 +311,13 @@ pub fn Stack.close(edit self, id: WindowId) -> List<WindowId> fails UnknownWindo
   }
 
   wanted = @entries.first_where(entry => entry.id == heir) else panic("the heir is still open")
+  spec asked = wanted
   _ = give_activation(edit @entries, edit @history, wanted)
+  prove every entry in @entries { entry.id != asked.id or entry == asked }
+  prove every entry in @entries {
+    if active == entry.id { not closed.has(entry.id) and entry == asked }
+  }
+
   closed
 }
 
@@ -259,6 +331,9 @@ fn remove_branch(
   proved require are_open(history, entries) and owners_are_open(entries)
   claim entries == (old entries).filter(entry => not top.leads(entry))
   claim are_open(history, entries) and owners_are_open(entries)
+  claim if layers_ascend(old entries) { layers_ascend(entries) }
+  claim result == (old entries).filter(entry => top.leads(entry)).map(entry => entry.id)
+  claim if (old history).last() is some(id) and not result.has(id) { history.last() == id }
 
   removed = entries.filter(entry => top.leads(entry)).map(entry => entry.id)
 
@@ -288,10 +363,12 @@ fn give_activation(edit entries: [Entry], edit history: List<WindowId>, wanted: 
   claim owners_are_behind(entries) and layers_ascend(entries)
   claim are_open(history, entries) and owners_are_open(entries)
   claim entries.has(chosen) and is_unblocked(entries, chosen)
+  claim if is_unblocked(entries, wanted) { chosen == wanted }
   claim if layers_ascend(old entries) { was_raised(chosen.family(), old entries, entries) }
 
   target = input_target(entries, wanted)
   raise(edit entries, target.lineage)
+  proof blocking_ignores_order(old entries, entries, wanted)
   history.retain(id => id != target.id)
   history.push(target.id)
   target.id
@@ -320,7 +397,9 @@ fn raise(edit entries: [Entry], lineage: [WindowId]) {
   claim is_permutation(entries, old entries)
   claim owners_are_behind(entries) and layers_ascend(entries)
   claim if owners_are_open(old entries) { owners_are_open(entries) }
-  claim if layers_ascend(old entries) { was_raised(lineage[0], old entries, entries) }
+  claim if others_are_in_layers(lineage[0], old entries) {
+    was_raised(lineage[0], old entries, entries)
+  }
 
   entries.sort_by(entry => (entry.layer, shared_depth(entry.lineage, lineage)))
 }
@@ -337,4 +416,21 @@ fn shared_depth(a: [WindowId], b: [WindowId]) -> Size {
   }
 
   shorter
+}
+
+proof fn raised_twice(
+  was: [Entry],
+  added: Entry,
+  halfway: [Entry],
+  second: WindowId,
+  now: [Entry],
+) {
+  require was_raised(added.family(), was + [added], halfway), was_raised(second, halfway, now)
+  require layers_ascend(now)
+  claim were_raised(added.family(), second, was, now)
+}
+
+proof fn blocking_ignores_order(was: [Entry], now: [Entry], window: Entry) {
+  require is_permutation(now, was)
+  claim is_unblocked(now, window) == is_unblocked(was, window)
 }

@@ -90,6 +90,24 @@ test "a window that opens while it's blocked goes behind the dialog" {
   expect stack.active() == save and stack.ids() == [editor, tools, save]
 }
 
+test "opening and closing raise a family, and the others keep their order" {
+  var stack = Stack()
+  mail = stack.open(none, 0)
+  editor = stack.open(none, 0)
+  music = stack.open(none, 0)
+  notes = stack.open(none, 0)
+  _ = stack.activate(mail)
+  find = stack.open(editor, 0)
+  expect stack.ids() == [music, notes, mail, editor, find]
+  _ = stack.close(notes)
+  expect stack.ids() == [music, mail, editor, find]
+
+  // This raises two families: its own, and then that of the dialog that blocks it.
+  sign_in = stack.open(none, 0, :everything)
+  playlist = stack.open(music, 0)
+  expect stack.ids() == [mail, editor, find, music, playlist, sign_in]
+}
+
 test "closing a window closes all that it owns" {
   var stack = Stack()
   editor = stack.open(none, 0)

@@ -151,6 +151,7 @@ pub fn Desktop.open(
   tiles_at_edges: Bool = true,
 ) -> WindowId fails UnknownWindow {
   claim if succeeds { @stack.has_opened(result, owner, layer, blocks, old @stack) }
+  claim if succeeds { @stack.has_raised_new(result, old @stack) }
 
   spot = if at is some(corner) {
     Spot.near(Rect(corner.x, corner.y, extent.width, extent.height), @connected, @title_bar)
@@ -166,6 +167,13 @@ pub fn Desktop.open(
 
 // Closes a window and all that it owns, and returns their ids from back to front.
 pub fn Desktop.close(edit self, id: WindowId) -> List<WindowId> fails UnknownWindow {
+  claim if (old @stack).get(id) returns top {
+    succeeds
+      and @stack.has_closed(top, old @stack)
+      and @stack.has_passed_activation(top, old @stack)
+      and result == (old @stack.entries).filter(entry => top.leads(entry)).map(entry => entry.id)
+  }
+
   claim @drag
     == if succeeds and result.any(each => each == (old self).dragged()) { none } else { old @drag }
 
@@ -181,7 +189,7 @@ pub fn Desktop.close(edit self, id: WindowId) -> List<WindowId> fails UnknownWin
 
 // Activates a window, or the dialog that blocks it, and raises its family. Returns the active one.
 pub fn Desktop.activate(edit self, id: WindowId) -> WindowId fails UnknownWindow {
-  claim if succeeds { @stack.has_raised(result, old @stack) }
+  claim if succeeds { @stack.has_raised(result, old @stack.entries) }
 
   @stack.activate(id)
 }
@@ -190,7 +198,7 @@ pub fn Desktop.activate(edit self, id: WindowId) -> WindowId fails UnknownWindow
 pub fn Desktop.click(edit self, point: Point) -> Click {
   claim match result {
     :background => @stack == old @stack
-    :title_bar(id) | :content(id) | :redirected(id) => @stack.has_raised(id, old @stack)
+    :title_bar(id) | :content(id) | :redirected(id) => @stack.has_raised(id, old @stack.entries)
   }
 
   window = @window_at(point) else return :background
@@ -202,7 +210,8 @@ pub fn Desktop.click(edit self, point: Point) -> Click {
 // Takes hold of the title bar at a point, if there is one, and activates its window as a click
 // does. Returns the window that's now being dragged.
 pub fn Desktop.begin_drag(edit self, point: Point) -> WindowId? {
-  claim @stack == old @stack or (@active() is some(id) and @stack.has_raised(id, old @stack))
+  claim @stack == old @stack
+    or (@active() is some(id) and @stack.has_raised(id, old @stack.entries))
 
   // Any earlier drag is over, whether or not a new one begins.
   claim @dragged() == result and @drag?.pointer is none
