@@ -32,6 +32,11 @@ pub type Display {
 // Without a work area, windows may use the whole display.
 pub fn Display.new(id: DisplayId, bounds: Rect, work_area: Rect? = none) -> Display
     fails BadDisplays {
+  claim succeeds == (bounds.is_area() and bounds.contains(work_area else bounds))
+  claim if succeeds {
+    result.id == id and result.bounds == bounds and result.work_area == (work_area else bounds)
+  }
+
   free = work_area else bounds
   if not bounds.is_area() { fail :too_far_out(id) }
   if not bounds.contains(free) { fail :work_area_outside(id) }
@@ -42,8 +47,12 @@ pub fn Display.new(id: DisplayId, bounds: Rect, work_area: Rect? = none) -> Disp
 pub type Displays { pub readonly all: List<Display> } where all.size > 0
   claim @all.all_distinct(display => display.id)
 
+pub spec fn are_valid(displays: [Display]) -> Bool {
+  displays.size > 0 and displays.all_distinct(display => display.id)
+}
+
 pub fn Displays.new(all: [Display]) -> Displays fails BadDisplays {
-  claim succeeds == (all.size > 0 and all.all_distinct(display => display.id))
+  claim succeeds == are_valid(all)
   claim if succeeds { result.all == all }
 
   if all.is_empty() { fail :none_given }

@@ -222,6 +222,10 @@ pub spec fn Stack.has_opened(
   }
 }
 
+pub spec fn Stack.is_open(self, id: WindowId) -> Bool {
+  any entry in @entries { entry.id == id }
+}
+
 pub fn Stack.new() -> Stack { Stack {} }
 
 pub fn Stack.get(self, id: WindowId) -> read Entry fails UnknownWindow {
@@ -241,6 +245,8 @@ pub fn Stack.blocker(self, id: WindowId) -> WindowId? fails UnknownWindow {
 // Adds a window, brings its family forward and activates it, or the dialog that blocks it.
 pub fn Stack.open(edit self, owner: WindowId?, layer: Int, blocks: Blocks = :nothing) -> WindowId
     fails UnknownWindow {
+  claim fails == (owner is some(owner_id) and not (old self).is_open(owner_id))
+  claim if fails { self == old self }
   claim if succeeds and owner is some(owner_id) {
     @get(owner_id).leads(@get(result)) and result != owner_id
   }
@@ -278,7 +284,8 @@ pub fn Stack.open(edit self, owner: WindowId?, layer: Int, blocks: Blocks = :not
 
 // Activates a window, or the dialog that blocks it, and returns which.
 pub fn Stack.activate(edit self, id: WindowId) -> WindowId fails UnknownWindow {
-  claim fails == not (old @entries).any(entry => entry.id == id)
+  claim fails == not (old self).is_open(id)
+  claim if fails { self == old self }
   claim if succeeds { @has_raised(result, old @entries) }
   claim if succeeds and is_unblocked(old @entries, (old self).get(id)) { result == id }
 
@@ -289,7 +296,8 @@ pub fn Stack.activate(edit self, id: WindowId) -> WindowId fails UnknownWindow {
 // Closes a window and all that it owns, and returns their ids. If one of them was active, the
 // closed window's owner takes over, or else the window that was active before.
 pub fn Stack.close(edit self, id: WindowId) -> List<WindowId> fails UnknownWindow {
-  claim fails == not (old @entries).any(entry => entry.id == id)
+  claim fails == not (old self).is_open(id)
+  claim if fails { self == old self }
   claim if (old self).get(id) returns top {
     succeeds
       and @has_closed(top, old self)
@@ -297,10 +305,20 @@ pub fn Stack.close(edit self, id: WindowId) -> List<WindowId> fails UnknownWindo
   }
 
   claim if (old self).get(id) returns top { @has_passed_activation(top, old self) }
+  claim if succeeds {
+    every entry in old @entries { @is_open(entry.id) != result.has(entry.id) }
+  }
 
   closing = copy @get(id)
   active = @active()
   closed = remove_branch(edit @entries, edit @history, closing)
+  proof filter_is(old @entries, entry => closing.leads(entry))
+  proof filter_is(old @entries, entry => not closing.leads(entry))
+  prove every entry in old @entries { closed.has(entry.id) == closing.leads(entry) }
+  prove every entry in old @entries {
+    @entries.any(other => other.id == entry.id) != closing.leads(entry)
+  }
+
   if @entries.is_empty() { return closed }
 
   // Even a window that stays active is checked again, since an older dialog may now block it.

@@ -4,7 +4,7 @@ pub module
 
 must only panic explicitly
 
-import ./display { Displays }
+import ./display { Displays, are_valid }
 import ./drag { Drag }
 import ./geometry { fit_inside }
 import ./placement { Placement, Tiling }
@@ -55,6 +55,11 @@ pub type Desktop {
   ignores_edges: Set<WindowId> = Set(),
   drag: Drag? = none,
 }
+  // The open windows are the ones that have a placement, and nothing is kept of a closed one.
+  claim every entry in @stack.entries { @placements.has(entry.id) }
+  claim every id, _ in @placements { @stack.is_open(id) }
+  claim every id in @ignores_edges { @stack.is_open(id) }
+  claim if @drag is some(held) { @stack.is_open(held.window) }
   // The settings stay as the caller gave them.
   claim every method {
     @title_bar == old @title_bar and @drag_settings == old @drag_settings
@@ -80,6 +85,7 @@ pub fn Desktop.new(
   title_bar: TitleBar = TitleBar {},
   drag_settings: DragSettings = DragSettings {},
 ) -> Desktop fails BadDisplays {
+  claim succeeds == are_valid(displays)
   claim if succeeds {
     result.title_bar == title_bar and result.drag_settings == drag_settings
   }
@@ -125,6 +131,8 @@ pub fn Desktop.dragged(self) -> WindowId? { @drag?.window }
 pub fn Desktop.displays(self) -> [Display] { @connected.all }
 
 pub fn Desktop.window(self, id: WindowId) -> Window fails UnknownWindow {
+  claim succeeds == @is_open(id)
+
   @describe(@stack.get(id))
 }
 
@@ -135,7 +143,14 @@ pub fn Desktop.window_at(self, point: Point) -> Window? {
 }
 
 // Returns the dialog that a click on this window would go to, if it's blocked.
-pub fn Desktop.blocker(self, id: WindowId) -> WindowId? fails UnknownWindow { @stack.blocker(id) }
+pub fn Desktop.blocker(self, id: WindowId) -> WindowId? fails UnknownWindow {
+  claim succeeds == @is_open(id)
+  claim if succeeds {
+    (result is none) == stack.is_unblocked(@stack.entries, @stack.get(id))
+  }
+
+  @stack.blocker(id)
+}
 
 // Opens a window, with its top left corner `at` a point. Without one, it's centered over its owner,
 // or else on the active window's display. It becomes active, unless a dialog blocks it.
@@ -150,6 +165,8 @@ pub fn Desktop.open(
   blocks: Blocks = :nothing,
   tiles_at_edges: Bool = true,
 ) -> WindowId fails UnknownWindow {
+  claim fails == (owner is some(owner_id) and not (old self).is_open(owner_id))
+  claim if fails { identical(self, old self) }
   claim if succeeds { @stack.has_opened(result, owner, layer, blocks, old @stack) }
   claim if succeeds { @stack.has_raised_new(result, old @stack) }
 
@@ -167,6 +184,8 @@ pub fn Desktop.open(
 
 // Closes a window and all that it owns, and returns their ids from back to front.
 pub fn Desktop.close(edit self, id: WindowId) -> List<WindowId> fails UnknownWindow {
+  claim succeeds == (old self).is_open(id)
+  claim if fails { identical(self, old self) }
   claim if (old @stack).get(id) returns top {
     succeeds
       and @stack.has_closed(top, old @stack)
@@ -178,8 +197,15 @@ pub fn Desktop.close(edit self, id: WindowId) -> List<WindowId> fails UnknownWin
     == if succeeds and result.any(each => each == (old self).dragged()) { none } else { old @drag }
 
   closed = @stack.close(id)
-  for each in closed {
-    @cancel_drag_of(each)
+  prove every entry in @stack.entries { not closed.has(entry.id) and @placements.has(entry.id) }
+  prove every other, _ in @placements { @stack.is_open(other) or closed.has(other) }
+  prove every other in @ignores_edges { @stack.is_open(other) or closed.has(other) }
+  for at, each in closed {
+    invariant every entry in @stack.entries { @placements.has(entry.id) }
+    invariant every other, _ in @placements { @stack.is_open(other) or closed[at..].has(other) }
+    invariant every other in @ignores_edges { @stack.is_open(other) or closed[at..].has(other) }
+
+    if @drag?.window == each { @drag = none }
     _ = @placements.swap_remove(each)
     _ = @ignores_edges.swap_remove(each)
   }
@@ -189,6 +215,8 @@ pub fn Desktop.close(edit self, id: WindowId) -> List<WindowId> fails UnknownWin
 
 // Activates a window, or the dialog that blocks it, and raises its family. Returns the active one.
 pub fn Desktop.activate(edit self, id: WindowId) -> WindowId fails UnknownWindow {
+  claim succeeds == (old self).is_open(id)
+  claim if fails { identical(self, old self) }
   claim if succeeds { @stack.has_raised(result, old @stack.entries) }
 
   @stack.activate(id)
@@ -271,6 +299,7 @@ pub fn Desktop.cancel_drag(edit self) {
 
 // Moves or resizes a window, which then floats. It's nudged if its title bar would be out of reach.
 pub fn Desktop.place(edit self, id: WindowId, rect: Rect) fails UnknownWindow {
+  claim succeeds == (old self).is_open(id)
   claim if succeeds { @has_moved_only(id, old self) } else { identical(self, old self) }
 
   _ = @stack.get(id)
@@ -279,6 +308,7 @@ pub fn Desktop.place(edit self, id: WindowId, rect: Rect) fails UnknownWindow {
 
 // Tiles a window on the display where it shows, as a maximize button or a shortcut would.
 pub fn Desktop.tile(edit self, id: WindowId, tile: Tile) fails UnknownWindow {
+  claim succeeds == (old self).is_open(id)
   claim if succeeds { @has_moved_only(id, old self) } else { identical(self, old self) }
 
   tiling = Tiling { display: @window(id).display, tile }
@@ -287,6 +317,7 @@ pub fn Desktop.tile(edit self, id: WindowId, tile: Tile) fails UnknownWindow {
 
 // Lets a tiled window float again, as it did before. A floating window is left alone.
 pub fn Desktop.restore(edit self, id: WindowId) fails UnknownWindow {
+  claim succeeds == (old self).is_open(id)
   claim if succeeds { @has_moved_only(id, old self) } else { identical(self, old self) }
 
   _ = @stack.get(id)
@@ -296,23 +327,22 @@ pub fn Desktop.restore(edit self, id: WindowId) fails UnknownWindow {
 // Replaces the displays. A window whose display is missing shows on the primary one, and goes back
 // when that display does, unless it's been placed again by then.
 pub fn Desktop.set_displays(edit self, displays: [Display]) fails BadDisplays {
-  claim if succeeds { @connected.all == displays } else { @connected == old @connected }
+  claim succeeds == are_valid(displays)
+  claim if succeeds { @connected.all == displays } else { identical(self, old self) }
   claim @stack == old @stack
   claim @drag == if @connected == old @connected { old @drag } else { none }
 
   // Window systems often report a change when there was none, and that mustn't interrupt a drag.
   if displays == @connected.all { return }
   @connected = Displays(displays)
-  @cancel_drag()
+  @drag = none
 }
 
 fn Desktop.set_placement(edit self, id: WindowId, placement: Placement) {
-  @cancel_drag_of(id)
-  @placements[id] = placement
-}
+  proved require @is_open(id)
 
-fn Desktop.cancel_drag_of(edit self, id: WindowId) {
-  if @drag?.window == id { @cancel_drag() }
+  if @dragged() == id { @cancel_drag() }
+  @placements[id] = placement
 }
 
 fn Desktop.placement_of(self, id: WindowId) -> Placement {
@@ -348,6 +378,8 @@ fn Desktop.centered(self, extent: Extent, owner: WindowId?) -> Spot fails Unknow
   y = over.y + (over.height - extent.height) / 2
   Spot { display: shown, rect: fit_inside(shown.work_area, x, y, extent) }
 }
+
+internal spec fn Desktop.is_open(self, id: WindowId) -> Bool { @stack.is_open(id) }
 
 // Only this window's placement may have changed. A drag of it is over, and one of another goes on.
 spec fn Desktop.has_moved_only(self, id: WindowId, was: Desktop) -> Bool {
