@@ -56,7 +56,7 @@ pub type Stack {
       @history.last() == entry.id and is_unblocked(@entries, entry)
     }
   }
-  claim are_open(@history, @entries)
+  claim lists_all(@history, @entries)
   claim @entries.all_distinct(entry => entry.id)
   claim every entry in @entries {
     Int(entry.id) < @next_id and every id in entry.lineage { Int(id) < @next_id }
@@ -78,10 +78,11 @@ pub spec fn owners_are_open(entries: [Entry]) -> Bool {
   }
 }
 
-spec fn are_open(ids: [WindowId], entries: [Entry]) -> Bool {
+// The ids are those of the entries, in any order.
+spec fn lists_all(ids: [WindowId], entries: [Entry]) -> Bool {
   every id in ids {
     any entry in entries { entry.id == id }
-  }
+  } and every entry in entries { ids.has(entry.id) }
 }
 
 pub spec fn layers_ascend(entries: [Entry]) -> Bool {
@@ -312,14 +313,13 @@ pub fn Stack.close(edit self, id: WindowId) -> List<WindowId> fails UnknownWindo
   closing = copy @get(id)
   active = @active()
   closed = remove_branch(edit @entries, edit @history, closing)
-  proof filter_is(old @entries, entry => closing.leads(entry))
   proof filter_is(old @entries, entry => not closing.leads(entry))
-  prove every entry in old @entries { closed.has(entry.id) == closing.leads(entry) }
   prove every entry in old @entries {
     @entries.any(other => other.id == entry.id) != closing.leads(entry)
   }
 
   if @entries.is_empty() { return closed }
+  prove @history.has(@entries[0].id)
 
   // Even a window that stays active is checked again, since an older dialog may now block it.
   heir = if active != @history.last() and closing.owner() is some(owner) {
@@ -328,7 +328,13 @@ pub fn Stack.close(edit self, id: WindowId) -> List<WindowId> fails UnknownWindo
     @history.last()
   }
 
-  wanted = @entries.first_where(entry => entry.id == heir) else panic("the heir is still open")
+  // The closed window's owner is still open, since no window leads its own owner.
+  prove every entry in old @entries {
+    if closing.owner() == entry.id { not closing.leads(entry) }
+  }
+
+  prove any entry in @entries { entry.id == heir }
+  wanted = @entries.first_where(entry => entry.id == heir) else never
   spec asked = wanted
   _ = give_activation(edit @entries, edit @history, wanted)
   prove every entry in @entries { entry.id != asked.id or entry == asked }
@@ -346,14 +352,19 @@ fn remove_branch(
   edit history: List<WindowId>,
   top: Entry,
 ) -> List<WindowId> {
-  proved require are_open(history, entries) and owners_are_open(entries)
+  proved require lists_all(history, entries) and owners_are_open(entries)
+  proved require entries.all_distinct(entry => entry.id)
+  claim every entry in old entries { result.has(entry.id) == top.leads(entry) }
   claim entries == (old entries).filter(entry => not top.leads(entry))
-  claim are_open(history, entries) and owners_are_open(entries)
+  claim lists_all(history, entries) and owners_are_open(entries)
   claim if layers_ascend(old entries) { layers_ascend(entries) }
   claim result == (old entries).filter(entry => top.leads(entry)).map(entry => entry.id)
   claim if (old history).last() is some(id) and not result.has(id) { history.last() == id }
 
   removed = entries.filter(entry => top.leads(entry)).map(entry => entry.id)
+
+  proof filter_is(entries, entry => top.leads(entry))
+  prove every entry in entries { removed.has(entry.id) == top.leads(entry) }
 
   // Nothing is orphaned, because a window goes whenever its owner does.
   prove every owner in entries {
@@ -373,13 +384,13 @@ fn remove_branch(
 fn give_activation(edit entries: [Entry], edit history: List<WindowId>, wanted: Entry) -> WindowId {
   proved require entries.has(wanted) and entries.all_distinct(entry => entry.id)
   proved require owners_are_behind(entries) and layers_follow_owners(entries)
-  proved require are_open(history, entries) and owners_are_open(entries)
+  proved require lists_all(history, entries) and owners_are_open(entries)
   spec chosen = input_target(old entries, wanted)
 
   claim result == chosen.id and history.last() == result
   claim is_permutation(entries, old entries)
   claim owners_are_behind(entries) and layers_ascend(entries)
-  claim are_open(history, entries) and owners_are_open(entries)
+  claim lists_all(history, entries) and owners_are_open(entries)
   claim entries.has(chosen) and is_unblocked(entries, chosen)
   claim if is_unblocked(entries, wanted) { chosen == wanted }
   claim if layers_ascend(old entries) { was_raised(chosen.family(), old entries, entries) }

@@ -230,7 +230,7 @@ pub fn Desktop.click(edit self, point: Point) -> Click {
   }
 
   window = @window_at(point) else return :background
-  active = @activate(window.id) catch _ { panic("a window that was just found is open") }
+  active = @activate(window.id) catch _ { never }
   if active != window.id { return :redirected(active) }
   if @title_bar.within(window.rect).has(point) { :title_bar(active) } else { :content(active) }
 }
@@ -346,10 +346,14 @@ fn Desktop.set_placement(edit self, id: WindowId, placement: Placement) {
 }
 
 fn Desktop.placement_of(self, id: WindowId) -> Placement {
-  @placements.get(id) else panic("every open window has a placement")
+  proved require @is_open(id)
+
+  @placements.get(id) else never
 }
 
 fn Desktop.describe(self, entry: stack.Entry) -> Window {
+  proved require @is_open(entry.id)
+
   var placement = @placement_of(entry.id)
   if @drag is some(held) and held.window == entry.id {
     placement = held.carry(placement, @connected, @title_bar)
