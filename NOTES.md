@@ -7,6 +7,7 @@
 - **What if a window's layer is lower than its owner's?** It's lifted to its owner's layer.
 - **What if the last display disappears?** No title bar could be reachable, so an empty list of displays is refused, and the layout stays as it was.
 - **What if a restored window's earlier size doesn't fit?** It shrinks to the work area, unless it's back on the display where it had that size, at the same resolution.
+- **Which display has to fit a window that's dragged out of a tile and across two?** Either will do: the one that shows the most of it at its earlier size, or the one that would once it had shrunk.
 
 ## Rules that must always hold
 1. A window is never behind its owner, or behind a window of a lower layer.

@@ -35,6 +35,12 @@ pub fn Drag.move_to(edit self, point: Point, settings: DragSettings) {
 
 // Returns where the window floats now, given how it was placed before the drag.
 pub fn Drag.carry(self, before: Placement, displays: Displays, bar: TitleBar) -> Placement {
+  claim if @pointer is none {
+    result == before
+  } else {
+    result.tiling is none and result.floating.is_settled(displays, bar)
+  }
+
   // A window that's pulled out of a tile gets its earlier size, on any display where that fits.
   claim if before.tiling is not none
       and before.floating.rect.fits(result.floating.display.work_area) {
@@ -43,16 +49,16 @@ pub fn Drag.carry(self, before: Placement, displays: Displays, bar: TitleBar) ->
 
   pointer = @pointer else return before
   if before.tiling is none {
-    return Placement {
-      floating: Spot.near(@held_at(pointer, @grabbed.extent(), displays), displays, bar),
-    }
+    return Placement { floating: @held_at(pointer, @grabbed.extent(), displays, bar) }
   }
 
-  full_size = @held_at(pointer, before.floating.rect.extent(), displays)
-  display = Spot.near(full_size, displays, bar).display
-  held = @held_at(pointer, before.floating.rect_on(display, bar).extent(), displays)
-  rect = bar.keep_in_reach(display.work_area, held.x, held.y, held.extent())
-  Placement { floating: Spot { display, rect } }
+  earlier = before.floating
+  full_size = @held_at(pointer, earlier.rect.extent(), displays, bar)
+  fitted = @held_at(pointer, earlier.rect_on(full_size.display, bar).extent(), displays, bar)
+
+  // Shrinking toward the pointer can leave most of the window on a display that has room for it.
+  has_room = earlier.rect_on(fitted.display, bar).extent() == earlier.rect.extent()
+  Placement { floating: if has_room { full_size } else { fitted } }
 }
 
 // Returns the tile that the window would get if it were dropped now.
@@ -65,13 +71,13 @@ pub fn Drag.target(self, displays: Displays, settings: DragSettings) -> Tiling? 
 
 // Returns the window of this size that has the pointer the same share of the way along its title
 // bar as when it was grabbed. A pointer that has left the displays counts as being at their edge.
-fn Drag.held_at(self, pointer: Point, extent: Extent, displays: Displays) -> Rect {
-  claim result.extent() == extent
+fn Drag.held_at(self, pointer: Point, extent: Extent, displays: Displays, bar: TitleBar) -> Spot {
+  claim result.rect.extent() == extent and result.is_settled(displays, bar)
 
   hand = displays.nearest(pointer).bounds.nearest_to(pointer)
   across = (@start.x - @grabbed.x) * extent.width / @grabbed.width
   down = min(@start.y - @grabbed.y, extent.height - 1)
-  Rect(hand.x - across, hand.y - down, extent.width, extent.height)
+  Spot.near(Rect(hand.x - across, hand.y - down, extent.width, extent.height), displays, bar)
 }
 
 // Where the pointer is along one axis of a work area.

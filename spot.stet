@@ -7,10 +7,21 @@ import ./title_bar { TitleBar }
 // rewrites a Spot, which is why a window goes back when its display does.
 pub data Spot { display: Display, rect: Rect }
 
+// The title bar is reachable on the spot's display, and no other such display shows more of it.
+pub spec fn Spot.is_settled(self, displays: Displays, bar: TitleBar) -> Bool {
+  displays.all.has(@display)
+    and bar.is_reachable(@rect, @display.work_area)
+    and every other in displays.all {
+      if bar.is_reachable(@rect, other.work_area) {
+        @rect.overlap(other.bounds) <= @rect.overlap(@display.bounds)
+      }
+    }
+}
+
 // Returns the nearest spot where the title bar is reachable. If that's so on several displays, the
 // window belongs to the one that shows the most of it.
 pub fn Spot.near(asked: Rect, displays: Displays, bar: TitleBar) -> Spot {
-  claim displays.all.has(result.display) and bar.is_reachable(result.rect, result.display.work_area)
+  claim result.is_settled(displays, bar)
   claim result.rect.extent() == asked.extent()
   claim if displays.all.any(display => bar.is_reachable(asked, display.work_area)) {
     result.rect == asked

@@ -157,6 +157,25 @@ test "a window that's pulled out of a tile and across a small display gets its s
   expect desktop.window(editor).rect == Rect(1250, 100, 1500, 900)
 }
 
+test "a window that's pulled out of a tile isn't shrunk onto a display where it fits" {
+  var desktop = two_displays()
+  editor = desktop.open(Extent(1900, 300), at: Point(1050, 100))
+  desktop.tile(editor, :maximized)
+
+  // At full size the laptop shows most of it, but at the laptop's width the monitor would.
+  desktop.drag_between(Point(2980, 10), Point(1850, 200))
+  expect desktop.window(editor).rect == Rect(-31, 190, 1900, 300)
+}
+
+test "a window that has to shrink as it's pulled out belongs to the display with most of it" {
+  var desktop = Desktop([laptop(), monitor(), Display(3, Rect(-1200, 0, 1200, 600))])
+  editor = desktop.open(Extent(1900, 300), at: Point(1050, 100))
+  desktop.tile(editor, :maximized)
+  desktop.drag_between(Point(1020, 10), Point(-850, 200))
+  expect desktop.window(editor).rect == Rect(-860, 190, 1000, 300)
+  expect desktop.window(editor).display == 3
+}
+
 test "a drag is undone if it's canceled, or if the displays really change" {
   var desktop = two_displays()
   editor = desktop.open(medium)
