@@ -1,6 +1,6 @@
 // The rules that span several calls. This file is only here for its proofs.
 import ./display { are_valid }
-import ./winstack { Desktop, Display, Tile, WindowId }
+import ./winstack { Blocks, Desktop, Display, Extent, Point, Rect, Tile, Window, WindowId }
 
 pub type WhileTiled = retile(Tile) | change_displays(List<Display>)
 
@@ -35,6 +35,109 @@ pub fn tile_then_restore(
   fits =
     desktop.displays().any(each => each.id == now.display and earlier.rect.fits(each.work_area))
   now.tile is none and (not fits or now.rect.extent() == earlier.rect.extent())
+}
+
+// Any call that changes a Desktop.
+pub type Call =
+  | open(Extent, Point?, WindowId?, Int, Blocks, Bool)
+  | close(WindowId)
+  | activate(WindowId)
+  | click(Point)
+  | begin_drag(Point)
+  | drag_to(Point)
+  | end_drag(Point)
+  | cancel_drag
+  | place(WindowId, Rect)
+  | tile(WindowId, Tile)
+  | restore(WindowId)
+  | set_displays(List<Display>)
+
+// A window that leaves its tile, by `restore` or by a drag, has the size that it last floated with,
+// if that fits its display. That's so however it was tiled, whatever was called in between, and
+// while it's still being carried. Only closing it, or a `place` that names a size, lets it off.
+pub fn size_comes_back(edit desktop: Desktop, id: WindowId, calls: [Call]) -> Bool {
+  claim if (old desktop).is_open(id) { succeeds and result }
+
+  start = desktop.window(id)
+  if start.tile is not none or desktop.dragged() == id { return true }
+  var earlier = start.rect, was_tiled = false
+  for call in calls {
+    invariant if was_tiled {
+      desktop.remembers(id, earlier)
+    } else {
+      desktop.floats_at(id, earlier)
+    }
+
+    make(edit desktop, call)
+    now = desktop.window(id) catch _ { return true }
+    is_placed = call is :place(placed, _) and placed == id
+    prove if was_tiled and not is_placed and now.tile is none {
+      every shown in desktop.displays() {
+        if shown.id == now.display and earlier.fits(shown.work_area) {
+          now.rect.extent() == earlier.extent()
+        }
+      }
+    } by {
+      cases desktop.dragged() == id
+    }
+
+    if now.tile is not none {
+      was_tiled = true
+    } else if was_tiled and not is_placed and has_lost_size(desktop, now, earlier) {
+      return false
+    } else if desktop.dragged() != id {
+      (earlier, was_tiled) = (now.rect, false)
+    }
+  }
+
+  true
+}
+
+fn has_lost_size(desktop: Desktop, window: Window, earlier: Rect) -> Bool {
+  (window.rect.width != earlier.width or window.rect.height != earlier.height)
+    and desktop.displays().any(each => {
+      each.id == window.display
+        and earlier.width <= each.work_area.width
+        and earlier.height <= each.work_area.height
+    })
+}
+
+// A call that's refused is ignored.
+fn make(edit desktop: Desktop, call: Call) {
+  claim every id: WindowId {
+    (call is :place(placed, _) and placed == id and (old desktop).is_open(id))
+      or desktop.keeps_size_of(id, old desktop)
+  }
+
+  {
+    match call {
+      :open(extent, at, owner, layer, blocks, tiles_at_edges) =>
+        _ = desktop.open(extent, at, owner, layer, blocks, tiles_at_edges)
+      :close(window) => _ = desktop.close(window)
+      :activate(window) => _ = desktop.activate(window)
+      :click(point) => _ = desktop.click(point)
+      :begin_drag(point) => _ = desktop.begin_drag(point)
+      :drag_to(point) => desktop.drag_to(point)
+      :end_drag(point) => desktop.end_drag(point)
+      :cancel_drag => desktop.cancel_drag()
+      :place(window, rect) => desktop.place(window, rect)
+      :tile(window, tile) => desktop.tile(window, tile)
+      :restore(window) => desktop.restore(window)
+      :set_displays(displays) => desktop.set_displays(displays)
+    }
+  } catch _ {}
+}
+
+// A drop fills the tile that was previewed. With no preview, the window stays as it was carried.
+pub fn drag_then_drop(edit desktop: Desktop, point: Point) -> Bool {
+  claim succeeds and result
+
+  id = desktop.dragged() else return true
+  desktop.drag_to(point)
+  (preview, carried) = (desktop.drop_preview(), desktop.window(id))
+  desktop.end_drag(point)
+  now = desktop.window(id)
+  if preview is none { now == carried } else { now.rect == preview and now.tile is not none }
 }
 
 // Changing the displays, and changing them back, leaves the whole layout as it was.

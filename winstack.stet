@@ -66,6 +66,10 @@ pub type Desktop {
   }
   // Only `open` and `close` change which windows there are, or how one was declared.
   claim every method except [open, close] { is_permutation(@stack.entries, old @stack.entries) }
+  // No call loses the size that a tiled window goes back to, unless it names a new one.
+  claim every pub method except [place] {
+    every window: WindowId { @keeps_size_of(window, old self) }
+  }
   // Each of these exceptions says for itself what becomes of a drag.
   claim every pub method except [
     begin_drag,
@@ -132,6 +136,15 @@ pub fn Desktop.displays(self) -> [Display] { @connected.all }
 
 pub fn Desktop.window(self, id: WindowId) -> Window fails UnknownWindow {
   claim succeeds == @is_open(id)
+
+  // A window that's being carried out of a tile already has its earlier size, if that fits.
+  claim if succeeds and result.tile is none and @placements[id].tiling is not none {
+    every shown in @connected.all {
+      if shown.id == result.display and @placements[id].floating.rect.fits(shown.work_area) {
+        result.rect.extent() == @placements[id].floating.rect.extent()
+      }
+    }
+  }
 
   @describe(@stack.get(id))
 }
@@ -258,6 +271,14 @@ pub fn Desktop.begin_drag(edit self, point: Point) -> WindowId? {
 // Moves the dragged window with the pointer. If there's no drag, this does nothing.
 pub fn Desktop.drag_to(edit self, point: Point) {
   claim @dragged() == (old self).dragged()
+  claim @drag?.pointer is none or @drag?.pointer == point
+
+  // Once the pointer has gone as far as the threshold, the window is out of any tile.
+  claim if old @drag is some(held)
+      and max((point.x - held.start.x).abs(), (point.y - held.start.y).abs())
+        >= @drag_settings.threshold {
+    @window(held.window).tile is none
+  }
 
   if edit @drag is some(held) { held.move_to(point, @drag_settings) }
 }
@@ -276,6 +297,12 @@ pub fn Desktop.end_drag(edit self, point: Point) {
     @has_moved_only(id, old self)
   } else {
     identical(self, old self)
+  }
+
+  claim if old @drag is some(held)
+      and held.pointer == point
+      and held.target(@connected, @drag_settings) is some(tiling) {
+    @placements[held.window].tiling == tiling
   }
 
   @drag_to(point)
@@ -395,9 +422,37 @@ spec fn Desktop.has_moved_only(self, id: WindowId, was: Desktop) -> Bool {
     }
 }
 
+// A window that's tiled remembers how it last floated, and one that leaves its tile has that size
+// if it fits. A window that's being dragged isn't placed anew until the drag is over.
+internal spec fn Desktop.keeps_size_of(self, id: WindowId, was: Desktop) -> Bool {
+  before = was.placements.get(id) else return true
+  now = @placements.get(id) else return true
+  if @dragged() == id { return now == before and @connected == was.connected }
+  earlier = if before.tiling is none {
+    before.shown(was.connected, was.title_bar)
+  } else {
+    before.floating
+  }
+
+  if now.tiling is not none { return now.floating.rect == earlier.rect }
+  shown = now.shown(@connected, @title_bar)
+  if before.tiling is not none and earlier.rect.fits(shown.display.work_area) {
+    shown.rect.extent() == earlier.rect.extent()
+  } else {
+    true
+  }
+}
+
 // The window is tiled, and last floated with this rectangle.
 internal spec fn Desktop.remembers(self, id: WindowId, rect: Rect) -> Bool {
   @placements.get(id) is some(placed) and placed.tiling is not none and placed.floating.rect == rect
+}
+
+// The window floats with this rectangle, apart from any drag of it that's under way.
+internal spec fn Desktop.floats_at(self, id: WindowId, rect: Rect) -> Bool {
+  @placements.get(id) is some(placed)
+    and placed.tiling is none
+    and placed.shown(@connected, @title_bar).rect == rect
 }
 
 internal spec fn Desktop.was_put_on(self, id: WindowId, home: Display) -> Bool {

@@ -291,6 +291,18 @@ test "a window dragged from tile to tile, by way of a small display, keeps its e
   expect desktop.window(editor).rect == Rect(1100, 100, 1500, 900)
 }
 
+test "a window that's dropped at any edge and pulled out again has its exact size" {
+  var desktop = two_displays()
+  earlier = each(Extent(401, 299), Extent(1000, 580), Extent(1, 1))
+  editor = desktop.open(earlier, at: Point(100, 100))
+  edge = each(Point(0, 300), Point(500, 0), Point(999, 599), Point(1000, 0), Point(2999, 600))
+  desktop.drag_between(Point(100, 100), edge)
+  tiled = desktop.window(editor)
+  expect tiled.tile is not none
+  desktop.drag_between(Point(tiled.rect.x, tiled.rect.y), each(Point(200, 200), Point(1500, 500)))
+  expect desktop.window(editor).rect.extent() == earlier and desktop.window(editor).tile is none
+}
+
 test "a click on a title bar at the top edge doesn't maximize its window" {
   var desktop = two_displays()
   editor = desktop.open(medium, at: Point(100, 20))
