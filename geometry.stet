@@ -31,6 +31,8 @@ pub fn Rect.right(self) -> Int { @x + @width }
 pub fn Rect.bottom(self) -> Int { @y + @height }
 
 pub fn Rect.has(self, point: Point) -> Bool {
+  claim result == (0 <= point.x - @x < @width and 0 <= point.y - @y < @height)
+
   @x <= point.x < @right() and @y <= point.y < @bottom()
 }
 

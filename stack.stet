@@ -289,6 +289,7 @@ pub fn Stack.activate(edit self, id: WindowId) -> WindowId fails UnknownWindow {
   claim if fails { self == old self }
   claim if succeeds { @has_raised(result, old @entries) }
   claim if succeeds and is_unblocked(old @entries, (old self).get(id)) { result == id }
+  claim if succeeds { result == ((old self).blocker(id) else id) }
 
   wanted = @get(id)
   give_activation(edit @entries, edit @history, wanted)

@@ -128,7 +128,11 @@ pub fn Desktop.layout(self) -> Layout {
 }
 
 // This is only none if no window is open.
-pub fn Desktop.active(self) -> WindowId? { @stack.active() }
+pub fn Desktop.active(self) -> WindowId? {
+  claim if result is some(id) { @blocker(id) is none } else { @stack.entries.is_empty() }
+
+  @stack.active()
+}
 
 pub fn Desktop.dragged(self) -> WindowId? { @drag?.window }
 
@@ -151,6 +155,18 @@ pub fn Desktop.window(self, id: WindowId) -> Window fails UnknownWindow {
 
 // Returns the frontmost window at a point.
 pub fn Desktop.window_at(self, point: Point) -> Window? {
+  spec windows = @layout().windows
+
+  claim if result is some(found) {
+    any at, window in windows {
+      window == found
+        and window.rect.has(point)
+        and every front in at + 1..windows.size { not windows[front].rect.has(point) }
+    }
+  } else {
+    every window in windows { not window.rect.has(point) }
+  }
+
   entry = try @stack.entries.last_where(each => @describe(each).rect.has(point))
   @describe(entry)
 }
@@ -231,6 +247,7 @@ pub fn Desktop.activate(edit self, id: WindowId) -> WindowId fails UnknownWindow
   claim succeeds == (old self).is_open(id)
   claim if fails { identical(self, old self) }
   claim if succeeds { @stack.has_raised(result, old @stack.entries) }
+  claim if succeeds { result == ((old self).blocker(id) else id) }
 
   @stack.activate(id)
 }
@@ -240,6 +257,17 @@ pub fn Desktop.click(edit self, point: Point) -> Click {
   claim match result {
     :background => @stack == old @stack
     :title_bar(id) | :content(id) | :redirected(id) => @stack.has_raised(id, old @stack.entries)
+  }
+
+  // A click on a window activates that window, unless it's blocked.
+  claim if (old self).window_at(point) is some(hit) {
+    if (old self).blocker(hit.id) is none {
+      result is :title_bar(id) | :content(id) and id == hit.id
+    } else {
+      result is :redirected(dialog) and dialog == (old self).blocker(hit.id)
+    }
+  } else {
+    result is :background
   }
 
   window = @window_at(point) else return :background
@@ -256,6 +284,17 @@ pub fn Desktop.begin_drag(edit self, point: Point) -> WindowId? {
 
   // Any earlier drag is over, whether or not a new one begins.
   claim @dragged() == result and @drag?.pointer is none
+
+  // A press on any title bar that shows takes hold of its window, even a blocked one.
+  claim if old @drag is none {
+    hit = (old self).window_at(point)
+    result
+      == if hit is some(window) and point.y < window.rect.y + @title_bar.height {
+        hit?.id
+      } else {
+        none
+      }
+  }
 
   @cancel_drag()
   window = try @window_at(point)
