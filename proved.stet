@@ -1,6 +1,8 @@
 // The rules that span several calls. This file is only here for its proofs.
 import ./display { are_valid }
-import ./winstack { Blocks, Desktop, Display, Extent, Point, Rect, Tile, Window, WindowId }
+import ./winstack {
+  Blocks, Desktop, Display, DisplayId, Extent, Point, Rect, Tile, Window, WindowId,
+}
 
 pub type WhileTiled = retile(Tile) | change_displays(List<Display>)
 
@@ -164,5 +166,16 @@ pub fn change_other_displays(edit desktop: Desktop, id: WindowId, displays: [Dis
   desktop.cancel_drag()
   earlier = desktop.window(id)
   desktop.set_displays(displays)
+  desktop.window(id) == earlier
+}
+
+// Unplugging a display doesn't move a window that shows on another, even one that's only there
+// because its own is missing.
+pub fn unplug_another(edit desktop: Desktop, id: WindowId, unplugged: DisplayId) -> Bool {
+  claim if (old desktop).is_open(id) { succeeds and result }
+
+  earlier = desktop.window(id)
+  if earlier.display == unplugged or desktop.dragged() == id { return true }
+  desktop.set_displays(desktop.displays().filter(each => each.id != unplugged))
   desktop.window(id) == earlier
 }

@@ -65,6 +65,21 @@ test "windows are rescued from an unplugged display, and go back unless they wer
   expect desktop.window(music).rect == Rect(10, 30, 200, 200)
 }
 
+test "unplugging a display doesn't move the windows on others, even rescued ones" {
+  projector = Display(3, Rect(-800, 0, 800, 600))
+  var desktop = Desktop([laptop(), monitor(), projector])
+  slides = desktop.open(medium, at: Point(-700, 100))
+  mail = desktop.open(medium, at: Point(700, 100))
+  editor = desktop.open(medium, at: Point(100, 100))
+  desktop.tile(editor, :left)
+  desktop.set_displays([laptop(), monitor()])
+  before = desktop.layout()
+  expect before.windows.map(window => (window.id, window.display))
+    == [(slides, 1), (mail, 1), (editor, 1)]
+  desktop.set_displays([laptop()])
+  expect desktop.layout() == before
+}
+
 test "a call that's refused changes nothing" {
   var desktop = two_displays()
   _ = desktop.open(medium)
