@@ -21,3 +21,8 @@ test "a point belongs to the display that has it, or else to the nearest" {
   expect displays.nearest(Point(700, 610)).id == 1
   expect displays.nearest(Point(790, 800)).id == 2
 }
+
+test "a point on a panel belongs to that panel's display" {
+  lower = Display(2, Rect(0, 600, 800, 600), Rect(0, 640, 800, 560))
+  expect Displays([Display(1, Rect(0, 0, 800, 600)), lower]).nearest(Point(400, 600)) == lower
+}

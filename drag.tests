@@ -17,3 +17,15 @@ test "a corner gives a quarter, along either of its edges" {
   expect at(936, 599) == :bottom_right and at(935, 599) is none
   expect at(30, 50) is none
 }
+
+test "where the edges overlap, the nearer one wins" {
+  settings = DragSettings { edge: 80, corner: 80 }
+  expect tile_at(Point(49, 300), Rect(0, 0, 100, 600), settings) == :left
+  expect tile_at(Point(50, 300), Rect(0, 0, 100, 600), settings) == :right
+}
+
+test "a corner is never smaller than the edge is wide" {
+  settings = DragSettings { edge: 40, corner: 10 }
+  expect tile_at(Point(39, 300), Rect(0, 0, 1000, 600), settings) == :left
+  expect tile_at(Point(39, 39), Rect(0, 0, 1000, 600), settings) == :top_left
+}

@@ -37,11 +37,18 @@ pub fn Rect.has(self, point: Point) -> Bool {
 }
 
 pub fn Rect.contains(self, inner: Rect) -> Bool {
+  claim result
+    == (0 <= inner.x - @x <= @width - inner.width and 0 <= inner.y - @y <= @height - inner.height)
+
   @x <= inner.x and inner.right() <= @right() and @y <= inner.y and inner.bottom() <= @bottom()
 }
 
 // Whether it's no wider and no taller than the other, wherever the two are.
-pub fn Rect.fits(self, other: Rect) -> Bool { @width <= other.width and @height <= other.height }
+pub fn Rect.fits(self, other: Rect) -> Bool {
+  claim result == other.contains(Rect { ..self, x: other.x, y: other.y })
+
+  @width <= other.width and @height <= other.height
+}
 
 // The number of pixels that are in both rectangles.
 internal fn Rect.overlap(self, other: Rect) -> Int {
@@ -51,6 +58,8 @@ internal fn Rect.overlap(self, other: Rect) -> Int {
 }
 
 internal fn Rect.nearest_to(self, point: Point) -> Point {
+  claim @has(result) and (not @has(point) or result == point)
+
   Point(point.x.clamp(@x, @right() - 1), point.y.clamp(@y, @bottom() - 1))
 }
 

@@ -20,6 +20,16 @@ test "a window moves with its display" {
   expect near(Rect(2900, 100, 400, 300)).rect_on(moved, bar) == Rect(-100, 0, 400, 300)
 }
 
+test "a window moves with a display that wasn't at the origin" {
+  spot = Spot { display: Display(2, Rect(300, -700, 900, 700)), rect: Rect(350, -600, 400, 300) }
+  expect spot.rect_on(Display(2, Rect(0, 600, 900, 700)), bar) == Rect(50, 700, 400, 300)
+}
+
+test "another display of the same size brings all of a window into view" {
+  twin = Display(3, monitor().bounds)
+  expect near(Rect(2900, 100, 400, 300)).rect_on(twin, bar) == Rect(2600, 100, 400, 300)
+}
+
 test "a new panel only moves the windows whose title bars it would cover" {
   paneled = Display(2, monitor().bounds, Rect(1000, 50, 2000, 1150))
   expect near(Rect(1100, 60, 400, 300)).rect_on(paneled, bar) == Rect(1100, 60, 400, 300)

@@ -1,0 +1,83 @@
+// Compares where a window goes with a search of every position, on displays of a few pixels. The
+// model only counts pixels, and uses none of the package's geometry.
+import winstack { Desktop, Display, Extent, Point, Rect, TitleBar }
+
+type Offset = Int where -6 <= it <= 6
+type Side = Int where 1 <= it <= 5
+type Panel = Int where 0 <= it <= 2
+
+data Patch { x: Offset, y: Offset, width: Side, height: Side }
+
+// The patch is the work area, and a panel of this thickness runs around it.
+data Screen { free: Patch, panel: Panel }
+
+fn Patch.rect(self) -> Rect { Rect(@x, @y, @width, @height) }
+
+fn Screen.display(self, id: Int) -> Display {
+  Patch { x, y, width, height } = @free
+  bounds = Rect(x - @panel, y - @panel, width + 2 * @panel, height + 2 * @panel)
+  Display(id, bounds, @free.rect())
+}
+
+// Counts the pixels that two runs along one axis have in common.
+fn shared(start: Int, length: Int, other_start: Int, other_length: Int) -> Int {
+  var count = 0
+  for pixel in start..start + length {
+    if other_start <= pixel < other_start + other_length { count += 1 }
+  }
+
+  count
+}
+
+fn shown_pixels(window: Rect, display: Display) -> Int {
+  Rect { x, y, width, height } = display.bounds
+  shared(window.x, window.width, x, width) * shared(window.y, window.height, y, height)
+}
+
+fn is_in_reach(window: Rect, display: Display, bar: TitleBar) -> Bool {
+  Rect { x, y, width, height } = display.work_area
+  columns = min(bar.grip, min(window.width, width))
+  rows = min(bar.height, min(window.height, height))
+  shared(window.x, window.width, x, width) >= columns and shared(window.y, rows, y, height) == rows
+}
+
+fn steps_between(a: Rect, b: Rect) -> Int { (a.x - b.x).abs() + (a.y - b.y).abs() }
+
+fn fewest_steps_into_reach(asked: Rect, displays: [Display], bar: TitleBar) -> Int {
+  var steps = List<Int>()
+  for x in -12..=12 {
+    for y in -12..=12 {
+      moved = Rect { ..asked, x, y }
+      if displays.any(display => is_in_reach(moved, display, bar)) {
+        steps.push(steps_between(asked, moved))
+      }
+    }
+  }
+
+  steps.min() else never
+}
+
+test "a window goes to the nearest place in reach, on the display that shows the most of it" (
+  first: Screen,
+  second: Screen,
+  height: Side,
+  grip: Side,
+  asked: Patch,
+) {
+  displays: List<Display> = [first.display(0), second.display(1)]
+  bar = TitleBar { height, grip }
+  var desktop = Desktop(displays, bar)
+  opened = desktop.open(Extent(asked.width, asked.height), at: Point(asked.x, asked.y))
+  placed = desktop.open(Extent(1, 1))
+  desktop.place(placed, asked.rect())
+
+  fewest = fewest_steps_into_reach(asked.rect(), displays, bar)
+  for window in [desktop.window(opened), desktop.window(placed)] {
+    (rect, home) = (window.rect, displays[window.display])
+    expect rect.width == asked.width and rect.height == asked.height
+    expect is_in_reach(rect, home, bar) and steps_between(asked.rect(), rect) == fewest
+    for other in displays.filter(display => is_in_reach(rect, display, bar)) {
+      expect shown_pixels(rect, other) <= shown_pixels(rect, home)
+    }
+  }
+}
