@@ -23,6 +23,7 @@
 - In a family with several blocking dialogs, the newest one counts. The newest dialog that blocks everything keeps the input in its family.
 - A window that's blocked as it opens doesn't become active, and goes behind the dialog if they share a layer.
 - When the active window closes, the closed window's owner takes over. With no owner, the window that was last active or opened does.
+- A window that's opened without a position is kept wholly in its work area, and shrinks if it has to. One that's given a position keeps its size.
 - A click on the background leaves the active window as it is.
 - `place`, `tile` and `restore` don't raise or activate a window. Moving an owner doesn't move what it owns.
 - A drag is canceled by another `begin_drag`, a real change of displays, or a `place`, `tile`, `restore` or `close` of its window.

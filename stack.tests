@@ -152,3 +152,11 @@ test "closing an inactive dialog can put an older one back in charge" {
   _ = stack.close(shutdown)
   expect stack.active() == sign_in
 }
+
+test "the history doesn't grow as windows are activated" {
+  var stack = Stack()
+  editor = stack.open(none, 0)
+  mail = stack.open(none, 0)
+  for id in [editor, mail, editor, editor] { _ = stack.activate(id) }
+  expect stack.history == [mail, editor]
+}

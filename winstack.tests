@@ -17,6 +17,14 @@ test "a new window is centered over its owner, or on the active window's display
   expect desktop.window(mail).rect == Rect(1800, 450, 400, 300)
 }
 
+test "a centered window is centered in the work area, and kept wholly inside it" {
+  var desktop = two_displays()
+  editor = desktop.open(Extent(200, 100), at: Point(100, 20))
+  expect desktop.window(desktop.open(medium)).rect == Rect(300, 160, 400, 300)
+  expect desktop.window(desktop.open(medium, owner: editor)).rect == Rect(0, 20, 400, 300)
+  expect desktop.window(desktop.open(Extent(5000, 5000))).rect == laptop().work_area
+}
+
 test "a window reports its layer, or its owner's if that's higher" {
   var desktop = two_displays()
   clock = desktop.open(medium, layer: 5)
@@ -63,6 +71,16 @@ test "windows are rescued from an unplugged display, and go back unless they wer
   desktop.set_displays([laptop(), monitor()])
   expect desktop.window(editor).rect == Rect(1100, 100, 1500, 900)
   expect desktop.window(music).rect == Rect(10, 30, 200, 200)
+}
+
+test "a rescued window still goes back after a restore or a press that changed nothing" {
+  var desktop = two_displays()
+  editor = desktop.open(Extent(1500, 900), at: Point(1100, 100))
+  desktop.set_displays([laptop()])
+  desktop.restore(editor)
+  desktop.drag_between(Point(500, 40), Point(501, 41))
+  desktop.set_displays([laptop(), monitor()])
+  expect desktop.window(editor).rect == Rect(1100, 100, 1500, 900)
 }
 
 test "unplugging a display doesn't move the windows on others, even rescued ones" {
@@ -189,6 +207,32 @@ test "a window that has to shrink as it's pulled out belongs to the display with
   desktop.drag_between(Point(1020, 10), Point(-850, 200))
   expect desktop.window(editor).rect == Rect(-860, 190, 1000, 300)
   expect desktop.window(editor).display == 3
+}
+
+test "a window that was too wide for its display keeps that size if it's pulled back onto it" {
+  var desktop = Desktop([laptop(), Display(2, Rect(1000, 0, 800, 600))])
+  editor = desktop.open(Extent(1900, 300), at: Point(-400, 100))
+  desktop.tile(editor, :maximized)
+  desktop.drag_between(Point(0, 30), Point(550, 210))
+  expect desktop.window(editor).rect == Rect(550, 200, 1900, 300)
+}
+
+test "a short window that's pulled out of a tile stays under the pointer" {
+  var desktop = two_displays()
+  ticker = desktop.open(Extent(400, 10))
+  desktop.tile(ticker, :maximized)
+  desktop.drag_between(Point(500, 45), Point(500, 300))
+  expect desktop.window(ticker).rect == Rect(300, 291, 400, 10)
+}
+
+test "a dragged window follows the pointer over a panel, but not off the displays" {
+  var desktop = Desktop([Display(1, Rect(0, 0, 1000, 600), Rect(60, 0, 940, 600))])
+  editor = desktop.open(medium, at: Point(100, 100))
+  _ = desktop.begin_drag(Point(150, 110))
+  desktop.drag_to(Point(10, 310))
+  expect desktop.window(editor).rect == Rect(-40, 300, 400, 300)
+  desktop.drag_to(Point(-500, 310))
+  expect desktop.window(editor).rect == Rect(-50, 300, 400, 300)
 }
 
 test "a drag is undone if it's canceled, or if the displays really change" {
@@ -352,6 +396,20 @@ test "the caller's title bar decides what can be grabbed, and what has to stay i
   expect desktop.window(editor).tile == :left
   desktop.place(editor, Rect(-5000, 5000, 400, 300))
   expect desktop.window(editor).rect == Rect(-250, 540, 400, 300)
+}
+
+test "a small title bar lets a window be restored to the very edge" {
+  var desktop = Desktop([laptop()], title_bar: TitleBar { height: 10, grip: 10 })
+  editor = desktop.open(medium, at: Point(5000, 5000))
+  if each(true, false) {
+    desktop.tile(editor, :left)
+  } else {
+    desktop.drag_between(Point(995, 595), Point(0, 300))
+  }
+
+  expect desktop.window(editor).tile == :left
+  desktop.restore(editor)
+  expect desktop.window(editor).rect == Rect(990, 590, 400, 300)
 }
 
 test "the caller's threshold decides when a drag starts" {
