@@ -157,15 +157,11 @@ pub fn Desktop.window(self, id: WindowId) -> Window fails UnknownWindow {
 pub fn Desktop.window_at(self, point: Point) -> Window? {
   spec windows = @layout().windows
 
-  claim if result is some(found) {
-    any at, window in windows {
-      window == found
-        and window.rect.has(point)
-        and every front in at + 1..windows.size { not windows[front].rect.has(point) }
-    }
-  } else {
-    every window in windows { not window.rect.has(point) }
-  }
+  claim result == windows.last_where(window => window.rect.has(point))
+
+  // The layout describes the same entries, in the same order.
+  prove windows.size == @stack.entries.size
+    and every at, entry in @stack.entries { windows[at] == @describe(entry) }
 
   entry = try @stack.entries.last_where(each => @describe(each).rect.has(point))
   @describe(entry)
