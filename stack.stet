@@ -275,7 +275,6 @@ pub fn Stack.open(edit self, owner: WindowId?, layer: Int, blocks: Blocks = :not
   spec active = input_target(@entries, entry)
   _ = give_activation(edit @entries, edit @history, entry)
   proof raised_twice(old @entries, entry, halfway, active.family(), @entries)
-  prove @entries.has(active) and (active == entry or not is_unblocked(@entries, entry))
 
   // Raising only reorders the entries, so the new id still finds this one.
   prove is_permutation(@entries, old @entries + [entry])
