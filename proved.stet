@@ -139,6 +139,7 @@ pub fn drag_then_drop(edit desktop: Desktop, point: Point) -> Bool {
   (preview, carried) = (desktop.drop_preview(), desktop.window(id))
   desktop.end_drag(point)
   now = desktop.window(id)
+  prove if preview is some(rect) { now.rect == rect }
   if preview is none { now == carried } else { now.rect == preview and now.tile is not none }
 }
 

@@ -447,6 +447,7 @@ fn shared_depth(a: [WindowId], b: [WindowId]) -> Size {
   shorter
 }
 
+// Raising a new window's family and then a dialog's leaves the other families in their order.
 proof fn raised_twice(
   was: [Entry],
   added: Entry,

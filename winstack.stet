@@ -64,6 +64,10 @@ pub type Desktop {
   claim every method {
     @title_bar == old @title_bar and @drag_settings == old @drag_settings
   }
+  // So do the displays, until the caller replaces them.
+  claim every method except [set_displays] { @connected == old @connected }
+  // Only these raise or activate a window.
+  claim every method except [open, close, activate, click, begin_drag] { @stack == old @stack }
   // Only `open` and `close` change which windows there are, or how one was declared.
   claim every method except [open, close] { is_permutation(@stack.entries, old @stack.entries) }
   // No call loses the size that a tiled window goes back to, unless it names a new one.
@@ -222,6 +226,8 @@ pub fn Desktop.close(edit self, id: WindowId) -> List<WindowId> fails UnknownWin
     == if succeeds and result.any(each => each == (old self).dragged()) { none } else { old @drag }
 
   closed = @stack.close(id)
+
+  // Whatever is kept here belongs to a window that's still open, or to one that the loop clears.
   prove every entry in @stack.entries { not closed.has(entry.id) and @placements.has(entry.id) }
   prove every other, _ in @placements { @stack.is_open(other) or closed.has(other) }
   prove every other in @ignores_edges { @stack.is_open(other) or closed.has(other) }
@@ -229,6 +235,9 @@ pub fn Desktop.close(edit self, id: WindowId) -> List<WindowId> fails UnknownWin
     invariant every entry in @stack.entries { @placements.has(entry.id) }
     invariant every other, _ in @placements { @stack.is_open(other) or closed[at..].has(other) }
     invariant every other in @ignores_edges { @stack.is_open(other) or closed[at..].has(other) }
+    invariant if @drag is some(held) {
+      @stack.is_open(held.window) or closed[at..].has(held.window)
+    }
 
     if @drag?.window == each { @drag = none }
     _ = @placements.swap_remove(each)
@@ -275,8 +284,11 @@ pub fn Desktop.click(edit self, point: Point) -> Click {
 // Takes hold of the title bar at a point, if there is one, and activates its window as a click
 // does. Returns the window that's now being dragged.
 pub fn Desktop.begin_drag(edit self, point: Point) -> WindowId? {
-  claim @stack == old @stack
-    or (@active() is some(id) and @stack.has_raised(id, old @stack.entries))
+  claim if result is some(id) {
+    @stack.has_raised((old self).blocker(id) else id, old @stack.entries)
+  } else {
+    @stack == old @stack
+  }
 
   // Any earlier drag is over, whether or not a new one begins.
   claim @dragged() == result and @drag?.pointer is none
@@ -334,6 +346,7 @@ pub fn Desktop.end_drag(edit self, point: Point) {
     identical(self, old self)
   }
 
+  // A drop where the pointer already is takes the tile that `drop_preview` shows.
   claim if old @drag is some(held)
       and held.pointer == point
       and held.target(@connected, @drag_settings) is some(tiling) {
@@ -391,7 +404,6 @@ pub fn Desktop.restore(edit self, id: WindowId) fails UnknownWindow {
 pub fn Desktop.set_displays(edit self, displays: [Display]) fails BadDisplays {
   claim succeeds == are_valid(displays)
   claim if succeeds { @connected.all == displays } else { identical(self, old self) }
-  claim @stack == old @stack
   claim @drag == if @connected == old @connected { old @drag } else { none }
 
   // Window systems often report a change when there was none, and that mustn't interrupt a drag.
