@@ -51,17 +51,35 @@ A call fails with `UnknownWindow` if an id isn't open, or with `BadDisplays`, as
 - **Dialogs.** `blocks: :family` blocks the rest of the dialog's family, and `blocks: :everything` blocks other families too. Neither blocks the windows that the dialog owns.
 - **Edges.** A drop at a display's left or right edge fills that half, one at a corner fills that quarter, and one at the top maximizes. Dragging a tiled window away restores its size. The distances are `DragSettings { threshold: 4, edge: 8, corner: 64 }`.
 - **Title bars.** A window may hang off a display, but with `TitleBar { height: 28, grip: 48 }` a piece of its title bar that's 28 high and 48 wide stays in a work area, or as much as the window and the area allow.
-- **Displays.** A window whose display is missing shows on the primary one, shrunk if need be. It goes back when its display does, unless it's been dragged, placed, tiled or restored since.
+- **Displays.** A window whose display is missing shows on the primary one, shrunk if need be. It goes back when its display does, unless it's been dragged, placed, tiled or restored from a tile since.
 
 ## What's proved
 
-These hold for every call that returns:
-- In every layout, even during a drag, each window is above its owner and above all lower layers, and each title bar is reachable on some display. Other windows may cover it.
-- When `activate`, `click` or `begin_drag` raises a family, that family ends up in front within each layer, and all other windows keep their order.
+**Order.**
+- In every layout, even during a drag, each window is above its owner and above all lower layers. It reports the owner and the layer that it was opened with, or its owner's layer if that's higher.
+- `activate`, `click` and `begin_drag` bring the active window's family to the front of each layer, and all other windows keep their order. So does `close`, which removes just the window and what it owns. So does `open`, which raises the new window's family too if a dialog in another blocks it. No other call changes the order or the active window.
+
+**Activation.**
 - While any window is open, one is active, and no dialog blocks it.
-- `tile` and then `restore` give a floating window that wasn't being dragged its exact earlier size, if that fits the work area where it ends up. It may be tiled again in between, and the displays may change.
-- With no drag under way, changing the displays doesn't move a window whose own display is there unchanged, and changing them back gives the same layout as before.
+- A click goes to the frontmost window at its point, and activates that window or the dialog that `blocker` names. A new window becomes active unless it's blocked.
+- After a `close`, the active window stays so if it's still open, and otherwise the closed window's owner takes over, unless a dialog blocks that one.
 
-The rest is only tested. That includes which window a point hits, which dialog takes a click, the order and the active window after `open` and `close`, where tiles and new, dragged or rescued windows go, and getting a size back when the tiling or restoring is done by dragging. tests/ plays generated sessions against a slow model and against the rules.
+**Placement.**
+- In every layout, even during a drag, each title bar is reachable on one of your displays, by the `title_bar` that you gave. Other windows may cover it.
+- A window that leaves its tile, by `restore` or by a drag, has the exact size that it last floated with, if that fits the work area of the display that it reports. That holds whether it was tiled by `tile` or by a drop, and whatever is called in between, apart from a `place` of that window.
+- `restore`, or a drag as far as the threshold, does take a window out of its tile. A drop fills the tile that was previewed, or with no preview leaves the window as it was carried.
+- Unplugging a display doesn't move a window that shows on another, unless it's being dragged. With no drag under way, no change of displays moves a window whose own display is there unchanged, and changing them back gives the same layout as before.
+- A drag ends at `end_drag`, `cancel_drag`, any `begin_drag`, a real change of displays, or a `place`, `tile`, `restore` or `close` of its window, and at nothing else.
 
-Arithmetic and indexes are proved to stay in range, apart from the 64-bit count of windows ever opened. That the package's own lookups find an open window is checked at run time.
+**Refusals.** A call on a Desktop is refused exactly when an id isn't open, or a list of displays is empty or repeats an id, and then it changes nothing. Arithmetic and indexes stay in range, and the package's own lookups always find their window. The one check that's left to run time is on the 64-bit count of windows ever opened.
+
+The rules that span several calls are in proved.stet. The proofs take the meaning of "owns" and "blocks" from a few short functions that the code uses too (`Entry.leads`, `family`, `owner` and `blocks_family`), so those are also tested against a model that doesn't.
+
+## What's only tested
+
+- Which of several dialogs takes a click, and whether a click is reported as on the title bar or the content.
+- The order within a family, apart from owners, and who takes over from a closed window that has no owner.
+- Where new, placed, dragged, restored and rescued windows go, and which display they then report.
+- Which tile a pointer picks, given your `edge` and `corner`, and each tile's rectangle.
+
+tests/stacking.tests compares the order and the active window with a slow model, and tests/pixels.tests compares placement with a search of every position. tests/sessions.tests plays generated sessions against the rules, with any settings.
