@@ -385,6 +385,10 @@ pub fn Desktop.place(edit self, id: WindowId, rect: Rect) fails UnknownWindow {
 pub fn Desktop.tile(edit self, id: WindowId, tile: Tile) fails UnknownWindow {
   claim succeeds == (old self).is_open(id)
   claim if succeeds { @has_moved_only(id, old self) } else { identical(self, old self) }
+  claim if succeeds {
+    now = @window(id)
+    now.tile == tile and @shows_most(now.display, (old self).window(id).rect)
+  }
 
   tiling = Tiling { display: @window(id).display, tile }
   @set_placement(id, @placement_of(id).tiled(tiling, @connected, @title_bar))
@@ -445,6 +449,10 @@ fn Desktop.describe(self, entry: stack.Entry) -> Window {
 }
 
 fn Desktop.centered(self, extent: Extent, owner: WindowId?) -> Spot fails UnknownWindow {
+  claim if succeeds and (owner else @active()) is some(id) {
+    @shows_most(result.display.id, @window(id).rect)
+  }
+
   var shown = @connected.all[0], over = shown.work_area
   if (owner else @active()) is some(id) {
     neighbor = @window(id)
@@ -458,6 +466,11 @@ fn Desktop.centered(self, extent: Extent, owner: WindowId?) -> Spot fails Unknow
 }
 
 internal spec fn Desktop.is_open(self, id: WindowId) -> Bool { @stack.is_open(id) }
+
+// Of the displays where a window's title bar is reachable, none shows more of it than this one.
+spec fn Desktop.shows_most(self, id: DisplayId, rect: Rect) -> Bool {
+  Spot { display: @connected.stand_in_for(id), rect }.is_settled(@connected, @title_bar)
+}
 
 // Only this window's placement may have changed. A drag of it is over, and one of another goes on.
 spec fn Desktop.has_moved_only(self, id: WindowId, was: Desktop) -> Bool {

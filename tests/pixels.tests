@@ -1,6 +1,6 @@
 // Compares where a window goes with a search of every position, on displays of a few pixels. The
 // model only counts pixels, and uses none of the package's geometry.
-import winstack { Desktop, Display, Extent, Point, Rect, TitleBar }
+import winstack { Desktop, Display, DragSettings, Extent, Point, Rect, Tile, TitleBar }
 
 type Offset = Int where -6 <= it <= 6
 type Side = Int where 1 <= it <= 5
@@ -79,5 +79,52 @@ test "a window goes to the nearest place in reach, on the display that shows the
     for other in displays.filter(display => is_in_reach(rect, display, bar)) {
       expect shown_pixels(rect, other) <= shown_pixels(rect, home)
     }
+  }
+}
+
+// The ids of the displays that show the most of a window, of those where it's in reach.
+fn showing_most(window: Rect, desktop: Desktop) -> List<Int> {
+  in_reach = desktop.displays().filter(display => is_in_reach(window, display, desktop.title_bar))
+  most = in_reach.map(display => shown_pixels(window, display)).max()
+  in_reach.filter(display => shown_pixels(window, display) == most).map(display => display.id)
+}
+
+test "a window is treated by where it shows now, whatever displays it was put on" (
+  earlier: Screen,
+  first: Screen,
+  second: Screen,
+  grip: Side,
+  asked: Patch,
+  tile: Tile,
+) {
+  var desktop = Desktop(
+    [each(earlier, first).display(0)],
+    TitleBar { height: 1, grip },
+    DragSettings { threshold: 1 },
+  )
+
+  id = desktop.open(Extent(asked.width, asked.height), at: Point(asked.x, asked.y))
+  desktop.set_displays([first.display(0), second.display(1)])
+  rect = desktop.window(id).rect
+  best = showing_most(rect, desktop)
+
+  for owner in [some(id), none] {
+    var trial = copy desktop
+    expect best.has(trial.window(trial.open(Extent(1, 1), owner: owner)).display)
+  }
+
+  var tiled = copy desktop
+  tiled.tile(id, tile)
+  expect best.has(tiled.window(id).display)
+  tiled.restore(id)
+  expect tiled.window(id).rect == rect
+
+  for display in desktop.displays() {
+    var dropped = copy desktop
+    expect dropped.begin_drag(Point(rect.x, rect.y)) == id
+    dropped.end_drag(Point(display.bounds.x, display.bounds.y))
+    landed = dropped.window(id)
+    dropped.restore(id)
+    if best == [landed.display] { expect dropped.window(id).rect == rect }
   }
 }
