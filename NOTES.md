@@ -30,5 +30,6 @@
 - An edge that two displays share tiles too. The middle of the bottom edge doesn't, and a pointer over a panel or off the displays is at the nearest edge.
 - The right or bottom tile gets an odd pixel. Windows have no minimum size, so a tile's size is always used.
 - A window that was tiled by a drop is restored to where that drag began, or to the matching place on its tile's display.
-- A window across several displays belongs to the one that shows the most of it, of those where its title bar is reachable. It moves when that display does.
+- A window across several displays belongs to the one that showed the most of it when it was put there, of those where its title bar was reachable. It reports that display, and moves when that display does.
+- `tile`, and centering a new window, go by the display that shows the most of a window now, even if it belongs to another.
 - On another display or at another resolution, a window keeps its relative position and is brought wholly into view. A change of work area alone only moves the floating windows whose title bars it would put out of reach.

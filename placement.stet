@@ -23,7 +23,7 @@ pub fn Placement.shown(self, displays: Displays, bar: TitleBar) -> Spot {
 
 // A window that goes from tile to tile still remembers how it last floated.
 pub fn Placement.tiled(self, tiling: Tiling, displays: Displays, bar: TitleBar) -> Placement {
-  floating = if @tiling is none { @shown(displays, bar) } else { @floating }
+  floating = if @tiling is none { @shown(displays, bar).settled(displays, bar) } else { @floating }
   Placement { floating, tiling }
 }
 

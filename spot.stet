@@ -35,6 +35,19 @@ pub fn Spot.near(asked: Rect, displays: Displays, bar: TitleBar) -> Spot {
   Spot { display, rect: bar.keep_in_reach(display.work_area, asked.x, asked.y, asked.extent()) }
 }
 
+// Returns the same rectangle, on the display that shows the most of it now. That may be one that's
+// been plugged in or moved since the window was put there. In a tie, it keeps the one that it has.
+pub fn Spot.settled(self, displays: Displays, bar: TitleBar) -> Spot {
+  claim result.rect == @rect
+  claim if displays.all.has(@display) and bar.is_reachable(@rect, @display.work_area) {
+    result.is_settled(displays, bar)
+  }
+
+  best = Spot.near(@rect, displays, bar).display
+  shows_more = @rect.overlap(best.bounds) > @rect.overlap(@display.bounds)
+  Spot { display: if shows_more { best } else { @display }, rect: @rect }
+}
+
 // On its own display, a window stays where it was put. On another, or at another resolution, its
 // center keeps its share of the way across and down, and all of the window is brought into view.
 pub fn Spot.rect_on(self, display: Display, bar: TitleBar) -> Rect {

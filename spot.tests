@@ -10,6 +10,14 @@ test "a window across two displays stays there, and belongs to the one with more
   expect near(Rect(900, 100, 400, 300)).display == monitor()
 }
 
+test "a window only settles on another display if that shows more of it" {
+  displays = Displays([laptop(), monitor()])
+  display = each(laptop(), monitor())
+  expect Spot { display, rect: Rect(801, 100, 400, 300) }.settled(displays, bar).display
+    == monitor()
+  expect Spot { display, rect: Rect(800, 100, 400, 300) }.settled(displays, bar).display == display
+}
+
 test "a title bar in the gap beside a display goes to whichever is nearer" {
   expect near(Rect(100, 700, 400, 300)).rect == Rect(100, 572, 400, 300)
   expect near(Rect(600, 700, 400, 300)).rect == Rect(648, 700, 400, 300)

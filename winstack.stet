@@ -381,7 +381,8 @@ pub fn Desktop.place(edit self, id: WindowId, rect: Rect) fails UnknownWindow {
   @set_placement(id, Placement { floating: Spot.near(rect, @connected, @title_bar) })
 }
 
-// Tiles a window on the display where it shows, as a maximize button or a shortcut would.
+// Tiles a window on the display that shows the most of it, as a maximize button or a shortcut
+// would.
 pub fn Desktop.tile(edit self, id: WindowId, tile: Tile) fails UnknownWindow {
   claim succeeds == (old self).is_open(id)
   claim if succeeds { @has_moved_only(id, old self) } else { identical(self, old self) }
@@ -390,7 +391,7 @@ pub fn Desktop.tile(edit self, id: WindowId, tile: Tile) fails UnknownWindow {
     now.tile == tile and @shows_most(now.display, (old self).window(id).rect)
   }
 
-  tiling = Tiling { display: @window(id).display, tile }
+  tiling = Tiling { display: @display_under(@window(id)).id, tile }
   @set_placement(id, @placement_of(id).tiled(tiling, @connected, @title_bar))
 }
 
@@ -448,6 +449,13 @@ fn Desktop.describe(self, entry: stack.Entry) -> Window {
   }
 }
 
+// Returns the display that shows the most of a window. The one that the window reports is the one
+// that it moves with, which may only show a sliver of it since the displays changed.
+fn Desktop.display_under(self, window: Window) -> Display {
+  spot = Spot { display: @connected.stand_in_for(window.display), rect: window.rect }
+  spot.settled(@connected, @title_bar).display
+}
+
 fn Desktop.centered(self, extent: Extent, owner: WindowId?) -> Spot fails UnknownWindow {
   claim if succeeds and (owner else @active()) is some(id) {
     @shows_most(result.display.id, @window(id).rect)
@@ -456,7 +464,7 @@ fn Desktop.centered(self, extent: Extent, owner: WindowId?) -> Spot fails Unknow
   var shown = @connected.all[0], over = shown.work_area
   if (owner else @active()) is some(id) {
     neighbor = @window(id)
-    shown = @connected.stand_in_for(neighbor.display)
+    shown = @display_under(neighbor)
     over = if owner is none { shown.work_area } else { neighbor.rect }
   }
 
