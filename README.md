@@ -69,6 +69,7 @@ A call fails with `UnknownWindow` if an id isn't open, or with `BadDisplays`, as
 - A window that leaves its tile, by `restore` or by a drag, has the exact size that it last floated with, if that fits the work area of the display that it reports. That holds whether it was tiled by `tile` or by a drop, and whatever is called in between, apart from a `place` of that window.
 - `tile` gives a window the tile that you asked for, on the display that shows the most of it, of those where its title bar is reachable.
 - `restore`, or a drag as far as the threshold, does take a window out of its tile. A drop fills the tile that was previewed, or with no preview leaves the window as it was carried.
+- A window only moves when it's dragged, placed, tiled or restored, or when the displays change.
 - Unplugging a display, with the rest listed as before, doesn't move a window that shows on another, unless it's being dragged. With no drag under way, no change of displays moves a window whose own display is there unchanged, and changing them back gives the same layout as before.
 - A drag ends at `end_drag`, `cancel_drag`, any `begin_drag`, a real change of displays, or a `place`, `tile`, `restore` or `close` of its window, and at nothing else.
 

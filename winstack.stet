@@ -70,6 +70,10 @@ pub type Desktop {
   claim every method except [open, close, activate, click, begin_drag] { @stack == old @stack }
   // Only `open` and `close` change which windows there are, or how one was declared.
   claim every method except [open, close] { is_permutation(@stack.entries, old @stack.entries) }
+  // Each of these exceptions says for itself that it leaves the other windows where they were put.
+  claim every pub method except [open, close, end_drag, place, tile, restore] {
+    @placements == old @placements
+  }
   // No call loses the size that a tiled window goes back to, unless it names a new one.
   claim every pub method except [place] {
     every window: WindowId { @keeps_size_of(window, old self) }
@@ -198,6 +202,7 @@ pub fn Desktop.open(
   claim if fails { identical(self, old self) }
   claim if succeeds { @stack.has_opened(result, owner, layer, blocks, old @stack) }
   claim if succeeds { @stack.has_raised_new(result, old @stack) }
+  claim every other, placed in old @placements { @placements.get(other) == placed }
 
   spot = if at is some(corner) {
     Spot.near(Rect(corner.x, corner.y, extent.width, extent.height), @connected, @title_bar)
@@ -222,6 +227,7 @@ pub fn Desktop.close(edit self, id: WindowId) -> List<WindowId> fails UnknownWin
       and result == (old @stack.entries).filter(entry => top.leads(entry)).map(entry => entry.id)
   }
 
+  claim every other, placed in @placements { (old @placements).get(other) == placed }
   claim @drag
     == if succeeds and result.any(each => each == (old self).dragged()) { none } else { old @drag }
 
