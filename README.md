@@ -43,7 +43,7 @@ demo/main.stet has an event loop to start from.
 | `drop_preview()` | Returns the tile that a drop would fill now. |
 | `window(id)`, `window_at(point)`, `blocker(id)`, `active()`, `dragged()`, `displays()` | Look things up. |
 
-A call fails with `UnknownWindow` if an id isn't open, or with `BadDisplays`, as for an empty list, and then changes nothing. Coordinates are pixels that fit in 32 bits, with y growing downward. A width or height is from 1 to 2^30, and displays lie within 2^30 of the origin.
+A call fails with `UnknownWindow` if an id isn't open, or with `BadDisplays`, as for an empty list, and then changes nothing. Coordinates are pixels that fit in 32 bits, with y growing downward. A width or height is from 1 to 2^30, and displays lie within 2^30 of the origin. A `Point`, `Extent` or `Rect` outside those ranges panics as you make it, so check numbers from outside first, such as a width that's been resized to 0.
 
 ## How windows behave
 
@@ -70,18 +70,18 @@ A call fails with `UnknownWindow` if an id isn't open, or with `BadDisplays`, as
 - `tile` gives a window the tile that you asked for, on the display that shows the most of it, of those where its title bar is reachable.
 - `restore`, or a drag as far as the threshold, does take a window out of its tile. A drop fills the tile that was previewed, or with no preview leaves the window as it was carried.
 - A window only moves when it's dragged, placed, tiled or restored, or when the displays change.
-- Unplugging a display, with the rest listed as before, doesn't move a window that shows on another, unless it's being dragged. With no drag under way, no change of displays moves a window whose own display is there unchanged, and changing them back gives the same layout as before.
+- Unplugging a display, with the rest listed as before, doesn't move a window that reports another as its `display`, unless it's being dragged. With no drag under way, no change of displays moves a window whose own display is there unchanged, and changing them back gives the same layout as before.
 - A drag ends at `end_drag`, `cancel_drag`, any `begin_drag`, a real change of displays, or a `place`, `tile`, `restore` or `close` of its window, and at nothing else.
 
-**Refusals.** A call on a Desktop is refused exactly when an id isn't open, or a list of displays is empty or repeats an id, and then it changes nothing. Arithmetic and indexes stay in range, and the package's own lookups always find their window. The one check that's left to run time is on the 64-bit count of windows ever opened.
+**Refusals.** A call on a Desktop is refused exactly when an id isn't open, or a list of displays is empty or repeats an id, and then it changes nothing. Arithmetic and indexes stay in range, and the package's own lookups always find their window. The one check that the package leaves to run time is on the 64-bit count of windows ever opened.
 
 The rules that span several calls are in proved.stet. The proofs take the meaning of "owns" and "blocks" from a few short functions that the code uses too (`Entry.leads`, `family`, `owner` and `blocks_family`), so those are also tested against a model that doesn't.
 
 ## What's only tested
 
 - Which of several dialogs takes a click, and whether a click is reported as on the title bar or the content.
-- The order within a family, apart from owners, and who takes over from a closed window that has no owner.
-- Where new, placed, dragged, restored and rescued windows go, and which display they then report.
+- The order within a family, apart from owners. Who is active after a window opens blocked, or after one with no owner closes.
+- Where new, placed, dragged, restored and rescued windows go, and which display they then report. Their sizes too, except on leaving a tile.
 - Which tile a pointer picks, given your `edge` and `corner`, and each tile's rectangle.
 
 tests/stacking.tests compares the order and the active window with a slow model, and tests/pixels.tests compares placement with a search of every position. tests/sessions.tests plays generated sessions against the rules, with any settings.

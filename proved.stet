@@ -170,7 +170,7 @@ pub fn change_other_displays(edit desktop: Desktop, id: WindowId, displays: [Dis
   desktop.window(id) == earlier
 }
 
-// Unplugging a display doesn't move a window that shows on another, even one that's only there
+// Unplugging a display doesn't move a window that reports another, even one that's only there
 // because its own is missing.
 pub fn unplug_another(edit desktop: Desktop, id: WindowId, unplugged: DisplayId) -> Bool {
   claim if (old desktop).is_open(id) { succeeds and result }

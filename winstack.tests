@@ -73,6 +73,17 @@ test "windows are rescued from an unplugged display, and go back unless they wer
   expect desktop.window(music).rect == Rect(10, 30, 200, 200)
 }
 
+test "a rescued window is kept wholly in view when a dock appears, and others stay put" {
+  var desktop = two_displays()
+  mail = desktop.open(medium, at: Point(100, 300))
+  music = desktop.open(medium, at: Point(2500, 900))
+  desktop.set_displays([laptop()])
+  expect desktop.window(music).rect == Rect(600, 300, 400, 300)
+  desktop.set_displays([Display(1, laptop().bounds, Rect(0, 20, 1000, 520))])
+  expect desktop.window(music).rect == Rect(600, 240, 400, 300)
+  expect desktop.window(mail).rect == Rect(100, 300, 400, 300)
+}
+
 test "a rescued window still goes back after a restore or a press that changed nothing" {
   var desktop = two_displays()
   editor = desktop.open(Extent(1500, 900), at: Point(1100, 100))
@@ -376,6 +387,14 @@ test "a window that's mostly on a new display is maximized there, and restored e
   expect desktop.window(editor).rect == monitor().work_area
   desktop.restore(editor)
   expect desktop.window(editor).rect == Rect(900, 100, 800, 400)
+}
+
+test "a window that's mostly on a new display still moves with its own" {
+  var (desktop, editor) = parked_then_docked()
+  (display, rect) =
+    each((laptop(), Rect(900, 100, 800, 400)), (monitor(), Rect(2200, 400, 800, 400)))
+  desktop.set_displays([display])
+  expect desktop.window(editor).rect == rect
 }
 
 test "a window that's mostly on a new display has new windows centered there" {
