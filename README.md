@@ -68,7 +68,8 @@ A call fails with `UnknownWindow` if an id isn't open, or with `BadDisplays`, as
 - In every layout, even during a drag, each title bar is reachable on one of your displays, by the `title_bar` that you gave. Other windows may cover it.
 - A window that leaves its tile, by `restore` or by a drag, has the exact size that it last floated with, if that fits the work area of the display that it reports. That holds whether it was tiled by `tile` or by a drop, and whatever is called in between, apart from a `place` of that window.
 - `tile` gives a window the tile that you asked for, on the display that shows the most of it, of those where its title bar is reachable.
-- `restore`, or a drag as far as the threshold, does take a window out of its tile. A drop fills the tile that was previewed, or with no preview leaves the window as it was carried.
+- `place` makes a window float with the size that you asked for, and in that very place if its title bar is reachable there.
+- `restore`, or a drag as far as the threshold, does take a window out of its tile. `restore` leaves it on the display that it reported, unless it was being dragged. A drop fills the tile that was previewed, or with no preview leaves the window as it was carried.
 - A window only moves when it's dragged, placed, tiled or restored, or when the displays change.
 - Unplugging a display, with the rest listed as before, doesn't move a window that reports another as its `display`, unless it's being dragged. With no drag under way, no change of displays moves a window whose own display is there unchanged, and changing them back gives the same layout as before.
 - A drag ends at `end_drag`, `cancel_drag`, any `begin_drag`, a real change of displays, or a `place`, `tile`, `restore` or `close` of its window, and at nothing else.
@@ -81,7 +82,7 @@ The rules that span several calls are in proved.stet. The proofs take the meanin
 
 - Which of several dialogs takes a click, and whether a click is reported as on the title bar or the content.
 - The order within a family, apart from owners. Who is active after a window opens blocked, or after one with no owner closes.
-- Where new, placed, dragged, restored and rescued windows go, and which display they then report. Their sizes too, except on leaving a tile.
+- Where new, dragged, restored and rescued windows go, and their sizes, except on leaving a tile. Where a window is nudged to if it's placed out of reach, and which display a new, placed, dragged or rescued window reports.
 - Which tile a pointer picks, given your `edge` and `corner`, and each tile's rectangle.
 
 tests/stacking.tests compares the order and the active window with a slow model, and tests/pixels.tests compares placement with a search of every position. tests/sessions.tests plays generated sessions against the rules, with any settings.

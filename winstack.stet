@@ -382,6 +382,7 @@ pub fn Desktop.cancel_drag(edit self) {
 pub fn Desktop.place(edit self, id: WindowId, rect: Rect) fails UnknownWindow {
   claim succeeds == (old self).is_open(id)
   claim if succeeds { @has_moved_only(id, old self) } else { identical(self, old self) }
+  claim if succeeds { @is_put_at(id, rect) }
 
   _ = @stack.get(id)
   @set_placement(id, Placement { floating: Spot.near(rect, @connected, @title_bar) })
@@ -405,6 +406,12 @@ pub fn Desktop.tile(edit self, id: WindowId, tile: Tile) fails UnknownWindow {
 pub fn Desktop.restore(edit self, id: WindowId) fails UnknownWindow {
   claim succeeds == (old self).is_open(id)
   claim if succeeds { @has_moved_only(id, old self) } else { identical(self, old self) }
+  claim if succeeds { @window(id).tile is none }
+
+  // It stays on the display that it was on, unless a drag of it has just been canceled.
+  claim if succeeds and (old self).dragged() != id {
+    @window(id).display == (old self).window(id).display
+  }
 
   _ = @stack.get(id)
   @set_placement(id, @placement_of(id).restored(@connected, @title_bar))
@@ -484,6 +491,17 @@ internal spec fn Desktop.is_open(self, id: WindowId) -> Bool { @stack.is_open(id
 // Of the displays where a window's title bar is reachable, none shows more of it than this one.
 spec fn Desktop.shows_most(self, id: DisplayId, rect: Rect) -> Bool {
   Spot { display: @connected.stand_in_for(id), rect }.is_settled(@connected, @title_bar)
+}
+
+// The window floats with the size that was asked for, and in that very place if it's in reach
+// there.
+spec fn Desktop.is_put_at(self, id: WindowId, asked: Rect) -> Bool {
+  now = @window(id) catch _ { return false }
+  is_in_reach = any shown in @connected.all { @title_bar.is_reachable(asked, shown.work_area) }
+  now.tile is none
+    and now.rect.width == asked.width
+    and now.rect.height == asked.height
+    and (not is_in_reach or now.rect == asked)
 }
 
 // Only this window's placement may have changed. A drag of it is over, and one of another goes on.

@@ -288,7 +288,15 @@ test "a drag goes on while other windows open, close or move" {
   editor = desktop.open(medium, at: Point(100, 100))
   _ = desktop.begin_drag(Point(150, 110))
   desktop.drag_to(Point(250, 210))
-  desktop.apply(each(Change.all), mail)
+  (change, rect): (Change, Rect?) = each(
+    (:place, Rect(1200, 700, 200, 200)),
+    (:tile, Rect(2000, 0, 1000, 1200)),
+    (:restore, Rect(1500, 100, 400, 300)),
+    (:close, none),
+  )
+
+  desktop.apply(change, mail)
+  expect desktop.layout().windows.first_where(window => window.id == mail)?.rect == rect
   _ = desktop.activate(desktop.open(medium))
   expect desktop.dragged() == editor and desktop.window(editor).rect == Rect(200, 200, 400, 300)
   desktop.end_drag(Point(350, 310))
@@ -359,6 +367,14 @@ test "a window dragged from tile to tile, by way of a small display, keeps its e
   expect desktop.window(editor).rect == Rect(1000, 0, 1000, 1200)
   desktop.restore(editor)
   expect desktop.window(editor).rect == Rect(1100, 100, 1500, 900)
+}
+
+test "a window that was dropped at another display's edge is restored on that display" {
+  var desktop = two_displays()
+  editor = desktop.open(medium, at: Point(300, 150))
+  desktop.drag_between(Point(350, 160), Point(2999, 600))
+  desktop.restore(editor)
+  expect desktop.window(editor).rect == Rect(1800, 450, 400, 300)
 }
 
 test "a window that's dropped at any edge and pulled out again has its exact size" {
