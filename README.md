@@ -83,6 +83,6 @@ The rules that span several calls are in proved.stet. The proofs take the meanin
 - Which of several dialogs takes a click, and whether a click is reported as on the title bar or the content.
 - The order within a family, apart from owners. Who is active after a window opens blocked, or after one with no owner closes.
 - Where new, dragged, restored and rescued windows go, and their sizes, except on leaving a tile. Where a window is nudged to if it's placed out of reach, and which display a new, placed, dragged or rescued window reports.
-- Which tile a pointer picks, given your `edge` and `corner`, and each tile's rectangle.
+- Which tile a pointer picks, given your `edge`, `corner` and `tiles_at_edges`, and each tile's rectangle.
 
 tests/stacking.tests compares the order and the active window with a slow model, and tests/pixels.tests compares placement with a search of every position. tests/sessions.tests plays generated sessions against the rules, with any settings.

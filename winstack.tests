@@ -443,6 +443,20 @@ test "a window can opt out of being tiled at an edge" {
   expect desktop.window(about).rect == Rect(-50, 290, 400, 300)
 }
 
+test "whether a window tiles at edges is its own choice, and lasts as long as it's open" {
+  var desktop = two_displays()
+  (tiles_at_edges, tile): (Bool, Tile?) = each((true, :left), (false, none))
+  editor = desktop.open(medium, tiles_at_edges: not tiles_at_edges)
+  find = desktop.open(medium, owner: editor, tiles_at_edges: tiles_at_edges)
+  _ = desktop.close(desktop.open(medium))
+  desktop.tile(find, :right)
+  desktop.restore(find)
+  desktop.place(find, Rect(100, 100, 400, 300))
+  desktop.drag_between(Point(150, 110), Point(250, 210))
+  desktop.drag_between(Point(250, 210), Point(0, 300))
+  expect desktop.window(find).tile == tile
+}
+
 test "a blocked window that hides its dialog can be dragged off it" {
   var desktop = two_displays()
   clock = desktop.open(medium, layer: 1)
