@@ -54,7 +54,11 @@ pub fn Spot.rect_on(self, display: Display, bar: TitleBar) -> Rect {
   claim bar.is_reachable(result, display.work_area)
   claim if @rect.fits(display.work_area) { result.extent() == @rect.extent() }
   claim if display == @display and bar.is_reachable(@rect, display.work_area) { result == @rect }
-  claim if display.id != @display.id { display.work_area.contains(result) }
+  claim if display.id != @display.id
+      or display.bounds.width != @display.bounds.width
+      or display.bounds.height != @display.bounds.height {
+    display.work_area.contains(result)
+  }
 
   (was, now) = (@display.bounds, display.bounds)
   (across, down) = (@rect.x - was.x, @rect.y - was.y)

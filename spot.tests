@@ -53,3 +53,12 @@ test "a lower resolution brings all of a window into view" {
   lowered = Display(2, Rect(1000, 0, 800, 600))
   expect near(Rect(2600, 900, 400, 300)).rect_on(lowered, bar) == Rect(1400, 300, 400, 300)
 }
+
+test "a change of just the width or the height is a new resolution too" {
+  (bounds, rect) = each(
+    (Rect(1000, 0, 1000, 1200), Rect(1300, 450, 400, 300)),
+    (Rect(1000, 0, 2000, 600), Rect(1800, 150, 400, 300)),
+  )
+
+  expect near(Rect(1800, 450, 400, 300)).rect_on(Display(2, bounds), bar) == rect
+}

@@ -128,3 +128,25 @@ test "a window is treated by where it shows now, whatever displays it was put on
     if best == [landed.display] { expect dropped.window(id).rect == rect }
   }
 }
+
+fn shifted(rect: Rect, across: Int, down: Int) -> Rect {
+  Rect { ..rect, x: rect.x + across, y: rect.y + down }
+}
+
+test "where a window ends up on a display doesn't depend on where that display is" (
+  earlier: Screen,
+  later: Screen,
+  asked: Patch,
+  across: Offset,
+  down: Offset,
+) {
+  var desktop = Desktop([earlier.display(0)])
+  id = desktop.open(Extent(asked.width, asked.height), at: Point(asked.x, asked.y))
+  display = each(earlier, later).display(each(0, 1))
+  desktop.set_displays([display])
+  rect = desktop.window(id).rect
+
+  bounds = shifted(display.bounds, across, down)
+  desktop.set_displays([Display(display.id, bounds, shifted(display.work_area, across, down))])
+  expect desktop.window(id).rect == shifted(rect, across, down)
+}
