@@ -29,3 +29,19 @@ test "the demo's session ends with Mail at its first size" {
 
     """
 }
+
+test "a press on a blocked window's content doesn't drag the dialog that it uncovers" {
+  var desktop = Desktop([Display(1, Rect(0, 0, 1280, 800))])
+  editor = desktop.open(Extent(700, 500), at: Point(0, 0))
+  save = desktop.open(Extent(200, 100), at: Point(100, 200), owner: editor, blocks: :family)
+  warning = desktop.open(Extent(50, 50), owner: editor, blocks: :family)
+  tools = desktop.open(Extent(400, 400), at: Point(50, 100), owner: editor)
+  _mail = desktop.open(Extent(50, 50), at: Point(900, 0))
+  _ = desktop.close(warning)
+
+  // The dialog's title bar is hidden under this point.
+  expect desktop.window_at(Point(150, 210))?.id == tools
+  forward(edit desktop, :pressed(Point(150, 210)))
+  forward(edit desktop, :released(Point(0, 400)))
+  expect desktop.active() == save and desktop.window(save).rect == Rect(100, 200, 200, 100)
+}
