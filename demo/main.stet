@@ -5,6 +5,11 @@ type Event = pressed(Point) | moved(Point) | released(Point) | displays_changed(
 
 // This is all that an event loop has to forward.
 fn forward(edit desktop: Desktop, event: Event) {
+  // A press only takes hold of the window that the user saw under the pointer.
+  claim if event is :pressed(point) and (old desktop).dragged() is none {
+    desktop.dragged() is none or desktop.dragged() == (old desktop).window_at(point)?.id
+  }
+
   match event {
     :pressed(point) => {
       if desktop.click(point) is :redirected(_) { Console.print("  (the dialog flashes)") }
