@@ -36,7 +36,7 @@ demo/main.stet has an event loop to start from.
 | `open(extent, at:, owner:, layer:, blocks:, tiles_at_edges:)` | Opens a window and returns its id. Without `at`, it's centered over its owner, or on the active window's display. |
 | `close(id)` | Closes a window and all that it owns, and returns their ids. |
 | `click(point)`, `activate(id)` | Activates a window, or the dialog that blocks it, and raises its family. A click returns `:background`, `:title_bar(id)`, `:content(id)` or `:redirected(dialog)`. |
-| `begin_drag(point)`, `drag_to(point)`, `end_drag(point)`, `cancel_drag()` | Drags the title bar at a point. They do nothing if no title bar was hit, so you can forward every pointer event. |
+| `begin_drag(point)`, `drag_to(point)`, `end_drag(point)`, `cancel_drag()` | Drags the title bar at a point. They do nothing if no title bar was hit, so you can forward every pointer event. On a press, call `begin_drag` before `click`, which may raise a dialog under the pointer. |
 | `place(id, rect)`, `tile(id, tile)`, `restore(id)` | Moves, resizes, tiles or restores a window, for your own handles, buttons and shortcuts. |
 | `set_displays(displays)` | Replaces the displays. Give each the same id whenever it's plugged in. |
 | `layout()` | Returns the windows from back to front, and the active one. |

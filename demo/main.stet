@@ -12,8 +12,9 @@ fn forward(edit desktop: Desktop, event: Event) {
 
   match event {
     :pressed(point) => {
-      if desktop.click(point) is :redirected(_) { Console.print("  (the dialog flashes)") }
+      // The click comes second, since it may raise a hidden dialog under the pointer.
       _ = desktop.begin_drag(point)
+      if desktop.click(point) is :redirected(_) { Console.print("  (the dialog flashes)") }
     }
     :moved(point) => desktop.drag_to(point)
     :released(point) => desktop.end_drag(point)
