@@ -23,6 +23,7 @@
 - A window's owner, layer and blocking are fixed when it opens. Its id is never reused.
 - Within a family, the activated window, its owners and what it owns come in front of their siblings.
 - In a family with several blocking dialogs, the newest one counts. The newest dialog that blocks everything keeps the input in its family.
+- When a dialog closes in a family that isn't active, the family's order stays as it is. An older dialog that then counts may be behind a window that it blocks, until the family is activated.
 - A window that's blocked as it opens doesn't become active, and goes behind the dialog if they share a layer.
 - When the active window closes, the closed window's owner takes over. With no owner, the window that was last active or opened does.
 - A window that's opened without a position is kept wholly in its work area, and shrinks if it has to. One that's given a position keeps its size.

@@ -76,7 +76,7 @@ A call fails with `UnknownWindow` if an id isn't open, or with `BadDisplays`, as
 
 **Refusals.** A call on a Desktop is refused exactly when an id isn't open, or a list of displays is empty or repeats an id, and then it changes nothing. Arithmetic and indexes stay in range, and the package's own lookups always find their window. The one check that the package leaves to run time is on the 64-bit count of windows ever opened.
 
-The rules that span several calls are in proved.stet. The proofs take the meaning of "owns" and "blocks" from a few short functions that the code uses too (`Entry.leads`, `family`, `owner` and `blocks_family`), so those are also tested against a model that doesn't.
+The rules that span several calls are in proved.stet. The proofs take the meaning of "owns" and "blocks" from a few short functions that the code uses too (`Entry.leads`, `family`, `owner` and `blocks_family`), and that of "shows the most" from another (`Rect.overlap`), so those are also tested against models that don't.
 
 ## What's only tested
 
