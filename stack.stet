@@ -38,11 +38,17 @@ fn Entry.blocks_family(self, family: WindowId) -> Bool {
   @blocks is not :nothing and @family() == family
 }
 
+// An entry for a taskbar or a switcher. The id is that of the family's window with no owner.
+pub data Family { id: WindowId }
+
 pub type Stack {
   // From back to front.
   pub readonly entries: List<Entry> = [],
   // The same windows, in the order that they were last opened or active.
   history: List<WindowId> = [],
+  // The families, in the order that they were last raised. The entries can't tell this across
+  // layers, and the history forgets it when the window that was used closes.
+  raised: List<WindowId> = [],
   next_id: Int = 1,
 }
   // An owned window is above its owner, and a higher layer is above a lower one.
@@ -235,6 +241,9 @@ pub fn Stack.get(self, id: WindowId) -> read Entry fails UnknownWindow {
 
 pub fn Stack.active(self) -> WindowId? { @history.last() }
 
+// Returns each family once, with the most recently raised first.
+pub fn Stack.families(self) -> List<Family> { @raised.reversed().map(id => Family { id }) }
+
 // Returns the dialog that would get this window's input, if there is one.
 pub fn Stack.blocker(self, id: WindowId) -> WindowId? fails UnknownWindow {
   claim if succeeds { (result is none) == is_unblocked(@entries, @get(id)) }
@@ -271,9 +280,10 @@ pub fn Stack.open(edit self, owner: WindowId?, layer: Int, blocks: Blocks = :not
 
   // This puts it in its layer, even if a dialog then takes the activation.
   raise(edit @entries, entry.lineage)
+  move_to_end(edit @raised, entry.family())
   spec halfway = @entries
   spec active = input_target(@entries, entry)
-  _ = give_activation(edit @entries, edit @history, entry)
+  _ = give_activation(edit @entries, edit @history, edit @raised, entry)
   proof raised_twice(old @entries, entry, halfway, active.family(), @entries)
 
   // Raising only reorders the entries, so the new id still finds this one.
@@ -291,7 +301,7 @@ pub fn Stack.activate(edit self, id: WindowId) -> WindowId fails UnknownWindow {
   claim if succeeds { result == ((old self).blocker(id) else id) }
 
   wanted = @get(id)
-  give_activation(edit @entries, edit @history, wanted)
+  give_activation(edit @entries, edit @history, edit @raised, wanted)
 }
 
 // Closes a window and all that it owns, and returns their ids. If one of them was active, the
@@ -313,6 +323,7 @@ pub fn Stack.close(edit self, id: WindowId) -> List<WindowId> fails UnknownWindo
   closing = copy @get(id)
   active = @active()
   closed = remove_branch(edit @entries, edit @history, closing)
+  if closing.owner() is none { @raised.retain(family => family != id) }
   proof filter_is(old @entries, entry => not closing.leads(entry))
   prove every entry in old @entries {
     @entries.any(other => other.id == entry.id) != closing.leads(entry)
@@ -336,7 +347,7 @@ pub fn Stack.close(edit self, id: WindowId) -> List<WindowId> fails UnknownWindo
   prove any entry in @entries { entry.id == heir }
   wanted = @entries.first_where(entry => entry.id == heir) else never
   spec asked = wanted
-  _ = give_activation(edit @entries, edit @history, wanted)
+  _ = give_activation(edit @entries, edit @history, edit @raised, wanted)
   prove every entry in @entries { entry.id != asked.id or entry == asked }
   prove every entry in @entries {
     if active == entry.id { not closed.has(entry.id) and entry == asked }
@@ -381,7 +392,12 @@ fn remove_branch(
   removed
 }
 
-fn give_activation(edit entries: [Entry], edit history: List<WindowId>, wanted: Entry) -> WindowId {
+fn give_activation(
+  edit entries: [Entry],
+  edit history: List<WindowId>,
+  edit raised: List<WindowId>,
+  wanted: Entry,
+) -> WindowId {
   proved require entries.has(wanted) and entries.all_distinct(entry => entry.id)
   proved require owners_are_behind(entries) and layers_follow_owners(entries)
   proved require lists_all(history, entries) and owners_are_open(entries)
@@ -398,9 +414,19 @@ fn give_activation(edit entries: [Entry], edit history: List<WindowId>, wanted: 
   target = input_target(entries, wanted)
   raise(edit entries, target.lineage)
   proof blocking_ignores_order(old entries, entries, wanted)
-  history.retain(id => id != target.id)
-  history.push(target.id)
+  move_to_end(edit history, target.id)
+  move_to_end(edit raised, target.family())
   target.id
+}
+
+// The id is added if it isn't there yet.
+fn move_to_end(edit ids: List<WindowId>, id: WindowId) {
+  claim ids.last() == id
+  claim every other: WindowId { ids.has(other) == (other == id or (old ids).has(other)) }
+
+  if ids.last() == id { return }
+  ids.retain(other => other != id)
+  ids.push(id)
 }
 
 // Returns the window that gets the input that's meant for `wanted`. Only the newest dialog counts,

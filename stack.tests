@@ -160,3 +160,28 @@ test "the history doesn't grow as windows are activated" {
   for id in [editor, mail, editor, editor] { _ = stack.activate(id) }
   expect stack.history == [mail, editor]
 }
+
+fn Stack.roots(self) -> List<WindowId> { @families().map(family => family.id) }
+
+test "families are listed by when they were raised, whatever their layers" {
+  var stack = Stack()
+  clock = stack.open(none, 9)
+  editor = stack.open(none, 0)
+  _tools = stack.open(editor, 1)
+  mail = stack.open(none, 0)
+  expect stack.roots() == [mail, editor, clock]
+  _ = stack.activate(stack.roots()[1])
+  expect stack.roots() == [editor, mail, clock]
+  _ = stack.close(mail)
+  expect stack.roots() == [editor, clock]
+}
+
+test "a family keeps its place in the list when the window that raised it closes" {
+  var stack = Stack()
+  editor = stack.open(none, 0)
+  mail = stack.open(none, 0)
+  find = stack.open(editor, 0)
+  music = stack.open(none, 0)
+  _ = stack.close(find)
+  expect stack.roots() == [music, editor, mail]
+}

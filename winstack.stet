@@ -24,6 +24,7 @@ pub type DragSettings = drag.DragSettings
 pub type Tile = tile.Tile
 pub type WindowId = stack.WindowId
 pub type Blocks = stack.Blocks
+pub type Family = stack.Family
 pub type UnknownWindow = stack.UnknownWindow
 pub type DisplayId = display.DisplayId
 pub type Display = display.Display
@@ -141,6 +142,10 @@ pub fn Desktop.active(self) -> WindowId? {
 
   @stack.active()
 }
+
+// Returns each family once, for a taskbar or a switcher. The most recently raised is first,
+// whatever its layer, so activating the second goes back to the previous family.
+pub fn Desktop.families(self) -> List<Family> { @stack.families() }
 
 pub fn Desktop.dragged(self) -> WindowId? { @drag?.window }
 

@@ -1,5 +1,5 @@
 // Compares stacking, blocking and activation with a slow model that follows owners one at a time.
-import winstack { Blocks, Desktop, Display, Extent, Rect, WindowId }
+import winstack { Blocks, Desktop, Display, Extent, Family, Rect, WindowId }
 
 data Declared { owner: WindowId?, layer: Int, blocks: Blocks }
 
@@ -23,6 +23,11 @@ fn Model.layer(self, id: WindowId) -> Int {
 }
 
 fn Model.order(self) -> List<WindowId> { @pile.sorted_by(id => @layer(id)) }
+
+// Raising a family takes its root past all other roots in the pile.
+fn Model.families(self) -> List<Family> {
+  @pile.reversed().filter(id => @windows[id].owner is none).map(id => Family { id })
+}
 
 fn Model.receiver(self, id: WindowId) -> WindowId {
   var root = @chain(id).last(), receiver = id
@@ -107,6 +112,7 @@ test "the order and the active window agree with the model" (steps: List<Step>) 
     layout = desktop.layout()
     expect layout.windows.map(window => window.id) == model.order()
     expect layout.active == model.used.last()
+    expect desktop.families() == model.families()
     for window in layout.windows {
       expect window.owner == model.windows[window.id].owner
       expect window.layer == model.layer(window.id)
