@@ -43,6 +43,7 @@ pub fn tile_then_restore(
 pub type Call =
   | open(Extent, Point?, WindowId?, Int, Blocks, Bool)
   | close(WindowId)
+  | minimize(WindowId)
   | activate(WindowId)
   | click(Point)
   | begin_drag(Point)
@@ -116,6 +117,7 @@ fn make(edit desktop: Desktop, call: Call) {
       :open(extent, at, owner, layer, blocks, tiles_at_edges) =>
         _ = desktop.open(extent, at, owner, layer, blocks, tiles_at_edges)
       :close(window) => _ = desktop.close(window)
+      :minimize(window) => _ = desktop.minimize(window)
       :activate(window) => _ = desktop.activate(window)
       :click(point) => _ = desktop.click(point)
       :begin_drag(point) => _ = desktop.begin_drag(point)

@@ -11,6 +11,19 @@ UnknownWindow is Shown {
   fn text(self) -> Text { "window {Int(@id)} isn't open" }
 }
 
+// The window can't be minimized while this dialog is open. It's the newest one that prevents it.
+pub data DialogInTheWay { id: WindowId, dialog: WindowId }
+
+DialogInTheWay is Shown {
+  fn text(self) -> Text {
+    "window {Int(@id)} can't be minimized while dialog {Int(@dialog)} is open"
+  }
+}
+
+// A window that's covered by others still shows. One that's minimized says so, whatever its owners
+// are.
+pub type Visibility = showing | minimized | hidden_by_owner
+
 // What a window keeps the user from, while it's open. It never blocks the windows that it owns.
 pub type Blocks = nothing | family | everything
 
@@ -38,30 +51,40 @@ fn Entry.blocks_family(self, family: WindowId) -> Bool {
   @blocks is not :nothing and @family() == family
 }
 
+// A dialog can only be hidden along with all that it blocks, so only with its whole family.
+fn Entry.prevents_minimizing(self, id: WindowId) -> Bool {
+  @blocks is not :nothing and @lineage.has(id) and (@blocks is :everything or @family() != id)
+}
+
+fn Entry.is_hidden(self, minimized: Set<WindowId>) -> Bool {
+  claim result == any id in @lineage { minimized.has(id) }
+
+  // The first test spares a caller that never minimizes a walk up every lineage.
+  not minimized.is_empty() and @lineage.any(id => minimized.has(id))
+}
+
 // An entry for a taskbar or a switcher. The id is that of the family's window with no owner.
-pub data Family { id: WindowId }
+pub data Family { id: WindowId, is_minimized: Bool }
 
 pub type Stack {
-  // From back to front.
+  // From back to front, with the hidden ones.
   pub readonly entries: List<Entry> = [],
   // The same windows, in the order that they were last opened or active.
   history: List<WindowId> = [],
   // The families, in the order that they were last raised. The entries can't tell this across
   // layers, and the history forgets it when the window that was used closes.
   raised: List<WindowId> = [],
+  // What these own is hidden too, but is only here if it was minimized itself.
+  pub readonly minimized: Set<WindowId> = Set(),
+  active_id: WindowId? = none,
   next_id: Int = 1,
 }
   // An owned window is above its owner, and a higher layer is above a lower one.
   claim owners_are_behind(@entries) and layers_ascend(@entries)
   claim owners_are_open(@entries)
-  // While any window is open, one of them is active, and no dialog blocks it.
-  claim if @entries.is_empty() {
-    @history.is_empty()
-  } else {
-    any entry in @entries {
-      @history.last() == entry.id and is_unblocked(@entries, entry)
-    }
-  }
+  claim is_fit_to_be_active(@active_id, @entries, @minimized)
+  claim dialogs_hide_with_families(@entries, @minimized)
+  claim every id in @minimized { Int(id) < @next_id }
   claim lists_all(@history, @entries)
   claim @entries.all_distinct(entry => entry.id)
   claim every entry in @entries {
@@ -69,6 +92,28 @@ pub type Stack {
   }
   // So an id is never reused.
   claim every method { @next_id >= old @next_id }
+
+// While any window shows, a showing one is active, and no dialog blocks it. Otherwise none is.
+spec fn is_fit_to_be_active(id: WindowId?, entries: [Entry], minimized: Set<WindowId>) -> Bool {
+  if id is none {
+    every entry in entries { entry.is_hidden(minimized) }
+  } else {
+    any entry in entries {
+      entry.id == id and not entry.is_hidden(minimized) and is_unblocked(entries, entry)
+    }
+  }
+}
+
+// No dialog is hidden while a window that it could block shows.
+spec fn dialogs_hide_with_families(entries: [Entry], minimized: Set<WindowId>) -> Bool {
+  every dialog in entries {
+    every id in dialog.lineage {
+      if dialog.blocks is not :nothing and minimized.has(id) {
+        dialog.blocks is :family and id == dialog.family()
+      }
+    }
+  }
+}
 
 pub spec fn owners_are_behind(entries: [Entry]) -> Bool {
   every front in 0..entries.size {
@@ -171,8 +216,8 @@ pub spec fn were_raised(first: WindowId, second: WindowId, was: [Entry], now: [E
   }
 }
 
-// Only the new window's family came forward, and then that of any dialog that blocks it.
-pub spec fn Stack.has_raised_new(self, id: WindowId, was: Stack) -> Bool {
+// Only this window's family came forward, and then that of any dialog that blocks it.
+pub spec fn Stack.has_raised_both(self, id: WindowId, was: Stack) -> Bool {
   any entry in @entries {
     entry.id == id and any active in @entries {
       @active() == active.id
@@ -182,14 +227,45 @@ pub spec fn Stack.has_raised_new(self, id: WindowId, was: Stack) -> Bool {
   }
 }
 
+// This window and its owners aren't minimized, and every other window is as it was.
+pub spec fn Stack.has_brought_back(self, entry: Entry, was: Stack) -> Bool {
+  every id: WindowId {
+    @minimized.has(id) == (was.minimized.has(id) and not entry.lineage.has(id))
+  }
+}
+
+// The window is open, and any dialog that it is or owns would go along with all that it blocks.
+pub spec fn Stack.can_minimize(self, id: WindowId) -> Bool {
+  @is_open(id) and every dialog in @entries {
+    if dialog.blocks is not :nothing and dialog.lineage.has(id) {
+      dialog.blocks is :family and dialog.lineage[0] == id
+    }
+  }
+}
+
+// The showing windows that this one is or owns, from back to front.
+pub spec fn Stack.showing_under(self, id: WindowId) -> [WindowId] {
+  @entries.filter(entry => entry.lineage.has(id) and @shows(entry)).map(entry => entry.id)
+}
+
+// Just this window was minimized. The order and the active window only changed if that was hidden,
+// and then only the family that took over came forward.
+pub spec fn Stack.has_minimized(self, id: WindowId, was: Stack) -> Bool {
+  lost_active = any entry in was.entries { was.active() == entry.id and entry.lineage.has(id) }
+  every other: WindowId {
+    @minimized.has(other) == (other == id or was.minimized.has(other))
+  }
+    and if lost_active and @active() is some(heir) {
+      @has_raised(heir, was.entries)
+    } else {
+      @entries == was.entries and (lost_active or @active() == was.active())
+    }
+}
+
 // Just this window and what it owns are gone, and only the active window's family came forward.
 pub spec fn Stack.has_closed(self, top: Entry, was: Stack) -> Bool {
   left = was.entries.filter(entry => not top.leads(entry))
-  if @active() is some(id) {
-    @has_raised(id, left)
-  } else {
-    left.is_empty() and @entries.is_empty()
-  }
+  if @active() is some(id) { @has_raised(id, left) } else { @entries == left }
 }
 
 // The active window stays so if it's still open. If it closed along with `top`, the owner of `top`
@@ -239,10 +315,21 @@ pub fn Stack.get(self, id: WindowId) -> read Entry fails UnknownWindow {
   @entries.first_where(entry => entry.id == id) else fail UnknownWindow { id }
 }
 
-pub fn Stack.active(self) -> WindowId? { @history.last() }
+pub fn Stack.active(self) -> WindowId? { @active_id }
 
-// Returns each family once, with the most recently raised first.
-pub fn Stack.families(self) -> List<Family> { @raised.reversed().map(id => Family { id }) }
+pub fn Stack.shows(self, entry: Entry) -> Bool { not entry.is_hidden(@minimized) }
+
+pub fn Stack.visibility(self, entry: Entry) -> Visibility {
+  if @shows(entry) { return :showing }
+  if @minimized.has(entry.id) { :minimized } else { :hidden_by_owner }
+}
+
+// Returns each family once, with the showing ones first, and in each group the most recently
+// raised.
+pub fn Stack.families(self) -> List<Family> {
+  families = @raised.reversed().map(id => Family { id, is_minimized: @minimized.has(id) })
+  families.sorted_by(family => family.is_minimized)
+}
 
 // Returns the dialog that would get this window's input, if there is one.
 pub fn Stack.blocker(self, id: WindowId) -> WindowId? fails UnknownWindow {
@@ -262,7 +349,7 @@ pub fn Stack.open(edit self, owner: WindowId?, layer: Int, blocks: Blocks = :not
   }
 
   claim if succeeds { @has_opened(result, owner, layer, blocks, old self) }
-  claim if succeeds { @has_raised_new(result, old self) }
+  claim if succeeds { @has_raised_both(result, old self) }
 
   id = WindowId(@next_id)
   var entry = Entry { id, lineage: [id], layer, blocks }
@@ -282,8 +369,9 @@ pub fn Stack.open(edit self, owner: WindowId?, layer: Int, blocks: Blocks = :not
   raise(edit @entries, entry.lineage)
   move_to_end(edit @raised, entry.family())
   spec halfway = @entries
-  spec active = input_target(@entries, entry)
-  _ = give_activation(edit @entries, edit @history, edit @raised, entry)
+  active = input_target(@entries, entry)
+  give_activation(edit @entries, edit @history, edit @raised, active)
+  @active_id = active.id
   proof raised_twice(old @entries, entry, halfway, active.family(), @entries)
 
   // Raising only reorders the entries, so the new id still finds this one.
@@ -292,20 +380,70 @@ pub fn Stack.open(edit self, owner: WindowId?, layer: Int, blocks: Blocks = :not
   id
 }
 
-// Activates a window, or the dialog that blocks it, and returns which.
+// Activates a window, or the dialog that blocks it, and returns which. A hidden window is brought
+// back first.
 pub fn Stack.activate(edit self, id: WindowId) -> WindowId fails UnknownWindow {
   claim fails == not (old self).is_open(id)
   claim if fails { self == old self }
-  claim if succeeds { @has_raised(result, old @entries) }
-  claim if succeeds and is_unblocked(old @entries, (old self).get(id)) { result == id }
-  claim if succeeds { result == ((old self).blocker(id) else id) }
+  claim if (old self).get(id) returns wanted {
+    succeeds
+      and @has_brought_back(wanted, old self)
+      and if (old self).shows(wanted) {
+        @has_raised(result, old @entries)
+      } else {
+        @has_raised_both(id, old self)
+      }
+  }
 
-  wanted = @get(id)
-  give_activation(edit @entries, edit @history, edit @raised, wanted)
+  claim is_permutation(@entries, old @entries)
+  claim if succeeds and is_unblocked(old @entries, (old self).get(id)) { result == id }
+  claim if succeeds {
+    result == ((old self).blocker(id) else id) and @active() == result
+  }
+
+  wanted = copy @get(id)
+  target = input_target(@entries, wanted)
+  if not @shows(wanted) {
+    bring_back(edit @minimized, wanted)
+    raise(edit @entries, wanted.lineage)
+    move_to_end(edit @raised, wanted.family())
+  }
+
+  give_activation(edit @entries, edit @history, edit @raised, target)
+  @active_id = target.id
+  target.id
+}
+
+// Hides a window and all that it owns, and returns those that showed until now. If one of them was
+// active, the minimized window's owner takes over, or else the window that was active before.
+pub fn Stack.minimize(edit self, id: WindowId) -> List<WindowId>
+    fails UnknownWindow | DialogInTheWay {
+  claim succeeds == (old self).can_minimize(id)
+  claim if fails { self == old self }
+  claim if succeeds {
+    @has_minimized(id, old self) and result == (old self).showing_under(id)
+  }
+
+  claim is_permutation(@entries, old @entries)
+
+  top = copy @get(id)
+  dialogs = @entries.filter(entry => entry.prevents_minimizing(id))
+  if dialogs.max_by(entry => Int(entry.id)) is some(newest) {
+    fail DialogInTheWay { id, dialog: newest.id }
+  }
+
+  hid = @entries.filter(entry => entry.lineage.has(id) and @shows(entry)).map(entry => entry.id)
+  @minimized.add(id)
+  if @active_id is some(active) and hid.has(active) {
+    @active_id =
+      pass_activation(edit @entries, edit @history, edit @raised, @minimized, top.owner())
+  }
+
+  hid
 }
 
 // Closes a window and all that it owns, and returns their ids. If one of them was active, the
-// closed window's owner takes over, or else the window that was active before.
+// closed window's owner takes over, or else the showing window that was active before.
 pub fn Stack.close(edit self, id: WindowId) -> List<WindowId> fails UnknownWindow {
   claim fails == not (old self).is_open(id)
   claim if fails { self == old self }
@@ -321,38 +459,22 @@ pub fn Stack.close(edit self, id: WindowId) -> List<WindowId> fails UnknownWindo
   }
 
   closing = copy @get(id)
-  active = @active()
   closed = remove_branch(edit @entries, edit @history, closing)
   if closing.owner() is none { @raised.retain(family => family != id) }
+  for each in closed { _ = @minimized.swap_remove(each) }
   proof filter_is(old @entries, entry => not closing.leads(entry))
   prove every entry in old @entries {
     @entries.any(other => other.id == entry.id) != closing.leads(entry)
   }
 
-  if @entries.is_empty() { return closed }
-  prove @history.has(@entries[0].id)
-
   // Even a window that stays active is checked again, since an older dialog may now block it.
-  heir = if active != @history.last() and closing.owner() is some(owner) {
-    some(owner)
+  heir = if @active_id is some(active) and closed.has(active) {
+    closing.owner()
   } else {
-    @history.last()
+    @active_id
   }
 
-  // The closed window's owner is still open, since no window leads its own owner.
-  prove every entry in old @entries {
-    if closing.owner() == entry.id { not closing.leads(entry) }
-  }
-
-  prove any entry in @entries { entry.id == heir }
-  wanted = @entries.first_where(entry => entry.id == heir) else never
-  spec asked = wanted
-  _ = give_activation(edit @entries, edit @history, edit @raised, wanted)
-  prove every entry in @entries { entry.id != asked.id or entry == asked }
-  prove every entry in @entries {
-    if active == entry.id { not closed.has(entry.id) and entry == asked }
-  }
-
+  @active_id = pass_activation(edit @entries, edit @history, edit @raised, @minimized, heir)
   closed
 }
 
@@ -370,7 +492,6 @@ fn remove_branch(
   claim lists_all(history, entries) and owners_are_open(entries)
   claim if layers_ascend(old entries) { layers_ascend(entries) }
   claim result == (old entries).filter(entry => top.leads(entry)).map(entry => entry.id)
-  claim if (old history).last() is some(id) and not result.has(id) { history.last() == id }
 
   removed = entries.filter(entry => top.leads(entry)).map(entry => entry.id)
 
@@ -392,31 +513,50 @@ fn remove_branch(
   removed
 }
 
+fn bring_back(edit minimized: Set<WindowId>, entry: Entry) {
+  claim every id: WindowId {
+    minimized.has(id) == ((old minimized).has(id) and not entry.lineage.has(id))
+  }
+
+  for id in entry.lineage { _ = minimized.swap_remove(id) }
+}
+
+// Activates the heir, or with none, the showing window that was last active or opened. Returns the
+// active window, which is none if nothing shows.
+fn pass_activation(
+  edit entries: [Entry],
+  edit history: List<WindowId>,
+  edit raised: List<WindowId>,
+  minimized: Set<WindowId>,
+  heir: WindowId?,
+) -> WindowId? {
+  hidden = Set.of(entries.filter(entry => entry.is_hidden(minimized)).map(entry => entry.id))
+  next = try (heir else history.last_where(id => not hidden.has(id)))
+  wanted = entries.first_where(entry => entry.id == next) else never
+  target = input_target(entries, wanted)
+  give_activation(edit entries, edit history, edit raised, target)
+  target.id
+}
+
 fn give_activation(
   edit entries: [Entry],
   edit history: List<WindowId>,
   edit raised: List<WindowId>,
-  wanted: Entry,
-) -> WindowId {
-  proved require entries.has(wanted) and entries.all_distinct(entry => entry.id)
+  target: Entry,
+) {
+  proved require entries.has(target) and is_unblocked(entries, target)
   proved require owners_are_behind(entries) and layers_follow_owners(entries)
   proved require lists_all(history, entries) and owners_are_open(entries)
-  spec chosen = input_target(old entries, wanted)
-
-  claim result == chosen.id and history.last() == result
   claim is_permutation(entries, old entries)
   claim owners_are_behind(entries) and layers_ascend(entries)
   claim lists_all(history, entries) and owners_are_open(entries)
-  claim entries.has(chosen) and is_unblocked(entries, chosen)
-  claim if is_unblocked(entries, wanted) { chosen == wanted }
-  claim if layers_ascend(old entries) { was_raised(chosen.family(), old entries, entries) }
+  claim entries.has(target) and is_unblocked(entries, target)
+  claim if layers_ascend(old entries) { was_raised(target.family(), old entries, entries) }
 
-  target = input_target(entries, wanted)
   raise(edit entries, target.lineage)
-  proof blocking_ignores_order(old entries, entries, wanted)
+  proof blocking_ignores_order(old entries, entries, target)
   move_to_end(edit history, target.id)
   move_to_end(edit raised, target.family())
-  target.id
 }
 
 // The id is added if it isn't there yet.

@@ -26,11 +26,14 @@ pub type WindowId = stack.WindowId
 pub type Blocks = stack.Blocks
 pub type Family = stack.Family
 pub type UnknownWindow = stack.UnknownWindow
+pub type DialogInTheWay = stack.DialogInTheWay
+pub type Visibility = stack.Visibility
 pub type DisplayId = display.DisplayId
 pub type Display = display.Display
 pub type BadDisplays = display.BadDisplays
 
-// An open window, as it should be drawn. Its rectangle includes its title bar.
+// An open window, as it should be drawn. Its rectangle includes its title bar, and for a hidden
+// window is the one that it would show with.
 pub data Window {
   id: WindowId,
   rect: Rect,
@@ -38,9 +41,10 @@ pub data Window {
   layer: Int,
   display: DisplayId,
   tile: Tile?,
+  visibility: Visibility = :showing,
 }
 
-// The windows go from back to front.
+// The showing windows go from back to front.
 pub data Layout { windows: List<Window>, active: WindowId? }
 
 // What a click landed on. `redirected` names the dialog that took a click on a blocked window.
@@ -67,8 +71,10 @@ pub type Desktop {
   }
   // So do the displays, until the caller replaces them.
   claim every method except [set_displays] { @connected == old @connected }
-  // Only these raise or activate a window.
-  claim every method except [open, close, activate, click, begin_drag] { @stack == old @stack }
+  // Only these raise, activate, hide or bring back a window.
+  claim every method except [open, close, minimize, activate, click, begin_drag] {
+    @stack == old @stack
+  }
   // Only `open` and `close` change which windows there are, or how one was declared.
   claim every method except [open, close] { is_permutation(@stack.entries, old @stack.entries) }
   // Each of these exceptions says for itself that it leaves the other windows where they were put.
@@ -89,6 +95,7 @@ pub type Desktop {
     tile,
     restore,
     close,
+    minimize,
     set_displays,
   ] { @drag == old @drag }
 
@@ -111,6 +118,8 @@ pub fn Desktop.new(
 }
 
 pub fn Desktop.layout(self) -> Layout {
+  spec showing = @stack.entries.filter(entry => @stack.shows(entry))
+
   // Every title bar is reachable on some display.
   claim every window in result.windows {
     any shown in @connected.all { @title_bar.is_reachable(window.rect, shown.work_area) }
@@ -123,28 +132,35 @@ pub fn Desktop.layout(self) -> Layout {
   }
 
   // The stack's claims about order and activation carry over to what's returned.
-  claim result.windows.map(window => window.id) == @stack.entries.map(entry => entry.id)
+  claim result.windows.map(window => window.id) == showing.map(entry => entry.id)
   claim result.active == @stack.active()
 
   // Each window has the owner and the layer that the stack recorded, and is as `window` gives it.
   claim every at, window in result.windows {
-    window.owner == @stack.entries[at].owner() and window.layer == @stack.entries[at].layer
+    window.owner == showing[at].owner() and window.layer == showing[at].layer
   }
 
   claim every window in result.windows { window == @window(window.id) }
 
-  Layout { windows: @stack.entries.map(entry => @describe(entry)), active: @active() }
+  var windows = @stack.entries.map(entry => @describe(entry))
+  windows.retain(window => window.visibility is :showing)
+  Layout { windows, active: @active() }
 }
 
-// This is only none if no window is open.
+// This is only none if no window shows.
 pub fn Desktop.active(self) -> WindowId? {
-  claim if result is some(id) { @blocker(id) is none } else { @stack.entries.is_empty() }
+  claim if result is some(id) {
+    @blocker(id) is none and @window(id).visibility is :showing
+  } else {
+    every entry in @stack.entries { not @stack.shows(entry) }
+  }
 
   @stack.active()
 }
 
-// Returns each family once, for a taskbar or a switcher. The most recently raised is first,
-// whatever its layer, so activating the second goes back to the previous family.
+// Returns each family once, for a taskbar or a switcher. Showing families come before minimized
+// ones, and in each group the most recently raised is first, whatever its layer. So
+// activating the second goes back to the previous family.
 pub fn Desktop.families(self) -> List<Family> { @stack.families() }
 
 pub fn Desktop.dragged(self) -> WindowId? { @drag?.window }
@@ -166,17 +182,14 @@ pub fn Desktop.window(self, id: WindowId) -> Window fails UnknownWindow {
   @describe(@stack.get(id))
 }
 
-// Returns the frontmost window at a point.
+// Returns the frontmost showing window at a point.
 pub fn Desktop.window_at(self, point: Point) -> Window? {
   spec windows = @layout().windows
 
   claim result == windows.last_where(window => window.rect.has(point))
 
-  // The layout describes the same entries, in the same order.
-  prove windows.size == @stack.entries.size
-    and every at, entry in @stack.entries { windows[at] == @describe(entry) }
-
-  entry = try @stack.entries.last_where(each => @describe(each).rect.has(point))
+  entry =
+    try @stack.entries.last_where(each => @stack.shows(each) and @describe(each).rect.has(point))
   @describe(entry)
 }
 
@@ -206,7 +219,7 @@ pub fn Desktop.open(
   claim fails == (owner is some(owner_id) and not (old self).is_open(owner_id))
   claim if fails { identical(self, old self) }
   claim if succeeds { @stack.has_opened(result, owner, layer, blocks, old @stack) }
-  claim if succeeds { @stack.has_raised_new(result, old @stack) }
+  claim if succeeds { @stack.has_raised_both(result, old @stack) }
   claim every other, placed in old @placements { @placements.get(other) == placed }
 
   spot = if at is some(corner) {
@@ -258,12 +271,42 @@ pub fn Desktop.close(edit self, id: WindowId) -> List<WindowId> fails UnknownWin
   closed
 }
 
+// Hides a window and all that it owns, and returns those that showed until now, from back to front.
+// It's refused if that would hide a dialog without all that the dialog blocks.
+pub fn Desktop.minimize(edit self, id: WindowId) -> List<WindowId>
+    fails UnknownWindow | DialogInTheWay {
+  claim succeeds == (old @stack).can_minimize(id)
+  claim if fails { identical(self, old self) }
+  claim if succeeds {
+    @stack.has_minimized(id, old @stack) and result == (old @stack).showing_under(id)
+  }
+
+  claim @drag
+    == if succeeds and result.any(each => each == (old self).dragged()) { none } else { old @drag }
+
+  hid = @stack.minimize(id)
+  if @drag is some(held) and hid.has(held.window) { @drag = none }
+  hid
+}
+
 // Activates a window, or the dialog that blocks it, and raises its family. Returns the active one.
+// A hidden window is brought back first, along with its owners.
 pub fn Desktop.activate(edit self, id: WindowId) -> WindowId fails UnknownWindow {
   claim succeeds == (old self).is_open(id)
   claim if fails { identical(self, old self) }
-  claim if succeeds { @stack.has_raised(result, old @stack.entries) }
-  claim if succeeds { result == ((old self).blocker(id) else id) }
+  claim if (old @stack).get(id) returns wanted {
+    succeeds
+      and @stack.has_brought_back(wanted, old @stack)
+      and if (old @stack).shows(wanted) {
+        @stack.has_raised(result, old @stack.entries)
+      } else {
+        @stack.has_raised_both(id, old @stack)
+      }
+  }
+
+  claim if succeeds {
+    result == ((old self).blocker(id) else id) and @active() == result
+  }
 
   @stack.activate(id)
 }
@@ -464,6 +507,7 @@ fn Desktop.describe(self, entry: stack.Entry) -> Window {
     layer: entry.layer,
     display: shown.display.id,
     tile: placement.tiling?.tile,
+    visibility: @stack.visibility(entry),
   }
 }
 

@@ -26,7 +26,9 @@ fn Model.order(self) -> List<WindowId> { @pile.sorted_by(id => @layer(id)) }
 
 // Raising a family takes its root past all other roots in the pile.
 fn Model.families(self) -> List<Family> {
-  @pile.reversed().filter(id => @windows[id].owner is none).map(id => Family { id })
+  @pile.reversed()
+    .filter(id => @windows[id].owner is none)
+    .map(id => Family { id, is_minimized: false })
 }
 
 fn Model.receiver(self, id: WindowId) -> WindowId {
