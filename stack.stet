@@ -227,6 +227,31 @@ pub spec fn Stack.has_raised_both(self, id: WindowId, was: Stack) -> Bool {
   }
 }
 
+// A new window that's no dialog stays hidden with its owner, and then no other window's place in
+// the order changes. Any other shows, with its owners, and is raised.
+pub spec fn Stack.has_presented(self, id: WindowId, was: Stack) -> Bool {
+  any entry in @entries {
+    entry.id == id
+      and if entry.blocks is :nothing and not was.shows(entry) {
+        @minimized == was.minimized
+          and @active_id == was.active_id
+          and @raised == was.raised
+          and keeps_order(was.entries, @entries, entry)
+      } else {
+        @has_brought_back(entry, was) and @has_raised_both(id, was)
+      }
+  }
+}
+
+// Apart from the one that was added, the windows are in the order that they had.
+spec fn keeps_order(was: [Entry], now: [Entry], added: Entry) -> Bool {
+  every front in 0..now.size {
+    every back in 0..front {
+      if now[front] != added and now[back] != added { appears_before(was, now[back], now[front]) }
+    }
+  }
+}
+
 // This window and its owners aren't minimized, and every other window is as it was.
 pub spec fn Stack.has_brought_back(self, entry: Entry, was: Stack) -> Bool {
   every id: WindowId {
@@ -339,7 +364,8 @@ pub fn Stack.blocker(self, id: WindowId) -> WindowId? fails UnknownWindow {
   if target.id == id { none } else { target.id }
 }
 
-// Adds a window, brings its family forward and activates it, or the dialog that blocks it.
+// Adds a window, brings its family forward and activates it, or the dialog that blocks it. Under a
+// hidden owner, a dialog brings its owners back first, and any other window stays hidden.
 pub fn Stack.open(edit self, owner: WindowId?, layer: Int, blocks: Blocks = :nothing) -> WindowId
     fails UnknownWindow {
   claim fails == (owner is some(owner_id) and not (old self).is_open(owner_id))
@@ -349,7 +375,7 @@ pub fn Stack.open(edit self, owner: WindowId?, layer: Int, blocks: Blocks = :not
   }
 
   claim if succeeds { @has_opened(result, owner, layer, blocks, old self) }
-  claim if succeeds { @has_raised_both(result, old self) }
+  claim if succeeds { @has_presented(result, old self) }
 
   id = WindowId(@next_id)
   var entry = Entry { id, lineage: [id], layer, blocks }
@@ -364,6 +390,16 @@ pub fn Stack.open(edit self, owner: WindowId?, layer: Int, blocks: Blocks = :not
 
   // The new window's owner is open, since it was just looked up.
   prove entry.owner() == owner and @entries.has(entry) and owners_are_open(@entries)
+
+  if entry.is_hidden(@minimized) {
+    if blocks is :nothing {
+      sort_into_layers(edit @entries)
+      if @active_id is some(still_active) { move_to_end(edit @history, still_active) }
+      return id
+    }
+
+    bring_back(edit @minimized, entry)
+  }
 
   // This puts it in its layer, even if a dialog then takes the activation.
   raise(edit @entries, entry.lineage)
@@ -597,6 +633,22 @@ fn raise(edit entries: [Entry], lineage: [WindowId]) {
   }
 
   entries.sort_by(entry => (entry.layer, shared_depth(entry.lineage, lineage)))
+}
+
+// Takes a window that was added last to the front of its layer. The stable sort moves no other.
+fn sort_into_layers(edit entries: [Entry]) {
+  proved require owners_are_behind(entries) and layers_follow_owners(entries)
+  claim is_permutation(entries, old entries)
+  claim owners_are_behind(entries) and layers_ascend(entries)
+  claim if owners_are_open(old entries) { owners_are_open(entries) }
+  claim every front in 0..entries.size {
+    every back in 0..front {
+      entries[back].layer < entries[front].layer
+        or appears_before(old entries, entries[back], entries[front])
+    }
+  }
+
+  entries.sort_by(entry => entry.layer)
 }
 
 // Counts the windows that two lineages begin with in common.

@@ -204,7 +204,8 @@ pub fn Desktop.blocker(self, id: WindowId) -> WindowId? fails UnknownWindow {
 }
 
 // Opens a window, with its top left corner `at` a point. Without one, it's centered over its owner,
-// or else on the active window's display. It becomes active, unless a dialog blocks it.
+// or else on the active window's display. It becomes active, unless a dialog blocks it. If its
+// owner is hidden, a blocking dialog brings its owners back, and any other window opens hidden.
 //
 // Higher layers are in front, and a window is lifted to its owner's layer if that's higher.
 pub fn Desktop.open(
@@ -219,7 +220,7 @@ pub fn Desktop.open(
   claim fails == (owner is some(owner_id) and not (old self).is_open(owner_id))
   claim if fails { identical(self, old self) }
   claim if succeeds { @stack.has_opened(result, owner, layer, blocks, old @stack) }
-  claim if succeeds { @stack.has_raised_both(result, old @stack) }
+  claim if succeeds { @stack.has_presented(result, old @stack) }
   claim every other, placed in old @placements { @placements.get(other) == placed }
 
   spot = if at is some(corner) {

@@ -137,3 +137,41 @@ test "closing brings nothing back" {
   expect list(desktop).is_empty()
   expect desktop.minimize(b) fails UnknownWindow { id: b }
 }
+
+test "under a minimized owner, only a blocking dialog opens showing" {
+  var desktop = Desktop([primary()])
+  a = desktop.open(medium)
+  b = desktop.open(medium)
+  _ = desktop.minimize(a)
+  t = desktop.open(small, owner: a)
+  expect desktop.window(t).visibility == :hidden_by_owner
+  expect order(desktop) == [b] and desktop.active() == b
+  expect list(desktop) == [(b, false), (a, true)]
+  d = desktop.open(small, owner: a, blocks: each(:family, :everything))
+  expect order(desktop) == [b, a, t, d] and desktop.active() == d
+}
+
+test "a window that opens hidden is centered over its owner, in front of its older siblings" {
+  var desktop = Desktop([primary()])
+  a = desktop.open(medium, at: Point(100, 100))
+  p = desktop.open(small, owner: a)
+  menu = desktop.open(small, owner: a, layer: 1)
+  _ = desktop.minimize(a)
+  q = desktop.open(small, owner: a)
+  expect desktop.layout() == Layout { windows: [], active: none }
+  expect desktop.window(q).rect == Rect(200, 200, 200, 100)
+  _ = desktop.activate(a)
+  expect order(desktop) == [a, p, q, menu]
+}
+
+test "the window that stayed active is more recent than one that opened hidden" {
+  var desktop = Desktop([primary()])
+  a = desktop.open(medium)
+  b = desktop.open(medium)
+  _ = desktop.minimize(a)
+  _t = desktop.open(small, owner: a)
+  x = desktop.open(small, blocks: :everything)
+  _ = desktop.activate(a)
+  _ = desktop.close(x)
+  expect desktop.active() == b
+}
