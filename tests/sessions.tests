@@ -137,3 +137,36 @@ test "the same holds with any settings" (bar: TitleBar, dragging: DragSettings, 
   expect desktop.title_bar == bar
   play_session(desktop, steps)
 }
+
+// The twin gets the same calls, but never minimizes.
+test "a window comes back as if it had stayed showing" (rounds: List<(Bool, Step)>) {
+  var desktop = Desktop(Setup.docked.displays())
+  id = desktop.open(Extent(1201, 701), at: Point(1100, 100))
+  var twin = copy desktop
+  for (is_away, step) in rounds {
+    if is_away { _ = desktop.minimize(id) } else { _ = desktop.activate(id) }
+    reposition(edit desktop, id, step)
+    reposition(edit twin, id, step)
+    expect desktop.layout().windows.is_empty() == is_away
+    expect Window { ..desktop.window(id), visibility: :showing } == twin.window(id)
+  }
+
+  _ = desktop.activate(id)
+  desktop.restore(id)
+  twin.restore(id)
+  expect desktop.layout() == twin.layout()
+}
+
+// Plays the steps that can move a hidden window.
+fn reposition(edit desktop: Desktop, id: WindowId, step: Step) {
+  match step {
+    :place(_, position, shape) => {
+      (corner, extent) = (position.point(), shape.extent())
+      desktop.place(id, Rect(corner.x, corner.y, extent.width, extent.height))
+    }
+    :tile(_, tile) => desktop.tile(id, tile)
+    :restore(_) => desktop.restore(id)
+    :plug(setup) => desktop.set_displays(setup.displays())
+    :open(_, _) | :close(_) | :click(_) | :drag(_, _, _) => {}
+  }
+}
