@@ -1,7 +1,14 @@
 // A short session with the package. The events are scripted, and "drawing" prints the layout.
-import winstack { Desktop, Display, Extent, Point, Rect, WindowId }
+import winstack { Desktop, DialogInTheWay, Display, Extent, Point, Rect, WindowId }
 
-type Event = pressed(Point) | moved(Point) | released(Point) | displays_changed(List<Display>)
+type Event =
+  | pressed(Point)
+  | moved(Point)
+  | released(Point)
+  | displays_changed(List<Display>)
+  | minimize_button(WindowId)
+  | taskbar_button(WindowId)
+  | switch_key
 
 // This is all that an event loop has to forward.
 fn forward(edit desktop: Desktop, event: Event) {
@@ -20,6 +27,13 @@ fn forward(edit desktop: Desktop, event: Event) {
     :released(point) => desktop.end_drag(point)
     // With no display there's nothing to draw on, so the layout waits for the next one.
     :displays_changed(displays) => if not displays.is_empty() { desktop.set_displays(displays) }
+    :minimize_button(id) => {
+      _ = desktop.minimize(id) catch DialogInTheWay(_) { Console.print("  (a dialog prevents it)") }
+    }
+    :taskbar_button(id) => _ = desktop.activate(id)
+    :switch_key => if desktop.families().get(1) is some(previous) {
+      _ = desktop.activate(previous.id)
+    }
   }
 }
 
@@ -31,6 +45,12 @@ fn draw(desktop: Desktop, titles: Map<WindowId, Text>) {
     state = window.tile?.name else "floating"
     Console.print("{marker} {titles[window.id]}: {width}x{height} at {x},{y}, {state}")
   }
+
+  buttons = desktop.families().map(family => {
+    if family.is_minimized { "({titles[family.id]})" } else { "[{titles[family.id]}]" }
+  })
+
+  Console.print("  Taskbar: {buttons.join(" ")}")
 }
 
 fn main() {
@@ -52,6 +72,10 @@ fn main() {
     ),
     ("Unplug the monitor", [:displays_changed([laptop])]),
     ("Pull Mail out of its tile", [:pressed(Point(960, 40)), :released(Point(900, 200))]),
+    ("Try to minimize Save alone", [:minimize_button(save)]),
+    ("Minimize the editor, which takes Save along", [:minimize_button(editor)]),
+    ("Bring the editor back from the taskbar", [:taskbar_button(editor)]),
+    ("Switch to the previous family", [:switch_key]),
   ]
 
   for (caption, events) in script {

@@ -9,23 +9,47 @@ test "the demo's session ends with Mail at its first size" {
       Editor: 700x500 at 60,80, floating
       Save: 300x140 at 260,260, floating
     * Mail: 640x480 at 500,200, floating
+      Taskbar: [Mail] [Editor]
     Click the blocked editor
       (the dialog flashes)
       Mail: 640x480 at 500,200, floating
       Editor: 700x500 at 60,80, floating
     * Save: 300x140 at 260,260, floating
+      Taskbar: [Editor] [Mail]
     Drop Mail at the monitor's right edge
       Editor: 700x500 at 60,80, floating
       Save: 300x140 at 260,260, floating
     * Mail: 960x1080 at 2240,0, right
+      Taskbar: [Mail] [Editor]
     Unplug the monitor
       Editor: 700x500 at 60,80, floating
       Save: 300x140 at 260,260, floating
     * Mail: 640x776 at 640,24, right
+      Taskbar: [Mail] [Editor]
     Pull Mail out of its tile
       Editor: 700x500 at 60,80, floating
       Save: 300x140 at 260,260, floating
     * Mail: 640x480 at 580,184, floating
+      Taskbar: [Mail] [Editor]
+    Try to minimize Save alone
+      (a dialog prevents it)
+      Editor: 700x500 at 60,80, floating
+      Save: 300x140 at 260,260, floating
+    * Mail: 640x480 at 580,184, floating
+      Taskbar: [Mail] [Editor]
+    Minimize the editor, which takes Save along
+    * Mail: 640x480 at 580,184, floating
+      Taskbar: [Mail] (Editor)
+    Bring the editor back from the taskbar
+      Mail: 640x480 at 580,184, floating
+      Editor: 700x500 at 60,80, floating
+    * Save: 300x140 at 260,260, floating
+      Taskbar: [Editor] [Mail]
+    Switch to the previous family
+      Editor: 700x500 at 60,80, floating
+      Save: 300x140 at 260,260, floating
+    * Mail: 640x480 at 580,184, floating
+      Taskbar: [Mail] [Editor]
 
     """
 }
