@@ -56,7 +56,7 @@ fn Entry.prevents_minimizing(self, id: WindowId) -> Bool {
   @blocks is not :nothing and @lineage.has(id) and (@blocks is :everything or @family() != id)
 }
 
-fn Entry.is_hidden(self, minimized: Set<WindowId>) -> Bool {
+inline fn Entry.is_hidden(self, minimized: Set<WindowId>) -> Bool {
   claim result == any id in @lineage { minimized.has(id) }
 
   // The first test spares a caller that never minimizes a walk up every lineage.
@@ -344,7 +344,7 @@ pub fn Stack.active(self) -> WindowId? { @active_id }
 
 pub fn Stack.shows(self, entry: Entry) -> Bool { not entry.is_hidden(@minimized) }
 
-pub fn Stack.visibility(self, entry: Entry) -> Visibility {
+pub inline fn Stack.visibility(self, entry: Entry) -> Visibility {
   if @shows(entry) { return :showing }
   if @minimized.has(entry.id) { :minimized } else { :hidden_by_owner }
 }
@@ -437,12 +437,13 @@ pub fn Stack.activate(edit self, id: WindowId) -> WindowId fails UnknownWindow {
     result == ((old self).blocker(id) else id) and @active() == result
   }
 
-  wanted = copy @get(id)
+  wanted = @get(id)
   target = input_target(@entries, wanted)
   if not @shows(wanted) {
-    bring_back(edit @minimized, wanted)
-    raise(edit @entries, wanted.lineage)
-    move_to_end(edit @raised, wanted.family())
+    returning = copy wanted
+    bring_back(edit @minimized, returning)
+    raise(edit @entries, returning.lineage)
+    move_to_end(edit @raised, returning.family())
   }
 
   give_activation(edit @entries, edit @history, edit @raised, target)

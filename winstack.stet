@@ -143,7 +143,7 @@ pub fn Desktop.layout(self) -> Layout {
   claim every window in result.windows { window == @window(window.id) }
 
   var windows = @stack.entries.map(entry => @describe(entry))
-  windows.retain(window => window.visibility is :showing)
+  if not @stack.minimized.is_empty() { windows.retain(window => window.visibility is :showing) }
   Layout { windows, active: @active() }
 }
 
@@ -188,8 +188,7 @@ pub fn Desktop.window_at(self, point: Point) -> Window? {
 
   claim result == windows.last_where(window => window.rect.has(point))
 
-  entry =
-    try @stack.entries.last_where(each => @stack.shows(each) and @describe(each).rect.has(point))
+  entry = try @stack.entries.last_where(each => @rect_of(each.id).has(point) and @stack.shows(each))
   @describe(entry)
 }
 
@@ -492,14 +491,28 @@ fn Desktop.placement_of(self, id: WindowId) -> Placement {
   @placements.get(id) else never
 }
 
-fn Desktop.describe(self, entry: stack.Entry) -> Window {
-  proved require @is_open(entry.id)
+// A window that's being dragged is placed where it's been carried to.
+inline fn Desktop.placement_now(self, id: WindowId) -> Placement {
+  proved require @is_open(id)
 
-  var placement = @placement_of(entry.id)
-  if @drag is some(held) and held.window == entry.id {
+  var placement = @placement_of(id)
+  if @drag is some(held) and held.window == id {
     placement = held.carry(placement, @connected, @title_bar)
   }
 
+  placement
+}
+
+inline fn Desktop.rect_of(self, id: WindowId) -> Rect {
+  proved require @is_open(id)
+
+  @placement_now(id).shown(@connected, @title_bar).rect
+}
+
+inline fn Desktop.describe(self, entry: stack.Entry) -> Window {
+  proved require @is_open(entry.id)
+
+  placement = @placement_now(entry.id)
   shown = placement.shown(@connected, @title_bar)
   Window {
     id: entry.id,
