@@ -81,7 +81,7 @@ pub type Stack {
 }
   // An owned window is above its owner, and a higher layer is above a lower one.
   claim owners_are_behind(@entries) and layers_ascend(@entries)
-  claim owners_are_open(@entries)
+  claim owners_are_open(@entries) and lineages_agree(@entries)
   claim is_fit_to_be_active(@active_id, @entries, @minimized)
   claim dialogs_hide_with_families(@entries, @minimized)
   claim every id in @minimized { Int(id) < @next_id }
@@ -125,6 +125,15 @@ pub spec fn owners_are_open(entries: [Entry]) -> Bool {
   every entry in entries {
     if entry.owner() is some(id) {
       id != entry.id and any owner in entries { owner.id == id and owner.leads(entry) }
+    }
+  }
+}
+
+// A lineage names just the window and its owners.
+pub spec fn lineages_agree(entries: [Entry]) -> Bool {
+  every owner in entries {
+    every entry in entries {
+      if entry.lineage.has(owner.id) { owner.leads(entry) }
     }
   }
 }
@@ -229,17 +238,14 @@ pub spec fn Stack.has_raised_both(self, id: WindowId, was: Stack) -> Bool {
 
 // A new window that's no dialog stays hidden with its owner, and then no other window's place in
 // the order changes. Any other shows, with its owners, and is raised.
-pub spec fn Stack.has_presented(self, id: WindowId, was: Stack) -> Bool {
-  any entry in @entries {
-    entry.id == id
-      and if entry.blocks is :nothing and not was.shows(entry) {
-        @minimized == was.minimized
-          and @active_id == was.active_id
-          and @raised == was.raised
-          and keeps_order(was.entries, @entries, entry)
-      } else {
-        @has_brought_back(entry, was) and @has_raised_both(id, was)
-      }
+pub spec fn Stack.has_presented(self, entry: Entry, was: Stack) -> Bool {
+  if entry.blocks is :nothing and not was.shows(entry) {
+    @minimized == was.minimized
+      and @active_id == was.active_id
+      and @raised == was.raised
+      and keeps_order(was.entries, @entries, entry)
+  } else {
+    @has_brought_back(entry, was) and @has_raised_both(entry.id, was)
   }
 }
 
@@ -248,6 +254,14 @@ spec fn keeps_order(was: [Entry], now: [Entry], added: Entry) -> Bool {
   every front in 0..now.size {
     every back in 0..front {
       if now[front] != added and now[back] != added { appears_before(was, now[back], now[front]) }
+    }
+  }
+}
+
+spec fn layers_keep_order(was: [Entry], now: [Entry]) -> Bool {
+  every front in 0..now.size {
+    every back in 0..front {
+      now[back].layer < now[front].layer or appears_before(was, now[back], now[front])
     }
   }
 }
@@ -273,6 +287,17 @@ pub spec fn Stack.showing_under(self, id: WindowId) -> [WindowId] {
   @entries.filter(entry => entry.lineage.has(id) and @shows(entry)).map(entry => entry.id)
 }
 
+// If the active window was hidden along with `top`, the owner of `top` takes over, unless a dialog
+// blocks it.
+pub spec fn Stack.has_passed_to_owner(self, top: Entry, was: Stack) -> Bool {
+  lost_active = any entry in was.entries { was.active() == entry.id and entry.lineage.has(top.id) }
+  every entry in @entries {
+    if lost_active and top.owner() == entry.id and is_unblocked(@entries, entry) {
+      @active() == entry.id
+    }
+  }
+}
+
 // Just this window was minimized. The order and the active window only changed if that was hidden,
 // and then only the family that took over came forward.
 pub spec fn Stack.has_minimized(self, id: WindowId, was: Stack) -> Bool {
@@ -291,6 +316,13 @@ pub spec fn Stack.has_minimized(self, id: WindowId, was: Stack) -> Bool {
 pub spec fn Stack.has_closed(self, top: Entry, was: Stack) -> Bool {
   left = was.entries.filter(entry => not top.leads(entry))
   if @active() is some(id) { @has_raised(id, left) } else { @entries == left }
+}
+
+// No window that's still open has been minimized or brought back.
+pub spec fn Stack.hides_the_same(self, was: Stack) -> Bool {
+  every entry in @entries {
+    every id in entry.lineage { @minimized.has(id) == was.minimized.has(id) }
+  }
 }
 
 // The active window stays so if it's still open. If it closed along with `top`, the owner of `top`
@@ -315,19 +347,41 @@ pub spec fn Stack.has_opened(
 ) -> Bool {
   Int(id) == was.next_id and any entry in @entries {
     entry.id == id
-      and entry.owner() == owner
-      and entry.blocks == blocks
       and is_permutation(@entries, was.entries + [entry])
-      and if owner is none {
-        entry.lineage == [id] and entry.layer == layer
-      } else {
-        any parent in was.entries {
-          parent.id == owner
-            and entry.lineage == parent.lineage + [id]
-            and entry.layer == max(layer, parent.layer)
-        }
-      }
+      and is_as_declared(entry, owner, layer, blocks, was.entries)
   }
+}
+
+spec fn is_as_declared(
+  entry: Entry,
+  owner: WindowId?,
+  layer: Int,
+  blocks: Blocks,
+  others: [Entry],
+) -> Bool {
+  entry.owner() == owner
+    and entry.blocks == blocks
+    and if owner is none {
+      entry.lineage == [entry.id] and entry.layer == layer
+    } else {
+      any parent in others {
+        parent.id == owner
+          and entry.lineage == parent.lineage + [entry.id]
+          and entry.layer == max(layer, parent.layer)
+      }
+    }
+}
+
+// The window is new, and fits in with its owners.
+spec fn Stack.can_add(self, entry: Entry) -> Bool {
+  all = @entries + [entry]
+  owners_are_open(all)
+    and lineages_agree(all)
+    and owners_are_behind(all)
+    and layers_follow_owners(all)
+    and all.all_distinct(each => each.id)
+    and Int(entry.id) < @next_id
+    and every id in entry.lineage { Int(id) < @next_id }
 }
 
 pub spec fn Stack.is_open(self, id: WindowId) -> Bool {
@@ -360,7 +414,16 @@ pub fn Stack.families(self) -> List<Family> {
 pub fn Stack.blocker(self, id: WindowId) -> WindowId? fails UnknownWindow {
   claim if succeeds { (result is none) == is_unblocked(@entries, @get(id)) }
 
+  // No window shows while the dialog that would take its clicks is hidden.
+  claim if succeeds and result is some(dialog) and @shows(@get(id)) {
+    any entry in @entries { entry.id == dialog and @shows(entry) }
+  }
+
   target = input_target(@entries, @get(id))
+  prove if @shows(@get(id)) { @shows(target) } by {
+    input_target_shows(@entries, @minimized, @get(id))
+  }
+
   if target.id == id { none } else { target.id }
 }
 
@@ -375,7 +438,7 @@ pub fn Stack.open(edit self, owner: WindowId?, layer: Int, blocks: Blocks = :not
   }
 
   claim if succeeds { @has_opened(result, owner, layer, blocks, old self) }
-  claim if succeeds { @has_presented(result, old self) }
+  claim if succeeds { @has_presented(@get(result), old self) }
 
   id = WindowId(@next_id)
   var entry = Entry { id, lineage: [id], layer, blocks }
@@ -384,36 +447,64 @@ pub fn Stack.open(edit self, owner: WindowId?, layer: Int, blocks: Blocks = :not
     entry = Entry { id, lineage: parent.lineage + [id], layer: max(layer, parent.layer), blocks }
   }
 
+  prove is_as_declared(entry, owner, layer, blocks, @entries)
+  prove every other in @entries { not other.lineage.has(id) and other.id != id }
+  prove owners_are_open(@entries + [entry])
+  prove lineages_agree(@entries + [entry])
+  prove owners_are_behind(@entries + [entry])
+  prove layers_follow_owners(@entries + [entry])
   @next_id += 1
+  if blocks is :nothing and not @shows(entry) { @add_hidden(entry) } else { @add_showing(entry) }
+
+  // The entries were only reordered, so the new id still finds this one.
+  prove @entries.has(entry) and every other in @entries { other.id != id or other == entry }
+  id
+}
+
+fn Stack.add_showing(edit self, entry: Entry) {
+  proved require @can_add(entry) and (entry.blocks is not :nothing or @shows(entry))
+  claim is_permutation(@entries, old @entries + [entry])
+  claim @has_brought_back(entry, old self) and @has_raised_both(entry.id, old self)
+
+  bring_back(edit @minimized, entry)
   @entries.push(entry)
-  @history.push(id)
-
-  // The new window's owner is open, since it was just looked up.
-  prove entry.owner() == owner and @entries.has(entry) and owners_are_open(@entries)
-
-  if entry.is_hidden(@minimized) {
-    if blocks is :nothing {
-      sort_into_layers(edit @entries)
-      if @active_id is some(still_active) { move_to_end(edit @history, still_active) }
-      return id
-    }
-
-    bring_back(edit @minimized, entry)
-  }
+  @history.push(entry.id)
+  prove @entries == old @entries + [entry] and @entries.has(entry)
+  prove lists_all(@history, @entries)
+  prove dialogs_hide_with_families(@entries, @minimized)
 
   // This puts it in its layer, even if a dialog then takes the activation.
   raise(edit @entries, entry.lineage)
   move_to_end(edit @raised, entry.family())
   spec halfway = @entries
   active = input_target(@entries, entry)
+  proof input_target_shows(@entries, @minimized, entry)
   give_activation(edit @entries, edit @history, edit @raised, active)
   @active_id = active.id
   proof raised_twice(old @entries, entry, halfway, active.family(), @entries)
-
-  // Raising only reorders the entries, so the new id still finds this one.
+  proof blocking_ignores_order(halfway, @entries, entry)
   prove is_permutation(@entries, old @entries + [entry])
-  prove @entries.has(entry) and every other in @entries { other.id != id or other == entry }
-  id
+  prove @entries.has(entry) and @entries.has(active)
+  prove active == entry or not is_unblocked(@entries, entry)
+}
+
+fn Stack.add_hidden(edit self, entry: Entry) {
+  proved require @can_add(entry) and entry.blocks is :nothing and not @shows(entry)
+  claim is_permutation(@entries, old @entries + [entry])
+  claim @has_presented(entry, old self)
+
+  @entries.push(entry)
+  @history.push(entry.id)
+  prove @entries == old @entries + [entry] and @entries.has(entry)
+  prove lists_all(@history, @entries)
+
+  // The active window stays so, which makes it more recent than this one.
+  if @active_id is some(active) { move_to_end(edit @history, active) }
+  prove lists_all(@history, @entries)
+  sort_into_layers(edit @entries)
+  prove is_permutation(@entries, old @entries + [entry])
+  proof sorted_in(old @entries, entry, @entries)
+  proof hidden_changes_no_activation(old @entries, entry, @entries, @active_id, @minimized)
 }
 
 // Activates a window, or the dialog that blocks it, and returns which. A hidden window is brought
@@ -438,6 +529,7 @@ pub fn Stack.activate(edit self, id: WindowId) -> WindowId fails UnknownWindow {
   }
 
   wanted = @get(id)
+  spec asked = wanted
   target = input_target(@entries, wanted)
   if not @shows(wanted) {
     returning = copy wanted
@@ -446,7 +538,15 @@ pub fn Stack.activate(edit self, id: WindowId) -> WindowId fails UnknownWindow {
     move_to_end(edit @raised, returning.family())
   }
 
+  proof input_target_shows(old @entries, @minimized, asked)
+  proof blocking_ignores_order(old @entries, @entries, target)
+  spec halfway = @entries
   give_activation(edit @entries, edit @history, edit @raised, target)
+  proof blocking_ignores_order(old @entries, @entries, asked)
+  prove if not (old self).shows(asked) {
+    were_raised(asked.family(), target.family(), old @entries, @entries)
+  }
+
   @active_id = target.id
   target.id
 }
@@ -461,6 +561,7 @@ pub fn Stack.minimize(edit self, id: WindowId) -> List<WindowId>
     @has_minimized(id, old self) and result == (old self).showing_under(id)
   }
 
+  claim if succeeds { @has_passed_to_owner((old self).get(id), old self) }
   claim is_permutation(@entries, old @entries)
 
   top = copy @get(id)
@@ -470,8 +571,20 @@ pub fn Stack.minimize(edit self, id: WindowId) -> List<WindowId>
   }
 
   hid = @entries.filter(entry => entry.lineage.has(id) and @shows(entry)).map(entry => entry.id)
+  proof filter_is(@entries, entry => entry.prevents_minimizing(id))
+  proof filter_is(@entries, entry => entry.lineage.has(id) and @shows(entry))
+  prove every entry in @entries {
+    hid.has(entry.id) == (entry.lineage.has(id) and @shows(entry))
+  }
+
   @minimized.add(id)
+  prove dialogs_hide_with_families(@entries, @minimized)
   if @active_id is some(active) and hid.has(active) {
+    prove (old self).shows(top)
+    prove every entry in @entries {
+      if top.owner() == entry.id { entry.leads(top) and not entry.lineage.has(id) }
+    }
+
     @active_id =
       pass_activation(edit @entries, edit @history, edit @raised, @minimized, top.owner())
   }
@@ -491,14 +604,15 @@ pub fn Stack.close(edit self, id: WindowId) -> List<WindowId> fails UnknownWindo
   }
 
   claim if (old self).get(id) returns top { @has_passed_activation(top, old self) }
+  claim @hides_the_same(old self)
   claim if succeeds {
     every entry in old @entries { @is_open(entry.id) != result.has(entry.id) }
   }
 
   closing = copy @get(id)
-  closed = remove_branch(edit @entries, edit @history, closing)
+  proof heirs_show(self, closing)
+  closed = remove_branch(edit @entries, edit @history, edit @minimized, closing)
   if closing.owner() is none { @raised.retain(family => family != id) }
-  for each in closed { _ = @minimized.swap_remove(each) }
   proof filter_is(old @entries, entry => not closing.leads(entry))
   prove every entry in old @entries {
     @entries.any(other => other.id == entry.id) != closing.leads(entry)
@@ -511,6 +625,16 @@ pub fn Stack.close(edit self, id: WindowId) -> List<WindowId> fails UnknownWindo
     @active_id
   }
 
+  prove heir is none or any entry in old @entries {
+    entry.id == heir and (old self).shows(entry) and not closing.leads(entry)
+  }
+
+  prove every entry in old @entries {
+    if (old self).shows(entry) and not closing.leads(entry) {
+      @entries.has(entry) and not entry.is_hidden(@minimized)
+    }
+  }
+
   @active_id = pass_activation(edit @entries, edit @history, edit @raised, @minimized, heir)
   closed
 }
@@ -520,15 +644,24 @@ pub fn Stack.close(edit self, id: WindowId) -> List<WindowId> fails UnknownWindo
 fn remove_branch(
   edit entries: List<Entry>,
   edit history: List<WindowId>,
+  edit minimized: Set<WindowId>,
   top: Entry,
 ) -> List<WindowId> {
   proved require lists_all(history, entries) and owners_are_open(entries)
-  proved require entries.all_distinct(entry => entry.id)
+  proved require entries.all_distinct(entry => entry.id) and lineages_agree(entries)
+  claim entries.all_distinct(entry => entry.id) and lineages_agree(entries)
+  claim every entry in entries {
+    every id in entry.lineage { not result.has(id) }
+  }
+
   claim every entry in old entries { result.has(entry.id) == top.leads(entry) }
   claim entries == (old entries).filter(entry => not top.leads(entry))
   claim lists_all(history, entries) and owners_are_open(entries)
   claim if layers_ascend(old entries) { layers_ascend(entries) }
   claim result == (old entries).filter(entry => top.leads(entry)).map(entry => entry.id)
+  claim every id: WindowId {
+    minimized.has(id) == ((old minimized).has(id) and not result.has(id))
+  }
 
   removed = entries.filter(entry => top.leads(entry)).map(entry => entry.id)
 
@@ -545,8 +678,21 @@ fn remove_branch(
   proof filter_is(entries, entry => not top.leads(entry))
 
   entries.retain(entry => not top.leads(entry))
+
+  // No window that's left had a removed one as an owner.
+  prove every id in removed {
+    any lost in old entries { lost.id == id and top.leads(lost) }
+  }
+
+  prove every lost in old entries {
+    every entry in entries {
+      if top.leads(lost) { not lost.leads(entry) and not entry.lineage.has(lost.id) }
+    }
+  }
+
   gone = Set.of(removed)
   history.retain(id => not gone.has(id))
+  minimized.retain(id => not gone.has(id))
   removed
 }
 
@@ -567,11 +713,42 @@ fn pass_activation(
   minimized: Set<WindowId>,
   heir: WindowId?,
 ) -> WindowId? {
+  proved require entries.all_distinct(entry => entry.id) and lists_all(history, entries)
+  proved require owners_are_behind(entries) and layers_ascend(entries) and owners_are_open(entries)
+  proved require dialogs_hide_with_families(entries, minimized)
+  proved require heir is none
+    or any entry in entries { entry.id == heir and not entry.is_hidden(minimized) }
+
+  claim is_permutation(entries, old entries) and lists_all(history, entries)
+  claim owners_are_behind(entries) and layers_ascend(entries) and owners_are_open(entries)
+  claim dialogs_hide_with_families(entries, minimized)
+  claim if lineages_agree(old entries) { lineages_agree(entries) }
+  claim entries.all_distinct(entry => entry.id)
+  claim is_fit_to_be_active(result, entries, minimized)
+  claim if result is none {
+    entries == old entries
+  } else {
+    any entry in entries {
+      entry.id == result and was_raised(entry.family(), old entries, entries)
+    }
+  }
+
+  claim every entry in entries {
+    if heir == entry.id and is_unblocked(entries, entry) { result == entry.id }
+  }
+
+  proof filter_is(entries, entry => entry.is_hidden(minimized))
   hidden = Set.of(entries.filter(entry => entry.is_hidden(minimized)).map(entry => entry.id))
+  prove every entry in entries { hidden.has(entry.id) == entry.is_hidden(minimized) }
   next = try (heir else history.last_where(id => not hidden.has(id)))
   wanted = entries.first_where(entry => entry.id == next) else never
+  spec asked = wanted
+  prove not wanted.is_hidden(minimized)
   target = input_target(entries, wanted)
+  proof input_target_shows(entries, minimized, wanted)
   give_activation(edit entries, edit history, edit raised, target)
+  proof blocking_ignores_order(old entries, entries, asked)
+  prove every entry in entries { entry.id != asked.id or entry == asked }
   target.id
 }
 
@@ -612,6 +789,9 @@ fn input_target(entries: [Entry], wanted: Entry) -> Entry {
   proved require entries.all_distinct(entry => entry.id)
   claim is_unblocked(entries, result) and (result == wanted or entries.has(result))
   claim if is_unblocked(entries, wanted) { result == wanted }
+  claim result == wanted or result.blocks_family(wanted.family()) or any alert in entries {
+    alert.blocks is :everything and result.blocks_family(alert.family())
+  }
 
   alerts = entries.filter(entry => entry.blocks is :everything)
   family = alerts.max_by(entry => Int(entry.id))?.family() else wanted.family()
@@ -642,12 +822,7 @@ fn sort_into_layers(edit entries: [Entry]) {
   claim is_permutation(entries, old entries)
   claim owners_are_behind(entries) and layers_ascend(entries)
   claim if owners_are_open(old entries) { owners_are_open(entries) }
-  claim every front in 0..entries.size {
-    every back in 0..front {
-      entries[back].layer < entries[front].layer
-        or appears_before(old entries, entries[back], entries[front])
-    }
-  }
+  claim layers_keep_order(old entries, entries)
 
   entries.sort_by(entry => entry.layer)
 }
@@ -677,6 +852,103 @@ proof fn raised_twice(
   require was_raised(added.family(), was + [added], halfway), was_raised(second, halfway, now)
   require layers_ascend(now)
   claim were_raised(added.family(), second, was, now)
+}
+
+// Sorting one more window into its layer leaves the others in their order.
+proof fn sorted_in(was: [Entry], added: Entry, now: [Entry]) {
+  require layers_ascend(was), is_permutation(now, was + [added])
+  require layers_keep_order(was + [added], now)
+  claim keeps_order(was, now, added)
+
+  prove every entry in now { entry == added or was.has(entry) }
+  prove every back in was {
+    every front in was {
+      if back.layer < front.layer { appears_before(was, back, front) }
+    }
+  }
+}
+
+proof fn hidden_changes_no_activation(
+  was: [Entry],
+  added: Entry,
+  now: [Entry],
+  active: WindowId?,
+  minimized: Set<WindowId>,
+) {
+  require is_permutation(now, was + [added]), added.blocks is :nothing, added.is_hidden(minimized)
+  require is_fit_to_be_active(active, was, minimized)
+  claim is_fit_to_be_active(active, now, minimized)
+
+  prove every entry in now { entry == added or was.has(entry) }
+  prove every entry in was { now.has(entry) }
+  prove every entry in was {
+    if is_unblocked(was, entry) { is_unblocked(now, entry) }
+  }
+}
+
+// The active window shows, and so does the owner of any window that it is or is owned by.
+proof fn heirs_show(stack: Stack, top: Entry) {
+  require stack.entries.has(top)
+  claim every active in stack.entries {
+    if stack.active_id == active.id {
+      stack.shows(active)
+        and if top.leads(active) and top.owner() is some(id) {
+          any owner in stack.entries {
+            owner.id == id and stack.shows(owner) and not top.leads(owner)
+          }
+        } else {
+          true
+        }
+    }
+  }
+
+  prove every active in stack.entries {
+    if stack.active_id == active.id { stack.shows(active) }
+  }
+
+  prove every owner in stack.entries {
+    if top.owner() == owner.id { owner.leads(top) and not top.leads(owner) }
+  }
+
+  prove every owner in stack.entries {
+    every entry in stack.entries {
+      if owner.leads(entry) and stack.shows(entry) { stack.shows(owner) }
+    }
+  }
+}
+
+// Leaving out the hidden windows orphans none, because a window is hidden whenever its owner is.
+pub proof fn showing_are_in_order(stack: Stack) {
+  spec showing = stack.entries.filter(entry => stack.shows(entry))
+
+  claim layers_ascend(showing)
+  claim every entry in showing { stack.entries.has(entry) and stack.shows(entry) }
+  claim every front, entry in showing {
+    entry.owner() is none or any back in 0..front { showing[back].id == entry.owner() }
+  }
+
+  filter_is(stack.entries, entry => stack.shows(entry))
+  prove every owner in stack.entries {
+    every entry in stack.entries {
+      if owner.leads(entry) and stack.shows(entry) { stack.shows(owner) }
+    }
+  }
+
+  prove owners_are_open(showing)
+  prove owners_are_behind(showing)
+}
+
+// A dialog is only hidden by its family's root, which can't be minimized if the dialog has to take
+// the input of a showing window.
+proof fn input_target_shows(entries: [Entry], minimized: Set<WindowId>, wanted: Entry) {
+  require entries.all_distinct(entry => entry.id), dialogs_hide_with_families(entries, minimized)
+  require not wanted.is_hidden(minimized)
+  claim not input_target(entries, wanted).is_hidden(minimized)
+
+  prove not minimized.has(wanted.family())
+  prove every alert in entries {
+    if alert.blocks is :everything { not minimized.has(alert.family()) }
+  }
 }
 
 proof fn blocking_ignores_order(was: [Entry], now: [Entry], window: Entry) {

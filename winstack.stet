@@ -134,6 +134,7 @@ pub fn Desktop.layout(self) -> Layout {
   // The stack's claims about order and activation carry over to what's returned.
   claim result.windows.map(window => window.id) == showing.map(entry => entry.id)
   claim result.active == @stack.active()
+  claim result.windows == showing.map(entry => @describe(entry))
 
   // Each window has the owner and the layer that the stack recorded, and is as `window` gives it.
   claim every at, window in result.windows {
@@ -141,9 +142,14 @@ pub fn Desktop.layout(self) -> Layout {
   }
 
   claim every window in result.windows { window == @window(window.id) }
+  claim every window in result.windows { window.visibility is :showing }
 
-  var windows = @stack.entries.map(entry => @describe(entry))
-  if not @stack.minimized.is_empty() { windows.retain(window => window.visibility is :showing) }
+  proof stack.showing_are_in_order(@stack)
+  windows = @showing_windows()
+  prove windows.size == showing.size
+    and every at, entry in showing { windows[at] == @describe(entry) }
+
+  prove every entry in showing { @stack.get(entry.id) == entry }
   Layout { windows, active: @active() }
 }
 
@@ -188,6 +194,12 @@ pub fn Desktop.window_at(self, point: Point) -> Window? {
 
   claim result == windows.last_where(window => window.rect.has(point))
 
+  // The layout describes the showing entries, in the same order.
+  spec showing = @stack.entries.filter(each => @stack.shows(each))
+  proof stack.showing_are_in_order(@stack)
+  proof search_finds_the_window(self, showing, windows, point)
+  proof search_skips_hidden(self, @stack.entries, point)
+
   entry = try @stack.entries.last_where(each => @rect_of(each.id).has(point) and @stack.shows(each))
   @describe(entry)
 }
@@ -197,6 +209,11 @@ pub fn Desktop.blocker(self, id: WindowId) -> WindowId? fails UnknownWindow {
   claim succeeds == @is_open(id)
   claim if succeeds {
     (result is none) == stack.is_unblocked(@stack.entries, @stack.get(id))
+  }
+
+  // No window shows while the dialog that would take its clicks is hidden.
+  claim if succeeds and result is some(dialog) and @window(id).visibility is :showing {
+    @window(dialog).visibility is :showing
   }
 
   @stack.blocker(id)
@@ -219,7 +236,7 @@ pub fn Desktop.open(
   claim fails == (owner is some(owner_id) and not (old self).is_open(owner_id))
   claim if fails { identical(self, old self) }
   claim if succeeds { @stack.has_opened(result, owner, layer, blocks, old @stack) }
-  claim if succeeds { @stack.has_presented(result, old @stack) }
+  claim if succeeds { @stack.has_presented(@stack.get(result), old @stack) }
   claim every other, placed in old @placements { @placements.get(other) == placed }
 
   spot = if at is some(corner) {
@@ -245,6 +262,7 @@ pub fn Desktop.close(edit self, id: WindowId) -> List<WindowId> fails UnknownWin
       and result == (old @stack.entries).filter(entry => top.leads(entry)).map(entry => entry.id)
   }
 
+  claim @stack.hides_the_same(old @stack)
   claim every other, placed in @placements { (old @placements).get(other) == placed }
   claim @drag
     == if succeeds and result.any(each => each == (old self).dragged()) { none } else { old @drag }
@@ -281,6 +299,7 @@ pub fn Desktop.minimize(edit self, id: WindowId) -> List<WindowId>
     @stack.has_minimized(id, old @stack) and result == (old @stack).showing_under(id)
   }
 
+  claim if succeeds { @stack.has_passed_to_owner((old @stack).get(id), old @stack) }
   claim @drag
     == if succeeds and result.any(each => each == (old self).dragged()) { none } else { old @drag }
 
@@ -525,6 +544,13 @@ inline fn Desktop.describe(self, entry: stack.Entry) -> Window {
   }
 }
 
+fn Desktop.showing_windows(self) -> List<Window> {
+  claim result == @stack.entries.filter(entry => @stack.shows(entry)).map(entry => @describe(entry))
+
+  if @stack.minimized.is_empty() { return @stack.entries.map(entry => @describe(entry)) }
+  @stack.entries.filter(entry => @stack.shows(entry)).map(entry => @describe(entry))
+}
+
 // Returns the display that shows the most of a window. The one that the window reports is the one
 // that it moves with, which may only show a sliver of it since the displays changed.
 fn Desktop.display_under(self, window: Window) -> Display {
@@ -612,4 +638,45 @@ internal spec fn Desktop.floats_at(self, id: WindowId, rect: Rect) -> Bool {
 
 internal spec fn Desktop.was_put_on(self, id: WindowId, home: Display) -> Bool {
   @placements.get(id)?.home() == home.id
+}
+
+// Skipping the hidden windows in a search finds the same one as leaving them out first.
+proof fn search_skips_hidden(desktop: Desktop, entries: [stack.Entry], point: Point) {
+  require every entry in entries { desktop.is_open(entry.id) }
+  claim entries
+      .filter(each => desktop.stack.shows(each))
+      .last_where(each => desktop.rect_of(each.id).has(point))
+    == entries.last_where(each => desktop.rect_of(each.id).has(point) and desktop.stack.shows(each))
+
+  if entries.size > 0 {
+    (behind, front) = (entries[..entries.size - 1], entries[entries.size - 1])
+    search_skips_hidden(desktop, behind, point)
+    prove entries == behind + [front]
+    filter_join(behind, [front], each => desktop.stack.shows(each))
+    filter_is(entries, each => desktop.stack.shows(each))
+    filter_is(behind, each => desktop.stack.shows(each))
+    prove entries.filter(each => desktop.stack.shows(each))
+      == behind.filter(each => desktop.stack.shows(each))
+        + if desktop.stack.shows(front) { [front] } else { [] }
+  }
+}
+
+proof fn search_finds_the_window(
+  desktop: Desktop,
+  entries: [stack.Entry],
+  windows: [Window],
+  point: Point,
+) {
+  require every entry in entries { desktop.is_open(entry.id) }
+  require windows.size == entries.size
+  require every at, entry in entries { windows[at] == desktop.describe(entry) }
+  claim if entries.last_where(each => desktop.rect_of(each.id).has(point)) is some(hit) {
+    windows.last_where(window => window.rect.has(point)) == desktop.describe(hit)
+  } else {
+    windows.last_where(window => window.rect.has(point)) is none
+  }
+
+  prove every at, entry in entries { windows[at].rect == desktop.rect_of(entry.id) }
+  prove entries.find_last_where(each => desktop.rect_of(each.id).has(point))
+    == windows.find_last_where(window => window.rect.has(point))
 }
