@@ -75,6 +75,10 @@ pub type Desktop {
   claim every method except [open, close, minimize, activate, click, begin_drag] {
     @stack == old @stack
   }
+  // A click or a press never hides a window or brings one back.
+  claim every method except [open, close, minimize, activate] {
+    every id: WindowId { @stack.minimized.has(id) == (old @stack).minimized.has(id) }
+  }
   // Only `open` and `close` change which windows there are, or how one was declared.
   claim every method except [open, close] { is_permutation(@stack.entries, old @stack.entries) }
   // Each of these exceptions says for itself that it leaves the other windows where they were put.
