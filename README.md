@@ -35,20 +35,23 @@ demo/main.stet has an event loop to start from.
 | `Desktop(displays, title_bar:, drag_settings:)` | Makes an empty desktop. The first display is the primary one. |
 | `open(extent, at:, owner:, layer:, blocks:, tiles_at_edges:)` | Opens a window and returns its id. Without `at`, it's centered over its owner, or on the active window's display. |
 | `close(id)` | Closes a window and all that it owns, and returns their ids. |
-| `click(point)`, `activate(id)` | Activates a window, or the dialog that blocks it, and raises its family. A click returns `:background`, `:title_bar(id)`, `:content(id)` or `:redirected(dialog)`. |
+| `minimize(id)` | Hides a window and all that it owns, and returns the ids of those that showed until now, from back to front. |
+| `click(point)`, `activate(id)` | Activates a window, or the dialog that blocks it, and raises its family. `activate` brings back a hidden window. A click returns `:background`, `:title_bar(id)`, `:content(id)` or `:redirected(dialog)`. |
 | `begin_drag(point)`, `drag_to(point)`, `end_drag(point)`, `cancel_drag()` | Drags the title bar at a point. They do nothing if no title bar was hit, so you can forward every pointer event. On a press, call `begin_drag` before `click`, which may raise a dialog under the pointer. |
 | `place(id, rect)`, `tile(id, tile)`, `restore(id)` | Moves, resizes, tiles or restores a window, for your own handles, buttons and shortcuts. |
 | `set_displays(displays)` | Replaces the displays. Give each the same id whenever it's plugged in. |
-| `layout()` | Returns the windows from back to front, and the active one. |
+| `layout()` | Returns the showing windows from back to front, and the active one. |
+| `families()` | Lists each family for a taskbar or a switcher, by its window with no owner, and says if that `is_minimized`. Showing ones come first, and in each group the most recently raised, so activating the second goes back to the previous family. |
 | `drop_preview()` | Returns the tile that a drop would fill now. |
-| `window(id)`, `window_at(point)`, `blocker(id)`, `active()`, `dragged()`, `displays()` | Look things up. |
+| `window(id)`, `window_at(point)`, `blocker(id)`, `active()`, `dragged()`, `displays()` | Look things up. A window's `visibility` is `:showing`, `:minimized` or `:hidden_by_owner`. |
 
-A call fails with `UnknownWindow` if an id isn't open, or with `BadDisplays`, as for an empty list, and then changes nothing. Coordinates are pixels that fit in 32 bits, with y growing downward. A width or height is from 1 to 2^30, and displays lie within 2^30 of the origin. A `Point`, `Extent` or `Rect` outside those ranges panics as you make it, so check numbers from outside first, such as a width that's been resized to 0.
+A call fails with `UnknownWindow` if an id isn't open, with `BadDisplays`, as for an empty list, or with `DialogInTheWay`, which names the newest dialog that prevents a `minimize`, and then changes nothing. Coordinates are pixels that fit in 32 bits, with y growing downward. A width or height is from 1 to 2^30, and displays lie within 2^30 of the origin. A `Point`, `Extent` or `Rect` outside those ranges panics as you make it, so check numbers from outside first, such as a width that's been resized to 0.
 
 ## How windows behave
 
 - **Families.** A window with no owner is a family with all that it owns, directly or not. Raising it brings each member to the front of its layer. A layer is any Int, and higher ones are in front.
-- **Dialogs.** `blocks: :family` blocks the rest of the dialog's family, and `blocks: :everything` blocks other families too. Neither blocks the windows that the dialog owns.
+- **Dialogs.** `blocks: :family` blocks the rest of the dialog's family, and `blocks: :everything` blocks other families too. Neither blocks the windows that the dialog owns. Give a dialog a layer as high as the windows that it blocks, or they can cover it.
+- **Minimizing.** A window is hidden while it, or any owner above it, is minimized. It stays open, follows the displays and can be placed, tiled, restored or closed, and `window(id)` gives the rectangle that it would show with. Activating it un-minimizes it and its owners, and no others. A window that opens under a hidden owner is hidden too, unless it's a blocking dialog, which brings its owners back. A window that is or owns a blocking dialog can only be minimized if it has no owner, and none of those dialogs blocks everything.
 - **Edges.** A drop at a display's left or right edge fills that half, one at a corner fills that quarter, and one at the top maximizes. Dragging a tiled window away restores its size. The distances are `DragSettings { threshold: 4, edge: 8, corner: 64 }`.
 - **Title bars.** A window may hang off a display, but with `TitleBar { height: 28, grip: 48 }` a piece of its title bar that's 28 high and 48 wide stays in a work area, or as much as the window and the area allow.
 - **Displays.** A window whose display is missing shows on the primary one, shrunk if need be. It goes back when its display does, unless it's been dragged, placed, tiled or restored from a tile since.
@@ -57,12 +60,18 @@ A call fails with `UnknownWindow` if an id isn't open, or with `BadDisplays`, as
 
 **Order.**
 - In every layout, even during a drag, each window is above its owner and above all lower layers. It reports the owner and the layer that it was opened with, or its owner's layer if that's higher.
-- `activate`, `click` and `begin_drag` bring the active window's family to the front of each layer, and all other windows keep their order. So does `close`, which removes just the window and what it owns. So does `open`, which raises the new window's family too if a dialog in another blocks it. No other call changes the order or the active window.
+- `activate`, `click` and `begin_drag` bring the active window's family to the front of each layer, and all other windows keep their order. So does `close`, which removes just the window and what it owns. So does `minimize` if it hides the active window, and otherwise it leaves the order and the active window alone. So do `open` and bringing a window back, which raise that window's family too if a dialog in another blocks it. A window that opens hidden leaves the order of the others, and the active window, alone. No other call changes the order or the active window.
 
 **Activation.**
-- While any window is open, one is active, and no dialog blocks it.
-- A click goes to the frontmost window at its point, and activates that window or the dialog that `blocker` names. A new window becomes active unless it's blocked.
-- After a `close`, the active window stays so if it's still open, and otherwise the closed window's owner takes over, unless a dialog blocks that one.
+- While any window shows, a showing one is active, and no dialog blocks it. When nothing shows, nothing is active.
+- A click goes to the frontmost showing window at its point, and activates that window or the dialog that `blocker` names. A new window becomes active unless it's blocked or opens hidden.
+- After a `close`, the active window stays so if it's still open, and otherwise the closed window's owner takes over, unless a dialog blocks that one. If `minimize` hides the active window, the minimized window's owner takes over in the same way.
+
+**Minimizing.**
+- The layout has exactly the showing windows. No window shows while its owner, or the dialog that would take its clicks, is hidden.
+- `minimize` minimizes just the window that you name, and returns exactly the windows that it hid, in their order.
+- `activate`, and opening a blocking dialog, un-minimize just that window and its owners. No other call brings a window back.
+- Minimizing and bringing back change no window's place, tile or earlier size, apart from canceling the drag of a window that's hidden.
 
 **Placement.**
 - In every layout, even during a drag, each title bar is reachable on one of your displays, by the `title_bar` that you gave. Other windows may cover it.
@@ -72,17 +81,19 @@ A call fails with `UnknownWindow` if an id isn't open, or with `BadDisplays`, as
 - `restore`, or a drag as far as the threshold, does take a window out of its tile. `restore` leaves it on the display that it reported, unless it was being dragged. A drop fills the tile that was previewed, or with no preview leaves the window as it was carried.
 - A window only moves when it's dragged, placed, tiled or restored, or when the displays change.
 - Unplugging a display, with the rest listed as before, doesn't move a window that reports another as its `display`, unless it's being dragged. With no drag under way, no change of displays moves a window whose own display is there unchanged, and changing them back gives the same layout as before.
-- A drag ends at `end_drag`, `cancel_drag`, any `begin_drag`, a real change of displays, or a `place`, `tile`, `restore` or `close` of its window, and at nothing else.
+- A drag ends at `end_drag`, `cancel_drag`, any `begin_drag`, a real change of displays, or a `place`, `tile`, `restore` or `close` of its window, or a `minimize` that hides it, and at nothing else.
 
-**Refusals.** A call on a Desktop is refused exactly when an id isn't open, or a list of displays is empty or repeats an id, and then it changes nothing. Arithmetic and indexes stay in range, and the package's own lookups always find their window. The one check that the package leaves to run time is on the 64-bit count of windows ever opened.
+**Refusals.** A call on a Desktop is refused exactly when an id isn't open, a list of displays is empty or repeats an id, or a dialog prevents a `minimize` as above, and then it changes nothing. Arithmetic and indexes stay in range, and the package's own lookups always find their window. The one check that the package leaves to run time is on the 64-bit count of windows ever opened.
 
-The rules that span several calls are in proved.stet. The proofs take the meaning of "owns" and "blocks" from a few short functions that the code uses too (`Entry.leads`, `family`, `owner` and `blocks_family`), and that of "shows the most" from another (`Rect.overlap`), so those are also tested against models that don't.
+The rules that span several calls are in proved.stet. The proofs take the meaning of "owns", "blocks" and "hidden" from a few short functions that the code uses too (`Entry.leads`, `family`, `owner`, `blocks_family` and `is_hidden`), and that of "shows the most" from another (`Rect.overlap`), so those are also tested against models that don't.
 
 ## What's only tested
 
 - Which of several dialogs takes a click, and whether a click is reported as on the title bar or the content.
-- The order within a family, apart from owners. Who is active after a window opens blocked, or after one with no owner closes.
+- The order within a family, apart from owners. Who is active after a window opens blocked, or after one with no owner closes or is minimized.
+- The list that `families` returns, which dialog a refusal names, and whether a hidden window is reported as minimized or as hidden by its owner.
+- That a hidden window is placed, tiled, restored and rescued exactly as a showing one is. The rules under Placement that don't speak of a layout are proved for both.
 - Where new, dragged, restored and rescued windows go, and their sizes, except on leaving a tile. Where a window is nudged to if it's placed out of reach, and which display a new, placed, dragged or rescued window reports.
 - Which tile a pointer picks, given your `edge`, `corner` and `tiles_at_edges`, and each tile's rectangle.
 
-tests/stacking.tests compares the order and the active window with a slow model, and tests/pixels.tests compares placement with a search of every position. tests/sessions.tests plays generated sessions against the rules, with any settings.
+tests/stacking.tests compares the order, the active window, what's hidden and the list of families with a slow model, and tests/pixels.tests compares placement with a search of every position. tests/sessions.tests plays generated sessions against the rules, with any settings, and compares a window that's minimized with one that never is.
