@@ -420,10 +420,6 @@ pub fn Stack.blocker(self, id: WindowId) -> WindowId? fails UnknownWindow {
   }
 
   target = input_target(@entries, @get(id))
-  prove if @shows(@get(id)) { @shows(target) } by {
-    input_target_shows(@entries, @minimized, @get(id))
-  }
-
   if target.id == id { none } else { target.id }
 }
 
@@ -448,11 +444,7 @@ pub fn Stack.open(edit self, owner: WindowId?, layer: Int, blocks: Blocks = :not
   }
 
   prove is_as_declared(entry, owner, layer, blocks, @entries)
-  prove every other in @entries { not other.lineage.has(id) and other.id != id }
-  prove owners_are_open(@entries + [entry])
   prove lineages_agree(@entries + [entry])
-  prove owners_are_behind(@entries + [entry])
-  prove layers_follow_owners(@entries + [entry])
   @next_id += 1
   if blocks is :nothing and not @shows(entry) { @add_hidden(entry) } else { @add_showing(entry) }
 
@@ -502,7 +494,6 @@ fn Stack.add_hidden(edit self, entry: Entry) {
   if @active_id is some(active) { move_to_end(edit @history, active) }
   prove lists_all(@history, @entries)
   sort_into_layers(edit @entries)
-  prove is_permutation(@entries, old @entries + [entry])
   proof sorted_in(old @entries, entry, @entries)
   proof hidden_changes_no_activation(old @entries, entry, @entries, @active_id, @minimized)
 }
@@ -693,6 +684,14 @@ fn remove_branch(
   gone = Set.of(removed)
   history.retain(id => not gone.has(id))
   minimized.retain(id => not gone.has(id))
+
+  // The history and the entries lost the same windows.
+  prove every id in history { (old history).has(id) and not removed.has(id) }
+  prove every id in history {
+    any entry in entries { entry.id == id }
+  }
+
+  prove every entry in entries { history.has(entry.id) }
   removed
 }
 
@@ -737,7 +736,6 @@ fn pass_activation(
     if heir == entry.id and is_unblocked(entries, entry) { result == entry.id }
   }
 
-  proof filter_is(entries, entry => entry.is_hidden(minimized))
   hidden = Set.of(entries.filter(entry => entry.is_hidden(minimized)).map(entry => entry.id))
   prove every entry in entries { hidden.has(entry.id) == entry.is_hidden(minimized) }
   next = try (heir else history.last_where(id => not hidden.has(id)))
@@ -859,13 +857,6 @@ proof fn sorted_in(was: [Entry], added: Entry, now: [Entry]) {
   require layers_ascend(was), is_permutation(now, was + [added])
   require layers_keep_order(was + [added], now)
   claim keeps_order(was, now, added)
-
-  prove every entry in now { entry == added or was.has(entry) }
-  prove every back in was {
-    every front in was {
-      if back.layer < front.layer { appears_before(was, back, front) }
-    }
-  }
 }
 
 proof fn hidden_changes_no_activation(
@@ -880,10 +871,6 @@ proof fn hidden_changes_no_activation(
   claim is_fit_to_be_active(active, now, minimized)
 
   prove every entry in now { entry == added or was.has(entry) }
-  prove every entry in was { now.has(entry) }
-  prove every entry in was {
-    if is_unblocked(was, entry) { is_unblocked(now, entry) }
-  }
 }
 
 // The active window shows, and so does the owner of any window that it is or is owned by.
@@ -900,14 +887,6 @@ proof fn heirs_show(stack: Stack, top: Entry) {
           true
         }
     }
-  }
-
-  prove every active in stack.entries {
-    if stack.active_id == active.id { stack.shows(active) }
-  }
-
-  prove every owner in stack.entries {
-    if top.owner() == owner.id { owner.leads(top) and not top.leads(owner) }
   }
 
   prove every owner in stack.entries {
@@ -927,14 +906,12 @@ pub proof fn showing_are_in_order(stack: Stack) {
     entry.owner() is none or any back in 0..front { showing[back].id == entry.owner() }
   }
 
-  filter_is(stack.entries, entry => stack.shows(entry))
   prove every owner in stack.entries {
     every entry in stack.entries {
       if owner.leads(entry) and stack.shows(entry) { stack.shows(owner) }
     }
   }
 
-  prove owners_are_open(showing)
   prove owners_are_behind(showing)
 }
 
@@ -944,11 +921,6 @@ proof fn input_target_shows(entries: [Entry], minimized: Set<WindowId>, wanted: 
   require entries.all_distinct(entry => entry.id), dialogs_hide_with_families(entries, minimized)
   require not wanted.is_hidden(minimized)
   claim not input_target(entries, wanted).is_hidden(minimized)
-
-  prove not minimized.has(wanted.family())
-  prove every alert in entries {
-    if alert.blocks is :everything { not minimized.has(alert.family()) }
-  }
 }
 
 proof fn blocking_ignores_order(was: [Entry], now: [Entry], window: Entry) {

@@ -169,8 +169,8 @@ pub fn Desktop.active(self) -> WindowId? {
 }
 
 // Returns each family once, for a taskbar or a switcher. Showing families come before minimized
-// ones, and in each group the most recently raised is first, whatever its layer. So
-// activating the second goes back to the previous family.
+// ones, and in each group the most recently raised is first, whatever its layer. So activating the
+// second goes back to the previous family.
 pub fn Desktop.families(self) -> List<Family> { @stack.families() }
 
 pub fn Desktop.dragged(self) -> WindowId? { @drag?.window }
@@ -200,7 +200,6 @@ pub fn Desktop.window_at(self, point: Point) -> Window? {
 
   // The layout describes the showing entries, in the same order.
   spec showing = @stack.entries.filter(each => @stack.shows(each))
-  proof stack.showing_are_in_order(@stack)
   proof search_finds_the_window(self, showing, windows, point)
   proof search_skips_hidden(self, @stack.entries, point)
 
@@ -655,10 +654,6 @@ proof fn search_skips_hidden(desktop: Desktop, entries: [stack.Entry], point: Po
   if entries.size > 0 {
     (behind, front) = (entries[..entries.size - 1], entries[entries.size - 1])
     search_skips_hidden(desktop, behind, point)
-    prove entries == behind + [front]
-    filter_join(behind, [front], each => desktop.stack.shows(each))
-    filter_is(entries, each => desktop.stack.shows(each))
-    filter_is(behind, each => desktop.stack.shows(each))
     prove entries.filter(each => desktop.stack.shows(each))
       == behind.filter(each => desktop.stack.shows(each))
         + if desktop.stack.shows(front) { [front] } else { [] }
@@ -681,6 +676,4 @@ proof fn search_finds_the_window(
   }
 
   prove every at, entry in entries { windows[at].rect == desktop.rect_of(entry.id) }
-  prove entries.find_last_where(each => desktop.rect_of(each.id).has(point))
-    == windows.find_last_where(window => window.rect.has(point))
 }
