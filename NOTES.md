@@ -1,9 +1,8 @@
 # Notes
 
 ## Open questions about the spec
-- **Does a window that's brought back blocked count as having been active?** No, since its dialog took the activation. Its family moves up the list, but when the dialog goes and has no owner to take over, the window that really was active or opened last does. The alternative is to count it like a window that opens blocked.
-- **When does a window that opened hidden count as opened?** At its `open`, so the window that was active then, and stayed so, counts as more recent.
-- **Does a window that opens hidden also go in front of its owner's siblings?** Yes, it goes to the front of its layer, but its owners stay where they are.
+- **Where is a window centered if it opens during a drag?** As if the drag hadn't moved anything: over the place where its owner began, or on the display where the active window began. It used to go by where they'd been carried, but a cancel would then strand it there, against rule 11. The price is that after a drop it's back where the drag began.
+- **Does a cancel undo the display that `tile` chose during the drag?** No. `tile` goes by where a dragged window shows, even though it cancels that drag, and the ticket asks the same for a follower. So either stays tiled on the display that it had been carried to. That's the one exception to rule 11. The alternative is to tile both on the display where they began.
 
 ## Rules that must always hold
 1. A window is never behind its owner, or behind a window of a lower layer.
@@ -14,6 +13,9 @@
 6. Unplugging a display doesn't move the windows that belong to my other displays.
 7. No window shows while its owner, or the dialog that would take its clicks, is hidden.
 8. A window comes back with the place, tile and earlier size that it would have had if it had stayed showing.
+9. A drag moves only the dragged window and windows that it owns.
+10. Following never resizes or tiles a window.
+11. Canceling a drag leaves every window where it would have been without that drag.
 
 ## Other rules
 - A title bar is reachable if its whole height, and 48 pixels of its width (a setting), are in one display's work area. Other windows may cover it.
@@ -30,6 +32,9 @@
 - When a dialog closes in a family that isn't active, the family's order stays as it is. An older dialog that then counts may be behind a window that it blocks, until the family is activated.
 - When a showing window is blocked as it opens or comes back, its dialog becomes active, even if the user was typing elsewhere. The window goes behind the dialog if they share a layer.
 - When the active window closes or becomes hidden, the owner of the window that was closed or minimized takes over. With no owner, the showing window that was last active or opened does. A dialog may block either. Closing brings nothing back.
+- A window that's brought back blocked moves its family up the list, but doesn't count as having been active.
+- A window that opens hidden counts as opened at its `open`, so the window that was active then, and stayed so, counts as more recent.
+- A window that opens hidden goes to the front of its layer, even of its owner's siblings. Its owners stay where they are.
 - A window is hidden while it, or any owner above it, is minimized. It stays open, but isn't in the layout, isn't found at a point and is never active.
 - Minimizing a window that's only hidden by an owner keeps it away when that owner returns. Minimizing twice changes nothing.
 - Activating a hidden window un-minimizes it and every owner above it, and no others.
@@ -39,7 +44,11 @@
 - The list of families has the showing ones first and then the minimized ones, each with the most recently raised first, whatever their layers.
 - A window that's opened without a position is kept wholly in its work area, and shrinks if it has to. One that's given a position keeps its size.
 - A click on the background leaves the active window as it is.
-- `place`, `tile` and `restore` don't raise or activate a window. Moving an owner doesn't move what it owns.
+- `place`, `tile` and `restore` don't raise or activate a window. Nor do they take along what it owns.
+- A drag's followers are settled when it begins: each floating window that the dragged one owns, unless there's a tiled owner between them. A hidden window follows too, as does one that's minimized on the way (rule 8).
+- From the threshold on, a follower is shifted by as much as the dragged window's top left corner, even into or out of a tile. If that would put its title bar out of reach, it goes to the nearest place in reach (rule 3), and what it owns still gets the whole shift.
+- A drop places each follower at the size that it shows with, so a rescued one no longer goes back with its display. A release short of the threshold places none.
+- Placing, tiling or restoring a follower stops it alone from following. Restoring puts it back where it began.
 - A drag is canceled by another `begin_drag`, a real change of displays (even just of their order), or a `place`, `tile`, `restore` or `close` of its window, or a `minimize` that hides it.
 - An edge that two displays share tiles too. The middle of the bottom edge doesn't, and a pointer over a panel or off the displays is at the nearest edge.
 - The right or bottom tile gets an odd pixel. Windows have no minimum size, so a tile's size is always used.
