@@ -17,9 +17,11 @@ pub data DragSettings {
   corner: Length = 64,
 }
 
-// The window's Placement isn't changed until it's dropped, so canceling has nothing to undo.
+// No Placement is changed until the drop, so canceling has nothing to undo.
 pub data Drag {
   window: WindowId,
+  // The windows that come along with it.
+  followers: Set<WindowId>,
   tiles_at_edges: Bool,
   // The window's rectangle when the drag began.
   grabbed: Rect,
@@ -59,6 +61,23 @@ pub fn Drag.carry(self, before: Placement, displays: Displays, bar: TitleBar) ->
   // Shrinking toward the pointer can leave most of the window on a display that has room for it.
   has_room = earlier.rect_on(fitted.display, bar).extent() == earlier.rect.extent()
   Placement { floating: if has_room { full_size } else { fitted } }
+}
+
+// Returns where a follower floats, given how it was placed before the drag, and how the dragged
+// window is placed now.
+pub fn Drag.bring_along(
+  self,
+  before: Placement,
+  leader: Placement,
+  displays: Displays,
+  bar: TitleBar,
+) -> Placement {
+  if @pointer is none { return before }
+  (began, led_to) = (before.shown(displays, bar).rect, leader.shown(displays, bar).rect)
+  (across, down) = (led_to.x - @grabbed.x, led_to.y - @grabbed.y)
+  Placement {
+    floating: Spot.near_corner(began.x + across, began.y + down, began.extent(), displays, bar),
+  }
 }
 
 // Returns the tile that the window would get if it were dropped now.

@@ -7,6 +7,9 @@ const half_range = 1 << 30
 pub type Coordinate = Int where -2 * half_range <= it < 2 * half_range
 pub type Length = Int where 1 <= it <= half_range
 
+// A coordinate that's been shifted by the distance between two others.
+pub type FarCoordinate = Int where -6 * half_range <= it < 6 * half_range
+
 pub data Point { x: Coordinate, y: Coordinate }
 pub data Extent { width: Length, height: Length }
 pub data Rect { x: Coordinate, y: Coordinate, width: Length, height: Length }

@@ -1,6 +1,6 @@
 // Where a floating window was put, and where it shows on the displays that there are now.
 import ./display { Display, Displays }
-import ./geometry { Rect, fit_inside }
+import ./geometry { Extent, FarCoordinate, Rect, fit_inside }
 import ./title_bar { TitleBar }
 
 // A window's rectangle, and its display as that was at the time. A change of displays never
@@ -27,12 +27,26 @@ pub fn Spot.near(asked: Rect, displays: Displays, bar: TitleBar) -> Spot {
     result.rect == asked
   }
 
+  Spot.near_corner(asked.x, asked.y, asked.extent(), displays, bar)
+}
+
+// The same, for a top left corner that may be too far out for a Rect.
+pub fn Spot.near_corner(
+  x: FarCoordinate,
+  y: FarCoordinate,
+  extent: Extent,
+  displays: Displays,
+  bar: TitleBar,
+) -> Spot {
+  claim result.is_settled(displays, bar)
+  claim result.rect.extent() == extent
+
   display = displays.all.min_by(each => {
-    rect = bar.keep_in_reach(each.work_area, asked.x, asked.y, asked.extent())
-    ((rect.x - asked.x).abs() + (rect.y - asked.y).abs(), -rect.overlap(each.bounds))
+    rect = bar.keep_in_reach(each.work_area, x, y, extent)
+    ((rect.x - x).abs() + (rect.y - y).abs(), -rect.overlap(each.bounds))
   }) else never
 
-  Spot { display, rect: bar.keep_in_reach(display.work_area, asked.x, asked.y, asked.extent()) }
+  Spot { display, rect: bar.keep_in_reach(display.work_area, x, y, extent) }
 }
 
 // Returns the same rectangle, on the display that shows the most of it now. That may be one that's

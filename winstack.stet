@@ -284,7 +284,7 @@ pub fn Desktop.close(edit self, id: WindowId) -> List<WindowId> fails UnknownWin
       @stack.is_open(held.window) or closed[at..].has(held.window)
     }
 
-    if @drag?.window == each { @drag = none }
+    let_go(edit @drag, each)
     _ = @placements.swap_remove(each)
     _ = @ignores_edges.swap_remove(each)
   }
@@ -358,7 +358,8 @@ pub fn Desktop.click(edit self, point: Point) -> Click {
 }
 
 // Takes hold of the title bar at a point, if there is one, and activates its window as a click
-// does. Returns the window that's now being dragged.
+// does. Returns the window that's now being dragged. The floating windows that it owns will follow
+// it, apart from those under a tiled one.
 pub fn Desktop.begin_drag(edit self, point: Point) -> WindowId? {
   claim if result is some(id) {
     @stack.has_raised((old self).blocker(id) else id, old @stack.entries)
@@ -387,11 +388,13 @@ pub fn Desktop.begin_drag(edit self, point: Point) -> WindowId? {
   // A blocked window can be dragged too, or one in a higher layer could hide its dialog for good.
   _ = @click(point)
   tiles_at_edges = not @ignores_edges.has(window.id)
-  @drag = Drag { window: window.id, tiles_at_edges, grabbed: window.rect, start: point }
+  followers = @followers_of(window.id)
+  @drag = Drag { window: window.id, followers, tiles_at_edges, grabbed: window.rect, start: point }
   window.id
 }
 
-// Moves the dragged window with the pointer. If there's no drag, this does nothing.
+// Moves the dragged window and its followers with the pointer. If there's no drag, this does
+// nothing.
 pub fn Desktop.drag_to(edit self, point: Point) {
   claim @dragged() == (old self).dragged()
   claim @drag?.pointer is none or @drag?.pointer == point
@@ -413,8 +416,8 @@ pub fn Desktop.drop_preview(self) -> Rect? {
   tiling.tile.rect_in(@connected.stand_in_for(tiling.display).work_area)
 }
 
-// Lets go of the dragged window, and tiles it if the pointer is at an edge. If there's no drag,
-// this does nothing.
+// Lets go of the dragged window, and tiles it if the pointer is at an edge. Its followers are
+// placed where that takes them. If there's no drag, this does nothing.
 pub fn Desktop.end_drag(edit self, point: Point) {
   claim if (old self).dragged() is some(id) {
     @has_moved_only(id, old self)
@@ -430,7 +433,7 @@ pub fn Desktop.end_drag(edit self, point: Point) {
   }
 
   @drag_to(point)
-  held = @drag else return
+  held = @drag.take() else return
   before = @placement_of(held.window)
   dropped = if held.target(@connected, @drag_settings) is some(tiling) {
     before.tiled(tiling, @connected, @title_bar)
@@ -438,10 +441,13 @@ pub fn Desktop.end_drag(edit self, point: Point) {
     held.carry(before, @connected, @title_bar)
   }
 
-  @set_placement(held.window, dropped)
+  @placements[held.window] = dropped
+  for id in held.followers {
+    @placements[id] = held.bring_along(@placements[id], dropped, @connected, @title_bar)
+  }
 }
 
-// Puts the dragged window back as it was, though it stays raised.
+// Puts the dragged window and its followers back as they were, though they stay raised.
 pub fn Desktop.cancel_drag(edit self) {
   claim identical(self, Desktop { ..old self, drag: none })
 
@@ -503,8 +509,32 @@ pub fn Desktop.set_displays(edit self, displays: [Display]) fails BadDisplays {
 fn Desktop.set_placement(edit self, id: WindowId, placement: Placement) {
   proved require @is_open(id)
 
-  if @dragged() == id { @cancel_drag() }
+  let_go(edit @drag, id)
   @placements[id] = placement
+}
+
+// Cancels a drag of this window. A drag of another goes on without it.
+fn let_go(edit under_way: Drag?, id: WindowId) {
+  if under_way?.window == id { under_way = none }
+  if edit under_way is some(held) { _ = held.followers.swap_remove(id) }
+}
+
+// Returns the floating windows that this one owns, directly or through other floating ones.
+fn Desktop.followers_of(self, id: WindowId) -> Set<WindowId> {
+  proved require @is_open(id)
+
+  // A window is in front of its owner, so one pass over those in front of this one finds them all.
+  position = @stack.entries.find_last_where(entry => entry.id == id) else never
+  var followers = Set<WindowId>()
+  for entry in @stack.entries[position + 1..] {
+    if entry.owner() is some(owner)
+        and (owner == id or followers.has(owner))
+        and @placement_of(entry.id).tiling is none {
+      followers.add(entry.id)
+    }
+  }
+
+  followers
 }
 
 fn Desktop.placement_of(self, id: WindowId) -> Placement {
@@ -513,13 +543,16 @@ fn Desktop.placement_of(self, id: WindowId) -> Placement {
   @placements.get(id) else never
 }
 
-// A window that's being dragged is placed where it's been carried to.
+// A window that's being dragged, or following, is placed where it's been carried to.
 inline fn Desktop.placement_now(self, id: WindowId) -> Placement {
   proved require @is_open(id)
 
   var placement = @placement_of(id)
   if @drag is some(held) and held.window == id {
     placement = held.carry(placement, @connected, @title_bar)
+  } else if @drag is some(held) and held.followers.has(id) {
+    leader = held.carry(@placement_of(held.window), @connected, @title_bar)
+    placement = held.bring_along(placement, leader, @connected, @title_bar)
   }
 
   placement

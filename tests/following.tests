@@ -1,0 +1,157 @@
+// Owned windows coming along in a drag, as a caller sees it.
+import winstack { Desktop, Display, Extent, Point, Rect, WindowId }
+
+const palette = Extent(100, 80)
+
+fn primary() -> Display { Display(1, Rect(0, 0, 1000, 700)) }
+
+fn monitor() -> Display { Display(2, Rect(1000, 0, 1920, 1080)) }
+
+// Returns a desktop with a window A, and a palette P that it owns.
+fn editor_and_palette() -> (Desktop, WindowId, WindowId) {
+  var desktop = Desktop([primary()])
+  a = desktop.open(Extent(400, 300), at: Point(100, 100))
+  p = desktop.open(palette, at: Point(200, 200), owner: a)
+  (desktop, a, p)
+}
+
+fn grab(edit desktop: Desktop, a: WindowId) { expect desktop.begin_drag(Point(150, 110)) == a }
+
+fn corner(desktop: Desktop, id: WindowId) -> (Int, Int) {
+  rect = desktop.window(id).rect
+  (rect.x, rect.y)
+}
+
+test "a family moves" {
+  var (desktop, a, p) = editor_and_palette()
+  q = desktop.open(Extent(60, 40), at: Point(250, 250), owner: p)
+  b = desktop.open(Extent(200, 100), at: Point(700, 500))
+  grab(edit desktop, a)
+  desktop.drag_to(Point(250, 160))
+  expect desktop.layout().windows.map(window => (window.id, window.rect.x, window.rect.y))
+    == [(b, 700, 500), (a, 200, 150), (p, 300, 250), (q, 350, 300)]
+  expect desktop.window_at(Point(350, 300))?.id == q
+  expect desktop.dragged() == a and desktop.active() == a
+  desktop.end_drag(Point(200, 210))
+  expect [a, p, q, b].map(id => corner(desktop, id))
+    == [(150, 200), (250, 300), (300, 350), (700, 500)]
+}
+
+test "a branch moves" {
+  var (desktop, a, p) = editor_and_palette()
+  q = desktop.open(Extent(60, 40), at: Point(250, 250), owner: p)
+  r = desktop.open(palette, at: Point(350, 200), owner: a)
+  expect desktop.begin_drag(Point(210, 210)) == p
+  desktop.end_drag(Point(240, 310))
+  expect [p, q, a, r].map(id => corner(desktop, id))
+    == [(230, 300), (280, 350), (100, 100), (350, 200)]
+}
+
+test "a family goes to another display" {
+  var (desktop, a, p) = editor_and_palette()
+  desktop.set_displays([primary(), monitor()])
+  d = desktop.open(Extent(200, 100), at: Point(200, 290), owner: a, blocks: :family)
+  grab(edit desktop, a)
+  desktop.end_drag(Point(1450, 310))
+  expect [a, p, d].map(id => corner(desktop, id)) == [(1400, 300), (1500, 400), (1500, 490)]
+  dropped = desktop.layout()
+  expect dropped.windows.all(window => window.display == 2) and dropped.active == d
+  desktop.set_displays([primary()])
+  expect desktop.layout().windows.all(window => window.display == 1)
+  desktop.set_displays([primary(), monitor()])
+  expect desktop.layout() == dropped
+}
+
+test "second thoughts move nothing" {
+  var (desktop, a, p) = editor_and_palette()
+  before = desktop.layout().windows
+  grab(edit desktop, a)
+  desktop.end_drag(Point(153, 112))
+  expect desktop.layout().windows == before and desktop.active() == a
+
+  grab(edit desktop, a)
+  desktop.drag_to(Point(350, 210))
+  expect corner(desktop, p) == (400, 300)
+  desktop.cancel_drag()
+  expect desktop.layout().windows == before and desktop.active() == a
+
+  grab(edit desktop, a)
+  desktop.drag_to(Point(350, 210))
+  _ = desktop.minimize(a)
+  _ = desktop.activate(a)
+  expect desktop.layout().windows == before and desktop.active() == a
+}
+
+test "a tiled palette stays, with what it owns" {
+  var (desktop, a, p) = editor_and_palette()
+  t = desktop.open(Extent(200, 100), at: Point(600, 100), owner: a)
+  desktop.tile(t, :right)
+  u = desktop.open(palette, at: Point(700, 300), owner: t)
+  grab(edit desktop, a)
+  desktop.end_drag(Point(100, 160))
+  expect [a, p, u].map(id => corner(desktop, id)) == [(50, 150), (150, 250), (700, 300)]
+  expect desktop.window(t).tile == :right
+  desktop.restore(t)
+  expect desktop.window(t).rect == Rect(600, 100, 200, 100)
+}
+
+test "a palette follows its owner into a tile and out" {
+  var (desktop, a, p) = editor_and_palette()
+  grab(edit desktop, a)
+  desktop.end_drag(Point(500, 2))
+  expect desktop.window(a).tile == :maximized and desktop.window(p).tile is none
+  expect desktop.window(p).rect == Rect(100, 100, 100, 80)
+  expect desktop.begin_drag(Point(500, 10)) == a
+  desktop.end_drag(Point(500, 210))
+  expect desktop.window(a).rect == Rect(300, 200, 400, 300)
+  expect desktop.window(p).rect == Rect(400, 300, 100, 80)
+}
+
+test "only drags take windows along" {
+  var (desktop, a, p) = editor_and_palette()
+  desktop.place(a, Rect(300, 50, 400, 300))
+  expect corner(desktop, p) == (200, 200)
+  desktop.tile(a, :right)
+  expect corner(desktop, p) == (200, 200)
+  desktop.restore(a)
+  expect corner(desktop, p) == (200, 200)
+}
+
+test "a window that's placed or opened during a drag doesn't follow" {
+  var (desktop, a, p) = editor_and_palette()
+  r = desktop.open(palette, at: Point(350, 200), owner: a)
+  grab(edit desktop, a)
+  desktop.drag_to(Point(250, 160))
+  desktop.place(p, Rect(700, 500, 100, 80))
+  expect desktop.dragged() == a
+  n = desktop.open(palette, at: Point(700, 100), owner: a)
+  desktop.end_drag(Point(350, 210))
+  expect [a, r, p, n].map(id => corner(desktop, id))
+    == [(300, 200), (550, 300), (700, 500), (700, 100)]
+}
+
+test "a follower's title bar stays in reach, and the nudge isn't kept or passed on" {
+  var (desktop, a, _) = editor_and_palette()
+  above = desktop.open(palette, at: Point(600, 20), owner: a)
+  q = desktop.open(palette, at: Point(600, 300), owner: above)
+  grab(edit desktop, a)
+  desktop.drag_to(Point(150, 50))
+  expect [a, above, q].map(id => corner(desktop, id)) == [(100, 40), (600, 0), (600, 240)]
+  desktop.end_drag(Point(650, 120))
+  expect [a, above, q].map(id => corner(desktop, id)) == [(600, 110), (952, 30), (952, 310)]
+}
+
+test "a follower can be shifted past the last coordinate" {
+  far = 1 << 30
+  var desktop = Desktop([
+    Display(1, Rect(-far, -far, 500, 500)),
+    Display(2, Rect(far - 500, far - 500, 500, 500)),
+  ])
+  (low, high) = (Point(100 - far, 100 - far), Point(far - 200, far - 200))
+  (start, end, nudged) = each((low, high, (far - 48, far - 28)), (high, low, (-far - 52, -far)))
+  a = desktop.open(palette, at: start)
+  p = desktop.open(palette, at: end, owner: a)
+  expect desktop.begin_drag(start) == a
+  desktop.end_drag(end)
+  expect corner(desktop, p) == nudged
+}
