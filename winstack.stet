@@ -543,6 +543,13 @@ fn Desktop.placement_of(self, id: WindowId) -> Placement {
   @placements.get(id) else never
 }
 
+// Returns where a window would show if no drag were under way.
+fn Desktop.resting_spot(self, id: WindowId) -> Spot {
+  proved require @is_open(id)
+
+  @placement_of(id).shown(@connected, @title_bar)
+}
+
 // A window that's being dragged, or following, is placed where it's been carried to.
 inline fn Desktop.placement_now(self, id: WindowId) -> Placement {
   proved require @is_open(id)
@@ -594,15 +601,17 @@ fn Desktop.display_under(self, window: Window) -> Display {
   spot.settled(@connected, @title_bar).display
 }
 
+// This ignores any drag under way, or canceling that would strand the new window.
 fn Desktop.centered(self, extent: Extent, owner: WindowId?) -> Spot fails UnknownWindow {
   claim if succeeds and (owner else @active()) is some(id) {
-    @shows_most(result.display.id, @window(id).rect)
+    @shows_most(result.display.id, @resting_spot(id).rect)
   }
 
   var shown = @connected.all[0], over = shown.work_area
   if (owner else @active()) is some(id) {
-    neighbor = @window(id)
-    shown = @display_under(neighbor)
+    _ = @stack.get(id)
+    neighbor = @resting_spot(id)
+    shown = neighbor.settled(@connected, @title_bar).display
     over = if owner is none { shown.work_area } else { neighbor.rect }
   }
 

@@ -155,3 +155,16 @@ test "a follower can be shifted past the last coordinate" {
   desktop.end_drag(end)
   expect corner(desktop, p) == nudged
 }
+
+test "a canceled drag doesn't strand a window that was centered meanwhile" {
+  var (desktop, a, p) = editor_and_palette()
+  desktop.set_displays([primary(), monitor()])
+  var twin = copy desktop
+  owner: WindowId? = each(a, p, none)
+  grab(edit desktop, a)
+  desktop.drag_to(Point(1450, 310))
+  opened = desktop.open(palette, owner: owner)
+  desktop.cancel_drag()
+  expect twin.open(palette, owner: owner) == opened
+  expect desktop.window(opened) == twin.window(opened)
+}
