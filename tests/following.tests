@@ -1,5 +1,5 @@
 // Owned windows coming along in a drag, as a caller sees it.
-import winstack { Desktop, Display, Extent, Point, Rect, WindowId }
+import winstack { Desktop, Display, Extent, Point, Rect, Tile, WindowId }
 
 const palette = Extent(100, 80)
 
@@ -167,4 +167,167 @@ test "a canceled drag doesn't strand a window that was centered meanwhile" {
   desktop.cancel_drag()
   expect twin.open(palette, owner: owner) == opened
   expect desktop.window(opened) == twin.window(opened)
+}
+
+test "a hidden window follows, whether it was minimized before the drag or during it" {
+  var (desktop, a, p) = editor_and_palette()
+  if each(true, false) { _ = desktop.minimize(p) }
+  grab(edit desktop, a)
+  desktop.drag_to(Point(250, 160))
+  _ = desktop.minimize(p)
+  expect corner(desktop, p) == (300, 250)
+  desktop.end_drag(Point(350, 210))
+  expect desktop.window(p).visibility == :minimized
+  _ = desktop.activate(p)
+  expect corner(desktop, p) == (400, 300)
+}
+
+test "a follower is tiled where it's been carried, and what it owns still follows" {
+  var (desktop, a, p) = editor_and_palette()
+  desktop.set_displays([primary(), monitor()])
+  q = desktop.open(Extent(60, 40), at: Point(250, 250), owner: p)
+  grab(edit desktop, a)
+  desktop.drag_to(Point(1450, 310))
+  desktop.tile(p, :left)
+  expect desktop.dragged() == a and corner(desktop, q) == (1550, 450)
+  is_dropped = each(true, false)
+  if is_dropped { desktop.end_drag(Point(350, 210)) } else { desktop.cancel_drag() }
+  expect desktop.window(p).rect == Rect(1000, 0, 960, 1080)
+  expect corner(desktop, q) == if is_dropped { (450, 350) } else { (250, 250) }
+}
+
+test "a rescued follower keeps the size that it shows with, and is only placed by a real drag" {
+  var (desktop, a, p) = editor_and_palette()
+  desktop.set_displays([primary(), monitor()])
+  desktop.place(p, Rect(1100, 490, 1500, 100))
+  desktop.set_displays([primary()])
+  expect desktop.window(p).rect == Rect(0, 300, 1000, 100)
+  (by_way_of, rect) =
+    each((Point(153, 110), Rect(1100, 490, 1500, 100)), (Point(154, 110), Rect(0, 300, 1000, 100)))
+  grab(edit desktop, a)
+  desktop.drag_to(by_way_of)
+  desktop.end_drag(Point(150, 110))
+  desktop.set_displays([primary(), monitor()])
+  expect desktop.window(p).rect == rect
+}
+
+// The rest compares generated drags with a slow model, which is a twin that's never dragged.
+
+type Column = Int where -3 <= it <= 30
+type Row = Int where -3 <= it <= 22
+
+data Cell { column: Column, row: Row }
+
+type Call = open(Cell?) | place(Cell) | tile(Tile) | restore | minimize | activate | close
+type Ending = drop | cancel | press_elsewhere | unplug | interrupt
+
+fn Cell.point(self) -> Point { Point(@column * 100, @row * 50) }
+
+// A window that opens is owned by the one that's named.
+fn make(edit desktop: Desktop, call: Call, id: WindowId, edit ids: List<WindowId>) {
+  match call {
+    :open(cell) => ids.push_unique(desktop.open(palette, at: cell?.point(), owner: id))
+    :place(cell) => desktop.place(id, Rect(cell.point().x, cell.point().y, 301, 199))
+    :tile(tile) => desktop.tile(id, tile)
+    :restore => desktop.restore(id)
+    :minimize => _ = desktop.minimize(id)
+    :activate => _ = desktop.activate(id)
+    :close => {
+      closed = desktop.close(id)
+      ids.retain(other => not closed.has(other))
+    }
+  }
+}
+
+fn would_follow(desktop: Desktop, id: WindowId, dragged: WindowId) -> Bool {
+  window = desktop.window(id)
+  owner = window.owner else return false
+  window.tile is none and (owner == dragged or would_follow(desktop, owner, dragged))
+}
+
+// Each follower is where `place` would put it, and every other window is as the twin has it.
+fn expect_followed(
+  desktop: Desktop,
+  twin: Desktop,
+  dragged: WindowId,
+  followers: [WindowId],
+  ids: [WindowId],
+) {
+  (from, to) = (twin.window(dragged).rect, desktop.window(dragged).rect)
+  var model = copy twin
+  for id in ids.filter(other => other != dragged) {
+    rect = twin.window(id).rect
+    if followers.has(id) {
+      model.place(id, Rect { ..rect, x: rect.x + to.x - from.x, y: rect.y + to.y - from.y })
+    }
+
+    expect desktop.window(id) == model.window(id)
+  }
+}
+
+test "followers go where the model puts them, and a cancel leaves no trace" (
+  windows: [(u8, Cell, Tile?); 6],
+  pick: u8,
+  meanwhile: List<(Cell, u8, Call)>,
+  last: Cell,
+  ending: Ending,
+) {
+  var (desktop, a, p) = editor_and_palette()
+  desktop.set_displays([primary(), monitor()])
+  var ids: List<WindowId> = [a, p, desktop.open(palette)]
+  for (owner, cell, tiled) in windows {
+    make(edit desktop, :open(cell), ids[Int(owner) % ids.size], edit ids)
+    if tiled is some(tile) { desktop.tile(ids[ids.size - 1], tile) }
+  }
+
+  dragged = ids[each(0, Int(pick) % ids.size)]
+  title_bar = desktop.window(dragged).rect
+  start = Point(title_bar.x, title_bar.y)
+  _ = desktop.activate(dragged)
+  while desktop.window_at(start) is some(cover) and cover.id != dragged {
+    _ = desktop.minimize(cover.id)
+  }
+
+  var twin = copy desktop, followers = ids.filter(id => would_follow(desktop, id, dragged))
+  expect desktop.begin_drag(start) == dragged
+  desktop.drag_to(Point(start.x + 4, start.y))
+
+  for (pointer, which, call) in meanwhile {
+    desktop.drag_to(pointer.point())
+    id = ids[Int(which) % ids.size]
+
+    // An older window may be an owner, which would end the drag. A tile on another display is the
+    // one call that a twin can't copy, and has its own test above.
+    is_tiled_elsewhere = call is :tile(_) and desktop.window(id).display != twin.window(id).display
+    if Int(id) > Int(dragged) and not is_tiled_elsewhere {
+      make(edit desktop, call, id, edit ids)
+      make(edit twin, call, id, edit ids)
+      if call is :place(_) | :tile(_) | :restore { followers.retain(other => other != id) }
+    }
+
+    expect desktop.dragged() == dragged
+    expect_followed(desktop, twin, dragged, followers, ids)
+  }
+
+  match ending {
+    :drop => {
+      desktop.end_drag(last.point())
+      expect_followed(desktop, twin, dragged, followers, ids)
+      return
+    }
+    :cancel => desktop.cancel_drag()
+    :press_elsewhere => expect desktop.begin_drag(Point(-9000, -9000)) is none
+    :unplug => {
+      desktop.set_displays([primary()])
+      twin.set_displays([primary()])
+    }
+    :interrupt => {
+      call: Call = each(:place(last), :restore, :minimize, :close)
+      make(edit desktop, call, dragged, edit ids)
+      make(edit twin, call, dragged, edit ids)
+    }
+  }
+
+  expect desktop.dragged() is none and desktop.layout() == twin.layout()
+  for id in ids { expect desktop.window(id) == twin.window(id) }
 }
