@@ -76,6 +76,11 @@ fn main() {
     ("Minimize the editor, which takes Save along", [:minimize_button(editor)]),
     ("Bring the editor back from the taskbar", [:taskbar_button(editor)]),
     ("Switch to the previous family", [:switch_key]),
+    (
+      "Plug the monitor in and drag the editor, which Save follows",
+      [:displays_changed([laptop, monitor]), :pressed(Point(200, 90)), :moved(Point(500, 140))],
+    ),
+    ("Drop them on the monitor", [:released(Point(1700, 210))]),
   ]
 
   for (caption, events) in script {

@@ -50,6 +50,17 @@ test "the demo's session ends with Mail at its first size" {
       Save: 300x140 at 260,260, floating
     * Mail: 640x480 at 580,184, floating
       Taskbar: [Mail] [Editor]
+    Plug the monitor in and drag the editor, which Save follows
+      (the dialog flashes)
+      Mail: 640x480 at 580,184, floating
+      Editor: 700x500 at 360,130, floating
+    * Save: 300x140 at 560,310, floating
+      Taskbar: [Editor] [Mail]
+    Drop them on the monitor
+      Mail: 640x480 at 580,184, floating
+      Editor: 700x500 at 1560,200, floating
+    * Save: 300x140 at 1760,380, floating
+      Taskbar: [Editor] [Mail]
 
     """
 }
