@@ -30,6 +30,12 @@ pub data Drag {
   pointer: Point? = none,
 } where grabbed.has(start)
 
+// Whether the window is the dragged one or a follower.
+pub inline fn Drag.moves(self, id: WindowId) -> Bool {
+  // The second test spares a drag with no followers a lookup for each window in the layout.
+  id == @window or (not @followers.is_empty() and @followers.has(id))
+}
+
 pub fn Drag.move_to(edit self, point: Point, settings: DragSettings) {
   distance = max((point.x - @start.x).abs(), (point.y - @start.y).abs())
   if @pointer is not none or distance >= settings.threshold { @pointer = point }

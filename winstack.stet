@@ -537,7 +537,7 @@ fn Desktop.followers_of(self, id: WindowId) -> Set<WindowId> {
   followers
 }
 
-fn Desktop.placement_of(self, id: WindowId) -> Placement {
+inline fn Desktop.placement_of(self, id: WindowId) -> Placement {
   proved require @is_open(id)
 
   @placements.get(id) else never
@@ -555,14 +555,16 @@ inline fn Desktop.placement_now(self, id: WindowId) -> Placement {
   proved require @is_open(id)
 
   var placement = @placement_of(id)
-  if @drag is some(held) and held.window == id {
-    placement = held.carry(placement, @connected, @title_bar)
-  } else if @drag is some(held) and held.followers.has(id) {
-    leader = held.carry(@placement_of(held.window), @connected, @title_bar)
-    placement = held.bring_along(placement, leader, @connected, @title_bar)
-  }
-
+  if @drag is some(held) and held.moves(id) { placement = @carried(held, id) }
   placement
+}
+
+inline fn Desktop.carried(self, held: Drag, id: WindowId) -> Placement {
+  proved require @is_open(id) and @is_open(held.window)
+
+  leader = held.carry(@placement_of(held.window), @connected, @title_bar)
+  if id == held.window { return leader }
+  held.bring_along(@placement_of(id), leader, @connected, @title_bar)
 }
 
 inline fn Desktop.rect_of(self, id: WindowId) -> Rect {
