@@ -36,6 +36,13 @@ pub inline fn Drag.moves(self, id: WindowId) -> Bool {
   id == @window or (not @followers.is_empty() and @followers.has(id))
 }
 
+// Even at this point, the pointer has never been as far as the threshold.
+pub spec fn Drag.is_short_of_threshold(self, point: Point, settings: DragSettings) -> Bool {
+  @pointer is none
+    and (point.x - @start.x).abs() < settings.threshold
+    and (point.y - @start.y).abs() < settings.threshold
+}
+
 pub fn Drag.move_to(edit self, point: Point, settings: DragSettings) {
   distance = max((point.x - @start.x).abs(), (point.y - @start.y).abs())
   if @pointer is not none or distance >= settings.threshold { @pointer = point }
@@ -78,11 +85,54 @@ pub fn Drag.bring_along(
   displays: Displays,
   bar: TitleBar,
 ) -> Placement {
+  spec from = before.shown(displays, bar).rect
+  spec to = leader.shown(displays, bar).rect
+
+  claim if @pointer is none {
+    result == before
+  } else {
+    result.tiling is none
+      and result.shown(displays, bar) == result.floating
+      and result.floating.is_shifted(from, to.x - @grabbed.x, to.y - @grabbed.y, displays, bar)
+  }
+
   if @pointer is none { return before }
   (began, led_to) = (before.shown(displays, bar).rect, leader.shown(displays, bar).rect)
   (across, down) = (led_to.x - @grabbed.x, led_to.y - @grabbed.y)
   Placement {
     floating: Spot.near_corner(began.x + across, began.y + down, began.extent(), displays, bar),
+  }
+}
+
+// Places each follower for good, given how the dragged window was dropped.
+pub fn Drag.place_followers(
+  self,
+  edit placements: Map<WindowId, Placement>,
+  dropped: Placement,
+  displays: Displays,
+  bar: TitleBar,
+) {
+  proved require every id in @followers { placements.has(id) }
+  claim every id: WindowId {
+    placements.get(id)
+      == if @followers.has(id) {
+        @bring_along((old placements)[id], dropped, displays, bar)
+      } else {
+        (old placements).get(id)
+      }
+  }
+
+  for id in @followers {
+    invariant every other: WindowId {
+      placements.get(other)
+        == if @followers.has(other) and not _rest.has(other) {
+          @bring_along((old placements)[other], dropped, displays, bar)
+        } else {
+          (old placements).get(other)
+        }
+    }
+
+    placements[id] = @bring_along(placements[id], dropped, displays, bar)
   }
 }
 

@@ -68,7 +68,7 @@ pub fn size_comes_back(edit desktop: Desktop, id: WindowId, calls: [Call]) -> Bo
     invariant if was_tiled {
       desktop.remembers(id, earlier)
     } else {
-      desktop.floats_at(id, earlier)
+      desktop.floats_with_size(id, earlier)
     }
 
     make(edit desktop, call)
@@ -145,6 +145,45 @@ pub fn drag_then_drop(edit desktop: Desktop, point: Point) -> Bool {
   if preview is none { now == carried } else { now.rect == preview and now.tile is not none }
 }
 
+// Returns a window as it would be without the drag that's under way, and then as it is after the
+// pointer moves or lets go.
+pub fn without_and_with_drag(
+  edit desktop: Desktop,
+  id: WindowId,
+  point: Point,
+  is_drop: Bool,
+) -> (Window, Window) {
+  claim succeeds == (old desktop).is_open(id)
+
+  // A drag moves only the dragged window and windows that it owns.
+  claim if succeeds and (old desktop).dragged() is some(leader) and id != leader {
+    (old desktop).owns(leader, id) or result.1 == result.0
+  }
+
+  // Following never resizes or tiles a window.
+  claim if succeeds and (old desktop).dragged() != id {
+    result.1.rect.extent() == result.0.rect.extent() and result.1.tile == result.0.tile
+  }
+
+  var canceled = copy desktop
+  canceled.cancel_drag()
+  if is_drop { desktop.end_drag(point) } else { desktop.drag_to(point) }
+  (canceled.window(id), desktop.window(id))
+}
+
+// Canceling a drag leaves every window where it was before, wherever the pointer has been.
+pub fn drag_then_cancel(edit desktop: Desktop, id: WindowId, start: Point, path: [Point]) -> Bool {
+  claim if (old desktop).is_open(id) { succeeds and result }
+
+  desktop.cancel_drag()
+  earlier = desktop.window(id)
+  _ = desktop.begin_drag(start)
+  for point in path { desktop.drag_to(point) }
+  desktop.cancel_drag()
+  now = desktop.window(id)
+  now.rect == earlier.rect and now.display == earlier.display and now.tile == earlier.tile
+}
+
 // Changing the displays, and changing them back, leaves the whole layout as it was.
 pub fn unplug_then_replug(edit desktop: Desktop, meanwhile: [Display]) -> Bool {
   claim succeeds == are_valid(meanwhile)
@@ -173,12 +212,12 @@ pub fn change_other_displays(edit desktop: Desktop, id: WindowId, displays: [Dis
 }
 
 // Unplugging a display doesn't move a window that reports another, even one that's only there
-// because its own is missing.
+// because its own is missing. It does cancel a drag, which puts back the windows that that carried.
 pub fn unplug_another(edit desktop: Desktop, id: WindowId, unplugged: DisplayId) -> Bool {
-  claim if (old desktop).is_open(id) { succeeds and result }
+  claim if (old desktop).is_open(id) { succeeds and (result or (old desktop).is_carried(id)) }
 
   earlier = desktop.window(id)
-  if earlier.display == unplugged or desktop.dragged() == id { return true }
+  if earlier.display == unplugged { return true }
   desktop.set_displays(desktop.displays().filter(each => each.id != unplugged))
   desktop.window(id) == earlier
 }

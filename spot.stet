@@ -18,6 +18,25 @@ pub spec fn Spot.is_settled(self, displays: Displays, bar: TitleBar) -> Bool {
     }
 }
 
+// The spot has the size of `from`, and is just this far from it if that's in reach.
+pub spec fn Spot.is_shifted(
+  self,
+  from: Rect,
+  across: Int,
+  down: Int,
+  displays: Displays,
+  bar: TitleBar,
+) -> Bool {
+  @is_settled(displays, bar) and @rect.extent() == from.extent() and every asked: Rect {
+    if asked.x == from.x + across
+        and asked.y == from.y + down
+        and asked.extent() == from.extent()
+        and any shown in displays.all { bar.is_reachable(asked, shown.work_area) } {
+      @rect == asked
+    }
+  }
+}
+
 // Returns the nearest spot where the title bar is reachable. If that's so on several displays, the
 // window belongs to the one that shows the most of it.
 pub fn Spot.near(asked: Rect, displays: Displays, bar: TitleBar) -> Spot {
@@ -40,6 +59,14 @@ pub fn Spot.near_corner(
 ) -> Spot {
   claim result.is_settled(displays, bar)
   claim result.rect.extent() == extent
+  claim every asked: Rect {
+    if asked.x == x
+        and asked.y == y
+        and asked.extent() == extent
+        and displays.all.any(display => bar.is_reachable(asked, display.work_area)) {
+      result.rect == asked
+    }
+  }
 
   display = displays.all.min_by(each => {
     rect = bar.keep_in_reach(each.work_area, x, y, extent)

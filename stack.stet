@@ -388,6 +388,11 @@ pub spec fn Stack.is_open(self, id: WindowId) -> Bool {
   any entry in @entries { entry.id == id }
 }
 
+// The window is open, and the other owns it, directly or not.
+pub spec fn Stack.owns(self, owner: WindowId, id: WindowId) -> Bool {
+  id != owner and any entry in @entries { entry.id == id and entry.lineage.has(owner) }
+}
+
 pub fn Stack.new() -> Stack { Stack {} }
 
 pub fn Stack.get(self, id: WindowId) -> read Entry fails UnknownWindow {
@@ -598,6 +603,10 @@ pub fn Stack.close(edit self, id: WindowId) -> List<WindowId> fails UnknownWindo
   claim @hides_the_same(old self)
   claim if succeeds {
     every entry in old @entries { @is_open(entry.id) != result.has(entry.id) }
+  }
+
+  claim if succeeds {
+    every entry in old @entries { @entries.has(entry) or result.has(entry.id) }
   }
 
   closing = copy @get(id)
@@ -892,6 +901,26 @@ proof fn heirs_show(stack: Stack, top: Entry) {
   prove every owner in stack.entries {
     every entry in stack.entries {
       if owner.leads(entry) and stack.shows(entry) { stack.shows(owner) }
+    }
+  }
+}
+
+pub proof fn ownership_lasts(was: Stack, now: Stack, closed: [WindowId]) {
+  require every entry in was.entries { now.entries.has(entry) or closed.has(entry.id) }
+  claim every owner: WindowId {
+    every id: WindowId {
+      if was.owns(owner, id) and not closed.has(id) { now.owns(owner, id) }
+    }
+  }
+}
+
+// A window's owner is behind it, and its owner's owners are its own.
+pub proof fn owners_come_first(stack: Stack) {
+  claim every front, entry in stack.entries {
+    every back, owner in stack.entries {
+      if entry.owner() == owner.id {
+        back < front and every id in owner.lineage { entry.lineage.has(id) }
+      }
     }
   }
 }

@@ -65,6 +65,16 @@ pub type Desktop {
   claim every id, _ in @placements { @stack.is_open(id) }
   claim every id in @ignores_edges { @stack.is_open(id) }
   claim if @drag is some(held) { @stack.is_open(held.window) }
+  // A drag is measured from where its window began, and its followers are floating windows that
+  // that one owns.
+  claim if @drag is some(held) {
+    @placements.get(held.window)?.shown(@connected, @title_bar).rect == held.grabbed
+  }
+  claim if @drag is some(held) {
+    every id in held.followers {
+      @stack.owns(held.window, id) and @placements.get(id)?.tiling is none
+    }
+  }
   // The settings stay as the caller gave them.
   claim every method {
     @title_bar == old @title_bar and @drag_settings == old @drag_settings
@@ -189,6 +199,21 @@ pub fn Desktop.window(self, id: WindowId) -> Window fails UnknownWindow {
     }
   }
 
+  // No drag of another window changes this one's size or tile.
+  claim if succeeds and @dragged() != id {
+    result.tile == @placements[id].tiling?.tile
+      and result.rect.extent() == @resting_spot(id).rect.extent()
+  }
+
+  // From the threshold on, a follower is shifted as far as the dragged window.
+  claim if succeeds
+      and @drag is some(held)
+      and held.pointer is not none
+      and held.followers.has(id) {
+    shown = Spot { display: @connected.stand_in_for(result.display), rect: result.rect }
+    @has_followed(id, Placement { floating: shown }, held.window, @placement_now(held.window))
+  }
+
   @describe(@stack.get(id))
 }
 
@@ -267,24 +292,29 @@ pub fn Desktop.close(edit self, id: WindowId) -> List<WindowId> fails UnknownWin
 
   claim @stack.hides_the_same(old @stack)
   claim every other, placed in @placements { (old @placements).get(other) == placed }
-  claim @drag
-    == if succeeds and result.any(each => each == (old self).dragged()) { none } else { old @drag }
+  claim if succeeds { has_let_go(@drag, result, old @drag) }
 
   closed = @stack.close(id)
+  let_go(edit @drag, closed)
 
   // Whatever is kept here belongs to a window that's still open, or to one that the loop clears.
   prove every entry in @stack.entries { not closed.has(entry.id) and @placements.has(entry.id) }
   prove every other, _ in @placements { @stack.is_open(other) or closed.has(other) }
   prove every other in @ignores_edges { @stack.is_open(other) or closed.has(other) }
+  proof stack.ownership_lasts(old @stack, @stack, closed)
+  prove if @drag is some(held) {
+    every other in held.followers { not closed.has(other) and @stack.owns(held.window, other) }
+  }
+
   for at, each in closed {
+    invariant every other: WindowId {
+      closed.has(other) or @placements.get(other) == (old @placements).get(other)
+    }
+
     invariant every entry in @stack.entries { @placements.has(entry.id) }
     invariant every other, _ in @placements { @stack.is_open(other) or closed[at..].has(other) }
     invariant every other in @ignores_edges { @stack.is_open(other) or closed[at..].has(other) }
-    invariant if @drag is some(held) {
-      @stack.is_open(held.window) or closed[at..].has(held.window)
-    }
 
-    let_go(edit @drag, each)
     _ = @placements.swap_remove(each)
     _ = @ignores_edges.swap_remove(each)
   }
@@ -370,6 +400,11 @@ pub fn Desktop.begin_drag(edit self, point: Point) -> WindowId? {
   // Any earlier drag is over, whether or not a new one begins.
   claim @dragged() == result and @drag?.pointer is none
 
+  // A window follows just if it floats, and its owner is dragged or follows.
+  claim if @drag is some(held) {
+    every entry in @stack.entries { @follows_by_rule(entry, held.window, held.followers) }
+  }
+
   // A press on any title bar that shows takes hold of its window, even a blocked one.
   claim if old @drag is none {
     hit = (old self).window_at(point)
@@ -398,6 +433,12 @@ pub fn Desktop.begin_drag(edit self, point: Point) -> WindowId? {
 pub fn Desktop.drag_to(edit self, point: Point) {
   claim @dragged() == (old self).dragged()
   claim @drag?.pointer is none or @drag?.pointer == point
+  claim identical(self, Desktop { ..old self, drag: @drag })
+  claim if old @drag is some(was) {
+    @drag is some(held)
+      and identical(held, Drag { ..was, pointer: held.pointer })
+      and (held.pointer is none) == was.is_short_of_threshold(point, @drag_settings)
+  }
 
   // Once the pointer has gone as far as the threshold, the window is out of any tile.
   claim if old @drag is some(held)
@@ -419,10 +460,20 @@ pub fn Desktop.drop_preview(self) -> Rect? {
 // Lets go of the dragged window, and tiles it if the pointer is at an edge. Its followers are
 // placed where that takes them. If there's no drag, this does nothing.
 pub fn Desktop.end_drag(edit self, point: Point) {
-  claim if (old self).dragged() is some(id) {
-    @has_moved_only(id, old self)
-  } else {
-    identical(self, old self)
+  claim @drag is none and (old @drag is not none or identical(self, old self))
+  claim every id: WindowId {
+    (old self).is_carried(id) or @placements.get(id) == (old @placements).get(id)
+  }
+
+  // A release short of the threshold places no follower, and any other places them all.
+  claim if old @drag is some(held) {
+    every id in held.followers {
+      if held.is_short_of_threshold(point, @drag_settings) {
+        @placements[id] == (old @placements)[id]
+      } else {
+        (old self).has_followed(id, @placements[id], held.window, @placements[held.window])
+      }
+    }
   }
 
   // A drop where the pointer already is takes the tile that `drop_preview` shows.
@@ -442,9 +493,7 @@ pub fn Desktop.end_drag(edit self, point: Point) {
   }
 
   @placements[held.window] = dropped
-  for id in held.followers {
-    @placements[id] = held.bring_along(@placements[id], dropped, @connected, @title_bar)
-  }
+  held.place_followers(edit @placements, dropped, @connected, @title_bar)
 }
 
 // Puts the dragged window and its followers back as they were, though they stay raised.
@@ -484,9 +533,14 @@ pub fn Desktop.restore(edit self, id: WindowId) fails UnknownWindow {
   claim if succeeds { @has_moved_only(id, old self) } else { identical(self, old self) }
   claim if succeeds { @window(id).tile is none }
 
-  // It stays on the display that it was on, unless a drag of it has just been canceled.
-  claim if succeeds and (old self).dragged() != id {
-    @window(id).display == (old self).window(id).display
+  // It stays on the display that it was on, or goes back to the one that a drag took it from.
+  claim if succeeds {
+    @window(id).display
+      == if (old self).is_carried(id) {
+        (old self).resting_spot(id).display.id
+      } else {
+        (old self).window(id).display
+      }
   }
 
   _ = @stack.get(id)
@@ -509,24 +563,40 @@ pub fn Desktop.set_displays(edit self, displays: [Display]) fails BadDisplays {
 fn Desktop.set_placement(edit self, id: WindowId, placement: Placement) {
   proved require @is_open(id)
 
-  let_go(edit @drag, id)
+  let_go(edit @drag, [id])
   @placements[id] = placement
 }
 
-// Cancels a drag of this window. A drag of another goes on without it.
-fn let_go(edit under_way: Drag?, id: WindowId) {
-  if under_way?.window == id { under_way = none }
-  if edit under_way is some(held) { _ = held.followers.swap_remove(id) }
+// Cancels a drag of any of these windows. A drag of another goes on without them.
+fn let_go(edit under_way: Drag?, ids: [WindowId]) {
+  claim has_let_go(under_way, ids, old under_way)
+
+  if under_way is some(held) and ids.has(held.window) { under_way = none }
+  if edit under_way is some(held) {
+    for id in ids { _ = held.followers.swap_remove(id) }
+  }
 }
 
 // Returns the floating windows that this one owns, directly or through other floating ones.
 fn Desktop.followers_of(self, id: WindowId) -> Set<WindowId> {
   proved require @is_open(id)
+  claim every entry in @stack.entries { @follows_by_rule(entry, id, result) }
+  claim every follower in result { @stack.owns(id, follower) }
 
   // A window is in front of its owner, so one pass over those in front of this one finds them all.
   position = @stack.entries.find_last_where(entry => entry.id == id) else never
   var followers = Set<WindowId>()
-  for entry in @stack.entries[position + 1..] {
+  proof stack.owners_come_first(@stack)
+  for at in position + 1..@stack.entries.size {
+    invariant every follower in followers {
+      any back in position + 1..at {
+        @stack.entries[back].id == follower and @stack.entries[back].lineage.has(id)
+      }
+    }
+
+    invariant every back in 0..at { @follows_by_rule(@stack.entries[back], id, followers) }
+
+    entry = @stack.entries[at]
     if entry.owner() is some(owner)
         and (owner == id or followers.has(owner))
         and @placement_of(entry.id).tiling is none {
@@ -640,22 +710,69 @@ spec fn Desktop.is_put_at(self, id: WindowId, asked: Rect) -> Bool {
     and (not is_in_reach or now.rect == asked)
 }
 
-// Only this window's placement may have changed. A drag of it is over, and one of another goes on.
+// Whether the window is being dragged, or is following one that is.
+internal spec fn Desktop.is_carried(self, id: WindowId) -> Bool {
+  @drag is some(held) and (held.window == id or held.followers.has(id))
+}
+
+internal spec fn Desktop.owns(self, owner: WindowId, id: WindowId) -> Bool {
+  @stack.owns(owner, id)
+}
+
+// The window is one of the followers just if it floats, and its owner is the leader or a follower.
+spec fn Desktop.follows_by_rule(
+  self,
+  entry: stack.Entry,
+  leader: WindowId,
+  followers: Set<WindowId>,
+) -> Bool {
+  is_led = entry.owner() is some(owner) and (owner == leader or followers.has(owner))
+  followers.has(entry.id) == (is_led and @placements.get(entry.id)?.tiling is none)
+}
+
+// With these two placements, the window floats as far from where it began as the leader is from
+// where that began.
+spec fn Desktop.has_followed(
+  self,
+  id: WindowId,
+  now: Placement,
+  leader: WindowId,
+  led_to: Placement,
+) -> Bool {
+  began = @placements.get(id)?.shown(@connected, @title_bar).rect else return false
+  from = @placements.get(leader)?.shown(@connected, @title_bar).rect else return false
+  to = led_to.shown(@connected, @title_bar).rect
+  now.tiling is none
+    and now.floating.is_shifted(began, to.x - from.x, to.y - from.y, @connected, @title_bar)
+}
+
+// A drag of one of these windows is over. Any other goes on, and has lost just these as followers.
+spec fn has_let_go(now: Drag?, ids: [WindowId], was: Drag?) -> Bool {
+  before = was else return now is none
+  held = now else return ids.has(before.window)
+  not ids.has(before.window)
+    and identical(held, Drag { ..before, followers: held.followers })
+    and every id: WindowId {
+      held.followers.has(id) == (before.followers.has(id) and not ids.has(id))
+    }
+}
+
+// Only this window's placement may have changed, and no drag moves it any more.
 spec fn Desktop.has_moved_only(self, id: WindowId, was: Desktop) -> Bool {
   @stack == was.stack
     and @connected == was.connected
-    and @drag == (if was.dragged() == id { none } else { was.drag })
+    and has_let_go(@drag, [id], was.drag)
     and every other: WindowId {
       other == id or @placements.get(other) == was.placements.get(other)
     }
 }
 
 // A window that's tiled remembers how it last floated, and one that leaves its tile has that size
-// if it fits. A window that's being dragged isn't placed anew until the drag is over.
+// if it fits. A window that's being carried isn't placed anew until the drag is over.
 internal spec fn Desktop.keeps_size_of(self, id: WindowId, was: Desktop) -> Bool {
   before = was.placements.get(id) else return true
   now = @placements.get(id) else return true
-  if @dragged() == id { return now == before and @connected == was.connected }
+  if @is_carried(id) { return now == before and @connected == was.connected }
   earlier = if before.tiling is none {
     before.shown(was.connected, was.title_bar)
   } else {
@@ -671,16 +788,18 @@ internal spec fn Desktop.keeps_size_of(self, id: WindowId, was: Desktop) -> Bool
   }
 }
 
-// The window is tiled, and last floated with this rectangle.
+// The window is tiled, and last floated with the size of this rectangle.
 internal spec fn Desktop.remembers(self, id: WindowId, rect: Rect) -> Bool {
-  @placements.get(id) is some(placed) and placed.tiling is not none and placed.floating.rect == rect
+  @placements.get(id) is some(placed)
+    and placed.tiling is not none
+    and placed.floating.rect.extent() == rect.extent()
 }
 
-// The window floats with this rectangle, apart from any drag of it that's under way.
-internal spec fn Desktop.floats_at(self, id: WindowId, rect: Rect) -> Bool {
+// The window floats with the size of this rectangle, apart from any drag of it that's under way.
+internal spec fn Desktop.floats_with_size(self, id: WindowId, rect: Rect) -> Bool {
   @placements.get(id) is some(placed)
     and placed.tiling is none
-    and placed.shown(@connected, @title_bar).rect == rect
+    and placed.shown(@connected, @title_bar).rect.extent() == rect.extent()
 }
 
 internal spec fn Desktop.was_put_on(self, id: WindowId, home: Display) -> Bool {
