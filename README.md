@@ -37,7 +37,7 @@ demo/main.stet has an event loop to start from.
 | `close(id)` | Closes a window and all that it owns, and returns their ids. |
 | `minimize(id)` | Hides a window and all that it owns, and returns the ids of those that showed until now, from back to front. |
 | `click(point)`, `activate(id)` | Activates a window, or the dialog that blocks it, and raises its family. `activate` brings back a hidden window. A click returns `:background`, `:title_bar(id)`, `:content(id)` or `:redirected(dialog)`. |
-| `begin_drag(point)`, `drag_to(point)`, `end_drag(point)`, `cancel_drag()` | Drags the title bar at a point. They do nothing if no title bar was hit, so you can forward every pointer event. On a press, call `begin_drag` before `click`, which may raise a dialog under the pointer. |
+| `begin_drag(point)`, `drag_to(point)`, `end_drag(point)`, `cancel_drag()` | Drags the title bar at a point, and takes along the floating windows that its window owns. They do nothing if no title bar was hit, so you can forward every pointer event. On a press, call `begin_drag` before `click`, which may raise a dialog under the pointer. |
 | `place(id, rect)`, `tile(id, tile)`, `restore(id)` | Moves, resizes, tiles or restores a window, for your own handles, buttons and shortcuts. |
 | `set_displays(displays)` | Replaces the displays. Give each the same id whenever it's plugged in. |
 | `layout()` | Returns the showing windows from back to front, and the active one. |
@@ -52,9 +52,10 @@ A call fails with `UnknownWindow` if an id isn't open, with `BadDisplays`, as fo
 - **Families.** A window with no owner is a family with all that it owns, directly or not. Raising it brings each member to the front of its layer. A layer is any Int, and higher ones are in front.
 - **Dialogs.** `blocks: :family` blocks the rest of the dialog's family, and `blocks: :everything` blocks other families too. Neither blocks the windows that the dialog owns. Give a dialog a layer as high as the windows that it blocks, or they can cover it.
 - **Minimizing.** A window is hidden while it, or any owner above it, is minimized. It stays open, follows the displays and can be placed, tiled, restored or closed, and `window(id)` gives the rectangle that it would show with. Activating it un-minimizes it and its owners, and no others. A window that opens under a hidden owner is hidden too, unless it's a blocking dialog, which brings its owners back. A window that is or owns a blocking dialog can only be minimized if it has no owner, and none of those dialogs blocks everything.
+- **Following.** When a drag begins, each floating window that the dragged one owns, directly or not, becomes a follower, even if it's hidden. A tiled one stays, with all that it owns. From the threshold on, each follower is shifted as far as the dragged window's top left corner, even into or out of a tile, and is nudged if its title bar would be out of reach. A drop places it there, and a cancel puts it back. Placing, tiling or restoring a follower stops it alone from following. A window that opens during a drag doesn't follow, and is centered as if the drag had moved nothing.
 - **Edges.** A drop at a display's left or right edge fills that half, one at a corner fills that quarter, and one at the top maximizes. Dragging a tiled window away restores its size. The distances are `DragSettings { threshold: 4, edge: 8, corner: 64 }`.
 - **Title bars.** A window may hang off a display, but with `TitleBar { height: 28, grip: 48 }` a piece of its title bar that's 28 high and 48 wide stays in a work area, or as much as the window and the area allow.
-- **Displays.** A window whose display is missing shows on the primary one, shrunk if need be. It goes back when its display does, unless it's been dragged, placed, tiled or restored from a tile since.
+- **Displays.** A window whose display is missing shows on the primary one, shrunk if need be. It goes back when its display does, unless it's been dragged, taken along, placed, tiled or restored from a tile since.
 
 ## What's proved
 
@@ -78,10 +79,16 @@ A call fails with `UnknownWindow` if an id isn't open, with `BadDisplays`, as fo
 - A window that leaves its tile, by `restore` or by a drag, has the exact size that it last floated with, if that fits the work area of the display that it reports. That holds whether it was tiled by `tile` or by a drop, and whatever is called in between, apart from a `place` of that window.
 - `tile` gives a window the tile that you asked for, on the display that shows the most of it, of those where its title bar is reachable.
 - `place` makes a window float with the size that you asked for, and in that very place if its title bar is reachable there.
-- `restore`, or a drag as far as the threshold, does take a window out of its tile. `restore` leaves it on the display that it reported, unless it was being dragged. A drop fills the tile that was previewed, or with no preview leaves the window as it was carried.
-- A window only moves when it's dragged, placed, tiled or restored, or when the displays change.
-- Unplugging a display, with the rest listed as before, doesn't move a window that reports another as its `display`, unless it's being dragged. With no drag under way, no change of displays moves a window whose own display is there unchanged, and changing them back gives the same layout as before.
+- `restore`, or a drag as far as the threshold, does take a window out of its tile. `restore` leaves it on the display that it reported, unless it was being dragged or following, when it goes back to the one where it began. A drop fills the tile that was previewed, or with no preview leaves the window as it was carried.
+- A window only moves when it's dragged, placed, tiled or restored, when it follows a drag, or when the displays change.
+- Unplugging a display, with the rest listed as before, doesn't move a window that reports another as its `display`, unless it's being dragged or following. With no drag under way, no change of displays moves a window whose own display is there unchanged, and changing them back gives the same layout as before.
 - A drag ends at `end_drag`, `cancel_drag`, any `begin_drag`, a real change of displays, or a `place`, `tile`, `restore` or `close` of its window, or a `minimize` that hides it, and at nothing else.
+
+**Following.**
+- A drag moves only the dragged window and windows that it owns, on the way and at the drop. It never resizes or tiles any but the dragged one.
+- A window becomes a follower exactly if it floats when the drag begins, and its owner is the dragged window or a follower. While the drag lasts, it stops following only when it's placed, tiled, restored or closed, and no other window starts.
+- From the threshold on, and after the drop, a follower is as far from where it began as the dragged window's top left corner is, if its title bar is reachable there. It's on the display that shows the most of it, of those where that's reachable. A release short of the threshold places no follower.
+- A drag changes no window's place, tile or earlier size until it's dropped, so canceling puts back every window that it carried.
 
 **Refusals.** A call on a Desktop is refused exactly when an id isn't open, a list of displays is empty or repeats an id, or a dialog prevents a `minimize` as above, and then it changes nothing. Arithmetic and indexes stay in range, and the package's own lookups always find their window. The one check that the package leaves to run time is on the 64-bit count of windows ever opened.
 
@@ -93,7 +100,8 @@ The rules that span several calls are in proved.stet. The proofs take the meanin
 - The order within a family, apart from owners. Who is active after a window opens blocked, or after one with no owner closes or is minimized.
 - The list that `families` returns, which dialog a refusal names, and whether a hidden window is reported as minimized or as hidden by its owner.
 - That a hidden window is placed, tiled, restored and rescued exactly as a showing one is. The rules under Placement that don't speak of a layout are proved for both.
-- Where new, dragged, restored and rescued windows go, and their sizes, except on leaving a tile. Where a window is nudged to if it's placed out of reach, and which display a new, placed, dragged or rescued window reports.
+- Where new, dragged, restored and rescued windows go, and their sizes, except on leaving a tile. Where a window is nudged to if it's placed or taken along out of reach, and which display a new, placed, dragged or rescued window reports.
+- That a window that's opened, placed, tiled or restored during a drag is, after a cancel, where it would have been without that drag. The exception is that a window that's tiled while it's carried keeps the display that it had been carried to.
 - Which tile a pointer picks, given your `edge`, `corner` and `tiles_at_edges`, and each tile's rectangle.
 
-tests/stacking.tests compares the order, the active window, what's hidden and the list of families with a slow model, and tests/pixels.tests compares placement with a search of every position. tests/sessions.tests plays generated sessions against the rules, with any settings, and compares a window that's minimized with one that never is.
+tests/stacking.tests compares the order, the active window, what's hidden and the list of families with a slow model, and tests/pixels.tests compares placement with a search of every position. tests/sessions.tests plays generated sessions against the rules, with any settings, and compares a window that's minimized with one that never is. tests/following.tests compares generated drags with a twin that's never dragged.
