@@ -750,12 +750,10 @@ fn pass_activation(
   next = try (heir else history.last_where(id => not hidden.has(id)))
   wanted = entries.first_where(entry => entry.id == next) else never
   spec asked = wanted
-  prove not wanted.is_hidden(minimized)
   target = input_target(entries, wanted)
   proof input_target_shows(entries, minimized, wanted)
   give_activation(edit entries, edit history, edit raised, target)
   proof blocking_ignores_order(old entries, entries, asked)
-  prove every entry in entries { entry.id != asked.id or entry == asked }
   target.id
 }
 
@@ -940,8 +938,6 @@ pub proof fn showing_are_in_order(stack: Stack) {
       if owner.leads(entry) and stack.shows(entry) { stack.shows(owner) }
     }
   }
-
-  prove owners_are_behind(showing)
 }
 
 // A dialog is only hidden by its family's root, which can't be minimized if the dialog has to take

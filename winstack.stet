@@ -483,6 +483,13 @@ pub fn Desktop.end_drag(edit self, point: Point) {
     @placements[held.window].tiling == tiling
   }
 
+  // With no preview, it leaves the window as it was carried.
+  claim if old @drag is some(held)
+      and (held.pointer == point or held.is_short_of_threshold(point, @drag_settings))
+      and held.target(@connected, @drag_settings) is none {
+    @placements[held.window] == (old self).placement_now(held.window)
+  }
+
   @drag_to(point)
   held = @drag.take() else return
   before = @placement_of(held.window)
@@ -817,9 +824,6 @@ proof fn search_skips_hidden(desktop: Desktop, entries: [stack.Entry], point: Po
   if entries.size > 0 {
     (behind, front) = (entries[..entries.size - 1], entries[entries.size - 1])
     search_skips_hidden(desktop, behind, point)
-    prove entries.filter(each => desktop.stack.shows(each))
-      == behind.filter(each => desktop.stack.shows(each))
-        + if desktop.stack.shows(front) { [front] } else { [] }
   }
 }
 
