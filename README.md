@@ -55,18 +55,21 @@ A call fails with `UnknownWindow` if an id isn't open, with `BadDisplays`, as fo
 - **Following.** When a drag begins, each floating window that the dragged one owns, directly or not, becomes a follower, even if it's hidden. A tiled one stays, with all that it owns. From the threshold on, each follower is shifted as far as the dragged window's top left corner, even into or out of a tile, and is nudged if its title bar would be out of reach. A drop places it there, and a cancel puts it back. Placing, tiling or restoring a follower stops it alone from following. A window that opens during a drag doesn't follow, and is centered as if the drag had moved nothing.
 - **Edges.** A drop at a display's left or right edge fills that half, one at a corner fills that quarter, and one at the top maximizes. Dragging a tiled window away restores its size. The distances are `DragSettings { threshold: 4, edge: 8, corner: 64 }`.
 - **Title bars.** A window may hang off a display, but with `TitleBar { height: 28, grip: 48 }` a piece of its title bar that's 28 high and 48 wide stays in a work area, or as much as the window and the area allow.
-- **Displays.** A window whose display is missing shows on the primary one, shrunk if need be. It goes back when its display does, unless it's been dragged, taken along, placed, tiled or restored from a tile since.
+- **Displays.** A window whose display is missing is rescued: it shows on the primary one, shrunk if need be. It goes back when its display does, unless it's been dragged, taken along, placed, tiled or restored from a tile since.
 
 ## What's proved
 
 **Order.**
 - In every layout, even during a drag, each window is above its owner and above all lower layers. It reports the owner and the layer that it was opened with, or its owner's layer if that's higher.
-- `activate`, `click` and `begin_drag` bring the active window's family to the front of each layer, and all other windows keep their order. So does `close`, which removes just the window and what it owns. So does `minimize` if it hides the active window, and otherwise it leaves the order and the active window alone. So do `open` and bringing a window back, which raise that window's family too if a dialog in another blocks it. A window that opens hidden leaves the order of the others, and the active window, alone. No other call changes the order or the active window.
+- Activating, clicking, grabbing, opening or closing a window brings the active window's family to the front of each layer, and all other windows keep their order. So does `minimize`, if it hides the active window.
+- If a window opens or comes back while a dialog in another family blocks it, both families come forward. That the dialog's is the one in front is only tested.
+- A window that opens hidden leaves the order of the others, and the active window, alone. No other call changes either.
+- `close` removes just the window and what it owns.
 
 **Activation.**
-- While any window shows, a showing one is active, and no dialog blocks it. When nothing shows, nothing is active.
+- While any window shows, a showing one is active, and no dialog blocks it. When nothing shows, nothing is active. Only a family's newest blocking dialog counts within it, and only the newest that blocks everything counts for other families.
 - A click goes to the frontmost showing window at its point, and activates that window or the dialog that `blocker` names. A new window becomes active unless it's blocked or opens hidden.
-- After a `close`, the active window stays so if it's still open, and otherwise the closed window's owner takes over, unless a dialog blocks that one. If `minimize` hides the active window, the minimized window's owner takes over in the same way.
+- After a `close`, the active window stays so if it's still open. If it's closed, or hidden by `minimize`, the owner of the window that you named takes over. Neither holds if a dialog blocks the window that would be active.
 
 **Minimizing.**
 - The layout has exactly the showing windows. No window shows while its owner, or the dialog that would take its clicks, is hidden.
@@ -79,16 +82,20 @@ A call fails with `UnknownWindow` if an id isn't open, with `BadDisplays`, as fo
 - A window that leaves its tile, by `restore` or by a drag, has the exact size that it last floated with, if that fits the work area of the display that it reports. That holds whether it was tiled by `tile` or by a drop, and whatever is called in between, apart from a `place` of that window.
 - `tile` gives a window the tile that you asked for, on the display that shows the most of it, of those where its title bar is reachable.
 - `place` makes a window float with the size that you asked for, and in that very place if its title bar is reachable there.
-- `restore`, or a drag as far as the threshold, does take a window out of its tile. `restore` leaves it on the display that it reported, unless it was being dragged or following, when it goes back to the one where it began. A drop fills the tile that was previewed, or with no preview leaves the window as it was carried.
+- `restore`, or a drag as far as the threshold, does take a window out of its tile. `restore` leaves it on the display that it reported, unless it was being dragged or following, when it goes back to the one where it began.
+- A drop at the point of the last `drag_to` fills the tile that was previewed, or with no preview leaves the window where it showed.
 - A window only moves when it's dragged, placed, tiled or restored, when it follows a drag, or when the displays change.
-- Unplugging a display, with the rest listed as before, doesn't move a window that reports another as its `display`, unless it's being dragged or following. With no drag under way, no change of displays moves a window whose own display is there unchanged, and changing them back gives the same layout as before.
+- Unplugging a display, with the rest listed as before, doesn't move a window that reports another as its `display`, unless it's being dragged or following.
+- With no drag under way, a change of displays doesn't move a window if the display that it was last put on is the same before and after. Changing them back gives the same layout as before.
 - A drag ends at `end_drag`, `cancel_drag`, any `begin_drag`, a real change of displays, or a `place`, `tile`, `restore` or `close` of its window, or a `minimize` that hides it, and at nothing else.
 
 **Following.**
 - A drag moves only the dragged window and windows that it owns, on the way and at the drop. It never resizes or tiles any but the dragged one.
 - A window becomes a follower exactly if it floats when the drag begins, and its owner is the dragged window or a follower. While the drag lasts, it stops following only when it's placed, tiled, restored or closed, and no other window starts.
 - From the threshold on, and after the drop, a follower is as far from where it began as the dragged window's top left corner is, if its title bar is reachable there. It's on the display that shows the most of it, of those where that's reachable. A release short of the threshold places no follower.
-- A drag changes no window's place, tile or earlier size until it's dropped, so canceling puts back every window that it carried.
+- Canceling a drag puts the dragged window and its followers back as they were. That leaves out a window that you placed, tiled or restored on the way.
+
+The rules on sizes go by the size that a window shows with. If a floating window has shrunk to fit after a change of displays, and is then tiled, dragged or taken along, the smaller size is the one that it keeps.
 
 **Refusals.** A call on a Desktop is refused exactly when an id isn't open, a list of displays is empty or repeats an id, or a dialog prevents a `minimize` as above, and then it changes nothing. Arithmetic and indexes stay in range, and the package's own lookups always find their window. The one check that the package leaves to run time is on the 64-bit count of windows ever opened.
 
@@ -97,11 +104,11 @@ The rules that span several calls are in proved.stet. The proofs take the meanin
 ## What's only tested
 
 - Which of several dialogs takes a click, and whether a click is reported as on the title bar or the content.
-- The order within a family, apart from owners. Who is active after a window opens blocked, or after one with no owner closes or is minimized.
+- The order within a family, apart from owners. Who is active after a window opens blocked, after one with no owner closes or is minimized, or when the one that would take over is blocked.
 - The list that `families` returns, which dialog a refusal names, and whether a hidden window is reported as minimized or as hidden by its owner.
 - That a hidden window is placed, tiled, restored and rescued exactly as a showing one is. The rules under Placement that don't speak of a layout are proved for both.
 - Where new, dragged, restored and rescued windows go, and their sizes, except on leaving a tile. Where a window is nudged to if it's placed or taken along out of reach, and which display a new, placed, dragged or rescued window reports.
 - That a window that's opened, placed, tiled or restored during a drag is, after a cancel, where it would have been without that drag. The exception is that a window that's tiled while it's carried keeps the display that it had been carried to.
-- Which tile a pointer picks, given your `edge`, `corner` and `tiles_at_edges`, and each tile's rectangle.
+- Which tile a pointer picks, given your `edge`, `corner` and `tiles_at_edges`, and each tile's rectangle. That a drop away from the last `drag_to` goes by its own point.
 
 tests/stacking.tests compares the order, the active window, what's hidden and the list of families with a slow model, and tests/pixels.tests compares placement with a search of every position. tests/sessions.tests plays generated sessions against the rules, with any settings, and compares a window that's minimized with one that never is. tests/following.tests compares generated drags with a twin that's never dragged.
