@@ -16,6 +16,7 @@
 9. A drag moves only the dragged window and windows that it owns.
 10. Following never resizes or tiles a window.
 11. Canceling a drag leaves every window where it would have been without that drag.
+12. With no drag under way, a press is only reported as on the title bar or content of the window that I saw under the pointer.
 
 ## Other rules
 - A title bar is reachable if its whole height, and 48 pixels of its width (a setting), are in one display's work area. Other windows may cover it.
@@ -43,6 +44,7 @@
 - A hidden window follows display changes, and can be placed, tiled, restored or closed. None of these brings it back.
 - The list of families has the showing ones first and then the minimized ones, each with the most recently raised first, whatever their layers.
 - A window that's opened without a position is kept wholly in its work area, and shrinks if it has to. One that's given a position keeps its size.
+- The first `click` after a `begin_drag`, at the same point and short of the threshold, is part of that press, and goes to the window that's held. If another call has changed which window is in front there, it goes to that one, as any other click does.
 - A click on the background leaves the active window as it is.
 - `place`, `tile` and `restore` don't raise or activate a window. Nor do they take along what it owns.
 - A drag's followers are settled when it begins: each floating window that the dragged one owns, unless there's a tiled owner between them. A hidden window follows too, as does one that's minimized on the way (rule 8).

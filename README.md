@@ -37,7 +37,7 @@ demo/main.stet has an event loop to start from.
 | `close(id)` | Closes a window and all that it owns, and returns their ids. |
 | `minimize(id)` | Hides a window and all that it owns, and returns the ids of those that showed until now, from back to front. |
 | `click(point)`, `activate(id)` | Activates a window, or the dialog that blocks it, and raises its family. `activate` brings back a hidden window. A click returns `:background`, `:title_bar(id)`, `:content(id)` or `:redirected(dialog)`. |
-| `begin_drag(point)`, `drag_to(point)`, `end_drag(point)`, `cancel_drag()` | Drags the title bar at a point, and takes along the floating windows that its window owns. They do nothing if no title bar was hit, so you can forward every pointer event. On a press, call `begin_drag` before `click`, which may raise a dialog under the pointer. |
+| `begin_drag(point)`, `drag_to(point)`, `end_drag(point)`, `cancel_drag()` | Drags the title bar at a point, and takes along the floating windows that its window owns. They do nothing if no title bar was hit, so you can forward every pointer event. On a press, call `begin_drag` and then `click` at the same point. The click answers as it would have alone, even if taking hold raised a dialog under the pointer. |
 | `place(id, rect)`, `tile(id, tile)`, `restore(id)` | Moves, resizes, tiles or restores a window, for your own handles, buttons and shortcuts. |
 | `set_displays(displays)` | Replaces the displays. Give each the same id whenever it's plugged in. |
 | `layout()` | Returns the showing windows from back to front, and the active one. |

@@ -101,6 +101,7 @@ pub type Desktop {
   }
   // Each of these exceptions says for itself what becomes of a drag.
   claim every pub method except [
+    click,
     begin_drag,
     drag_to,
     end_drag,
@@ -364,14 +365,23 @@ pub fn Desktop.activate(edit self, id: WindowId) -> WindowId fails UnknownWindow
 }
 
 // Activates the window at a point, as `activate` does. A click on the background changes nothing.
+// The click that goes with a `begin_drag` is on the window that it took hold of, even if that
+// raised a dialog over the point.
 pub fn Desktop.click(edit self, point: Point) -> Click {
   claim match result {
     :background => @stack == old @stack
     :title_bar(id) | :content(id) | :redirected(id) => @stack.has_raised(id, old @stack.entries)
   }
 
+  // A drag goes on, and has had its click.
+  claim if old @drag is some(was) {
+    @drag is some(held) and identical(held, Drag { ..was, raised_at_start: none })
+  } else {
+    @drag is none
+  }
+
   // A click on a window activates that window, unless it's blocked.
-  claim if (old self).window_at(point) is some(hit) {
+  claim if (old self).clicked_at(point) is some(hit) {
     if (old self).blocker(hit.id) is none {
       result is :title_bar(id) | :content(id) and id == hit.id
     } else {
@@ -381,7 +391,9 @@ pub fn Desktop.click(edit self, point: Point) -> Click {
     result is :background
   }
 
-  window = @window_at(point) else return :background
+  clicked = @clicked_at(point)
+  if edit @drag is some(held) { held.raised_at_start = none }
+  window = clicked else return :background
   active = @activate(window.id) catch _ { never }
   if active != window.id { return :redirected(active) }
   if @title_bar.within(window.rect).has(point) { :title_bar(active) } else { :content(active) }
@@ -421,10 +433,16 @@ pub fn Desktop.begin_drag(edit self, point: Point) -> WindowId? {
   if not @title_bar.within(window.rect).has(point) { return none }
 
   // A blocked window can be dragged too, or one in a higher layer could hide its dialog for good.
-  _ = @click(point)
-  tiles_at_edges = not @ignores_edges.has(window.id)
-  followers = @followers_of(window.id)
-  @drag = Drag { window: window.id, followers, tiles_at_edges, grabbed: window.rect, start: point }
+  _ = @activate(window.id) catch _ { never }
+  @drag = Drag {
+    window: window.id,
+    followers: @followers_of(window.id),
+    tiles_at_edges: not @ignores_edges.has(window.id),
+    grabbed: window.rect,
+    start: point,
+    raised_at_start: @window_at(point)?.id,
+  }
+
   window.id
 }
 
@@ -565,6 +583,17 @@ pub fn Desktop.set_displays(edit self, displays: [Display]) fails BadDisplays {
   if displays == @connected.all { return }
   @connected = Displays(displays)
   @drag = none
+}
+
+// Returns the window that the user saw at a point. That's the frontmost, unless it only came there
+// as this same press took hold of a title bar.
+fn Desktop.clicked_at(self, point: Point) -> Window? {
+  front = try @window_at(point)
+  if @drag is some(held) and held.is_own_press(point, front.id) {
+    return @window(held.window) catch _ { never }
+  }
+
+  front
 }
 
 fn Desktop.set_placement(edit self, id: WindowId, placement: Placement) {

@@ -29,6 +29,26 @@ test "a press on a window that covers its dialog is redirected, and the next is 
   expect desktop.click(over_dialog) == :content(d)
 }
 
+test "any other click during the drag goes to the frontmost window" {
+  var (desktop, _, _, p, d) = covered_dialog()
+  expect desktop.begin_drag(over_dialog) == p
+  var again = copy desktop, elsewhere = copy desktop, moved = copy desktop
+  _ = again.click(over_dialog)
+  expect again.click(over_dialog) == :content(d)
+  expect elsewhere.click(Point(351, 280)) == :content(d)
+  moved.drag_to(Point(350, 480))
+  expect moved.click(over_dialog) == :content(d)
+  help = desktop.open(Extent(100, 100), at: over_dialog, owner: d)
+  expect desktop.click(over_dialog) == :title_bar(help)
+}
+
+test "a pointer that shakes between the two calls doesn't make it a click on the dialog" {
+  var (desktop, _, _, p, d) = covered_dialog()
+  expect desktop.begin_drag(over_dialog) == p
+  desktop.drag_to(Point(351, 281))
+  expect desktop.click(over_dialog) == :redirected(d)
+}
+
 // The rest compares generated presses with a twin that only gets the click.
 
 type Notch = Int where 0 <= it <= 2
