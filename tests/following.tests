@@ -107,6 +107,48 @@ test "a palette follows its owner into a tile and out" {
   expect desktop.window(p).rect == Rect(400, 300, 100, 80)
 }
 
+fn open_dialog(edit desktop: Desktop, owner: WindowId) -> WindowId {
+  desktop.open(Extent(200, 100), owner: owner, blocks: :family)
+}
+
+test "a blocking dialog is centered over a window that's pulled out of a tile" {
+  var desktop = Desktop([primary(), monitor()])
+  a = desktop.open(Extent(400, 300), at: Point(1400, 300))
+  desktop.tile(a, :maximized)
+  d = open_dialog(edit desktop, a)
+  expect corner(desktop, d) == (1860, 490)
+  expect desktop.begin_drag(Point(1960, 10)) == a
+  desktop.drag_to(Point(1963, 13))
+  expect corner(desktop, d) == (1860, 490)
+  desktop.drag_to(Point(500, 300))
+  expect desktop.window(a).rect == Rect(300, 290, 400, 300) and corner(desktop, d) == (400, 390)
+  desktop.cancel_drag()
+  expect desktop.window(a).tile == :maximized and corner(desktop, d) == (1860, 490)
+
+  expect desktop.begin_drag(Point(1960, 10)) == a
+  desktop.end_drag(Point(500, 300))
+  expect corner(desktop, d) == (400, 390) and desktop.window(d).display == 1
+}
+
+test "a blocking dialog is centered over a window that's dropped into a tile" {
+  var (desktop, a, p) = editor_and_palette()
+  d = open_dialog(edit desktop, a)
+  grab(edit desktop, a)
+  desktop.end_drag(Point(999, 300))
+  expect desktop.window(a).tile == :right
+  expect [d, p].map(id => corner(desktop, id)) == [(650, 300), (600, 100)]
+  desktop.restore(a)
+  expect [a, d, p].map(id => corner(desktop, id)) == [(100, 100), (650, 300), (600, 100)]
+
+  grab(edit desktop, a)
+  desktop.end_drag(Point(999, 300))
+  desktop.restore(a)
+  expect corner(desktop, d) == (650, 300)
+  grab(edit desktop, a)
+  desktop.end_drag(Point(160, 130))
+  expect [a, d].map(id => corner(desktop, id)) == [(110, 120), (660, 320)]
+}
+
 test "only drags take windows along" {
   var (desktop, a, p) = editor_and_palette()
   desktop.place(a, Rect(300, 50, 400, 300))
