@@ -1,5 +1,5 @@
 // Owned windows coming along in a drag, as a caller sees it.
-import winstack { Desktop, Display, Extent, Point, Rect, Tile, WindowId }
+import winstack { Blocks, Desktop, DialogInTheWay, Display, Extent, Point, Rect, Tile, WindowId }
 
 const palette = Extent(100, 80)
 
@@ -260,19 +260,31 @@ type Row = Int where -3 <= it <= 22
 
 data Cell { column: Column, row: Row }
 
-type Call = open(Cell?) | place(Cell) | tile(Tile) | restore | minimize | activate | close
+type Call = open(Cell?, Blocks) | place(Cell) | tile(Tile) | restore | minimize | activate | close
 type Ending = drop | cancel | press_elsewhere | unplug | interrupt
 
 fn Cell.point(self) -> Point { Point(@column * 100, @row * 50) }
 
+// Just the blocking dialogs have this size. It's odd, and larger than a palette, to try the
+// rounding.
+const dialog = Extent(201, 101)
+
+// Dialogs prevent most minimizing, so half of the runs have none.
+fn Call.allowing(self, has_dialogs: Bool) -> Call {
+  if self is :open(cell, _) and not has_dialogs { :open(cell, :nothing) } else { self }
+}
+
 // A window that opens is owned by the one that's named.
 fn make(edit desktop: Desktop, call: Call, id: WindowId, edit ids: List<WindowId>) {
   match call {
-    :open(cell) => ids.push_unique(desktop.open(palette, at: cell?.point(), owner: id))
+    :open(cell, blocks) => {
+      extent = if blocks is :nothing { palette } else { dialog }
+      ids.push_unique(desktop.open(extent, at: cell?.point(), owner: id, blocks: blocks))
+    }
     :place(cell) => desktop.place(id, Rect(cell.point().x, cell.point().y, 301, 199))
     :tile(tile) => desktop.tile(id, tile)
     :restore => desktop.restore(id)
-    :minimize => _ = desktop.minimize(id)
+    :minimize => _ = desktop.minimize(id) catch DialogInTheWay(_) {}
     :activate => _ = desktop.activate(id)
     :close => {
       closed = desktop.close(id)
@@ -295,12 +307,26 @@ fn expect_followed(
   followers: [WindowId],
   ids: [WindowId],
 ) {
-  (from, to) = (twin.window(dragged).rect, desktop.window(dragged).rect)
+  (was, now) = (twin.window(dragged), desktop.window(dragged))
+  (from, to) = (was.rect, now.rect)
   var model = copy twin
   for id in ids.filter(other => other != dragged) {
     rect = twin.window(id).rect
+    is_dialog = rect.extent() == dialog
+
+    // Whatever the rule is, a window that's dropped into a tile has its dialogs in plain view.
+    if followers.has(id) and is_dialog and now.tile is not none {
+      expect to.contains(desktop.window(id).rect) and desktop.window(id).display == now.display
+    }
+
     if followers.has(id) {
-      model.place(id, Rect { ..rect, x: rect.x + to.x - from.x, y: rect.y + to.y - from.y })
+      (x, y) = if is_dialog and (was.tile else now.tile) is not none {
+        (to.x + (to.width - rect.width) / 2, to.y + (to.height - rect.height) / 2)
+      } else {
+        (rect.x + to.x - from.x, rect.y + to.y - from.y)
+      }
+
+      model.place(id, Rect { ..rect, x, y })
     }
 
     expect desktop.window(id) == model.window(id)
@@ -308,7 +334,8 @@ fn expect_followed(
 }
 
 test "followers go where the model puts them, and a cancel leaves no trace" (
-  windows: [(u8, Cell, Tile?); 6],
+  windows: [(u8, Cell, Blocks, Tile?); 6],
+  editor_tile: Tile?,
   pick: u8,
   meanwhile: List<(Cell, u8, Call)>,
   last: Cell,
@@ -317,8 +344,11 @@ test "followers go where the model puts them, and a cancel leaves no trace" (
   var (desktop, a, p) = editor_and_palette()
   desktop.set_displays([primary(), monitor()])
   var ids: List<WindowId> = [a, p, desktop.open(palette)]
-  for (owner, cell, tiled) in windows {
-    make(edit desktop, :open(cell), ids[Int(owner) % ids.size], edit ids)
+  if editor_tile is some(tile) { desktop.tile(a, tile) }
+  has_dialogs = each(false, true)
+  for (owner, cell, blocks, tiled) in windows {
+    opening = Call.open(cell, blocks).allowing(has_dialogs)
+    make(edit desktop, opening, ids[Int(owner) % ids.size], edit ids)
     if tiled is some(tile) { desktop.tile(ids[ids.size - 1], tile) }
   }
 
@@ -327,16 +357,20 @@ test "followers go where the model puts them, and a cancel leaves no trace" (
   start = Point(title_bar.x, title_bar.y)
   _ = desktop.activate(dragged)
   while desktop.window_at(start) is some(cover) and cover.id != dragged {
-    _ = desktop.minimize(cover.id)
+    _ = desktop.minimize(cover.id) catch DialogInTheWay { dialog: in_the_way, .. } {
+      make(edit desktop, :close, in_the_way, edit ids)
+    }
+
+    _ = desktop.activate(dragged)
   }
 
   var twin = copy desktop, followers = ids.filter(id => would_follow(desktop, id, dragged))
   expect desktop.begin_drag(start) == dragged
   desktop.drag_to(Point(start.x + 4, start.y))
 
-  for (pointer, which, call) in meanwhile {
+  for (pointer, which, drawn) in meanwhile {
     desktop.drag_to(pointer.point())
-    id = ids[Int(which) % ids.size]
+    (id, call) = (ids[Int(which) % ids.size], drawn.allowing(has_dialogs))
 
     // An older window may be an owner, which would end the drag. A tile on another display is the
     // one call that a twin can't copy, and has its own test above.
@@ -366,6 +400,13 @@ test "followers go where the model puts them, and a cancel leaves no trace" (
     :interrupt => {
       call: Call = each(:place(last), :restore, :minimize, :close)
       make(edit desktop, call, dragged, edit ids)
+
+      // A `minimize` that a dialog prevents doesn't end the drag.
+      if call is :minimize and desktop.window(dragged).visibility is :showing {
+        expect has_dialogs and desktop.dragged() == dragged
+        desktop.cancel_drag()
+      }
+
       make(edit twin, call, dragged, edit ids)
     }
   }
