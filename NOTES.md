@@ -49,6 +49,7 @@
 - `place`, `tile` and `restore` don't raise or activate a window. Nor do they take along what it owns.
 - A drag's followers are settled when it begins: each floating window that the dragged one owns, unless there's a tiled owner between them. A hidden window follows too, as does one that's minimized on the way (rule 8).
 - From the threshold on, a follower is shifted by as much as the dragged window's top left corner, even into or out of a tile. If that would put its title bar out of reach, it goes to the nearest place in reach (rule 3), and what it owns still gets the whole shift.
+- The exception is a follower that's a blocking dialog, of either kind, when the drag takes its window out of a tile or drops it into one. It's centered over the dragged window, even if it's owned through another, and is rounded as a new window is. It keeps its size and is nudged as any follower, and what it owns is still shifted. On the way to a tile, a floating window's dialog is shifted until the drop.
 - A drop places each follower at the size that it shows with, so a rescued one no longer goes back with its display. A release short of the threshold places none.
 - Placing, tiling or restoring a follower stops it alone from following. Restoring puts it back where it began.
 - A drag is canceled by another `begin_drag`, a real change of displays (even just of their order), or a `place`, `tile`, `restore` or `close` of its window, or a `minimize` that hides it.

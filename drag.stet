@@ -3,7 +3,7 @@ import ./display { Displays }
 import ./geometry { Extent, Length, Point, Rect }
 import ./placement { Placement, Tiling }
 import ./spot { Spot }
-import ./stack { WindowId }
+import ./stack { Blocks, Entry, WindowId }
 import ./tile { Tile }
 import ./title_bar { TitleBar }
 
@@ -25,6 +25,7 @@ pub data Drag {
   tiles_at_edges: Bool,
   // The window's rectangle when the drag began.
   grabbed: Rect,
+  was_tiled: Bool,
   start: Point,
   // This is none until the pointer has passed the threshold.
   pointer: Point? = none,
@@ -84,10 +85,12 @@ pub fn Drag.carry(self, before: Placement, displays: Displays, bar: TitleBar) ->
 }
 
 // Returns where a follower floats, given how it was placed before the drag, and how the dragged
-// window is placed now.
+// window is placed now. A tile changes that window's size, so a shift could leave a blocking dialog
+// far from it. The dialog is then centered over it instead.
 pub fn Drag.bring_along(
   self,
   before: Placement,
+  blocks: Blocks,
   leader: Placement,
   displays: Displays,
   bar: TitleBar,
@@ -100,46 +103,67 @@ pub fn Drag.bring_along(
   } else {
     result.tiling is none
       and result.shown(displays, bar) == result.floating
-      and result.floating.is_shifted(from, to.x - @grabbed.x, to.y - @grabbed.y, displays, bar)
+      and if blocks is not :nothing and (@was_tiled or leader.tiling is not none) {
+        result.floating.is_centered(from, to, displays, bar)
+      } else {
+        result.floating.is_shifted(from, to.x - @grabbed.x, to.y - @grabbed.y, displays, bar)
+      }
   }
 
   if @pointer is none { return before }
   (began, led_to) = (before.shown(displays, bar).rect, leader.shown(displays, bar).rect)
-  (across, down) = (led_to.x - @grabbed.x, led_to.y - @grabbed.y)
-  Placement {
-    floating: Spot.near_corner(began.x + across, began.y + down, began.extent(), displays, bar),
+  (x, y) = if blocks is not :nothing and (@was_tiled or leader.tiling is not none) {
+    led_to.corner_to_center(began.extent())
+  } else {
+    (began.x + led_to.x - @grabbed.x, began.y + led_to.y - @grabbed.y)
   }
+
+  Placement { floating: Spot.near_corner(x, y, began.extent(), displays, bar) }
 }
 
 // Places each follower for good, given how the dragged window was dropped.
 pub fn Drag.place_followers(
   self,
   edit placements: Map<WindowId, Placement>,
+  entries: [Entry],
   dropped: Placement,
   displays: Displays,
   bar: TitleBar,
 ) {
-  proved require every id in @followers { placements.has(id) }
+  proved require every entry in entries { placements.has(entry.id) }
+  proved require entries.all_distinct(entry => entry.id)
   claim every id: WindowId {
-    placements.get(id)
-      == if @followers.has(id) {
-        @bring_along((old placements)[id], dropped, displays, bar)
-      } else {
-        (old placements).get(id)
-      }
+    placements.has(id) == (old placements).has(id)
+      and (@followers.has(id) or placements.get(id) == (old placements).get(id))
   }
 
-  for id in @followers {
-    invariant every other: WindowId {
-      placements.get(other)
-        == if @followers.has(other) and not _rest.has(other) {
-          @bring_along((old placements)[other], dropped, displays, bar)
+  claim every entry in entries {
+    if @followers.has(entry.id) {
+      placements[entry.id]
+        == @bring_along((old placements)[entry.id], entry.blocks, dropped, displays, bar)
+    }
+  }
+
+  if @followers.is_empty() { return }
+  for at, entry in entries {
+    invariant every id: WindowId {
+      placements.has(id) == (old placements).has(id)
+        and (@followers.has(id) or placements.get(id) == (old placements).get(id))
+    }
+
+    invariant every index, other in entries {
+      placements.get(other.id)
+        == if index < at and @followers.has(other.id) {
+          @bring_along((old placements)[other.id], other.blocks, dropped, displays, bar)
         } else {
-          (old placements).get(other)
+          (old placements).get(other.id)
         }
     }
 
-    placements[id] = @bring_along(placements[id], dropped, displays, bar)
+    if @followers.has(entry.id) {
+      placements[entry.id] =
+        @bring_along(placements[entry.id], entry.blocks, dropped, displays, bar)
+    }
   }
 }
 

@@ -72,6 +72,11 @@ internal fn Rect.distance_to(self, point: Point) -> Int {
   (point.x - nearest.x).abs() + (point.y - nearest.y).abs()
 }
 
+// Returns the top left corner of a rectangle of this size that's centered over this one.
+internal fn Rect.corner_to_center(self, extent: Extent) -> (FarCoordinate, FarCoordinate) {
+  (@x + (@width - extent.width) / 2, @y + (@height - extent.height) / 2)
+}
+
 internal fn Rect.is_area(self) -> Bool {
   -half_range <= @x and @right() <= half_range and -half_range <= @y and @bottom() <= half_range
 }

@@ -37,6 +37,18 @@ pub spec fn Spot.is_shifted(
   }
 }
 
+// The spot has the size of `from`, and is centered over the other if that's in reach.
+pub spec fn Spot.is_centered(
+  self,
+  from: Rect,
+  over: Rect,
+  displays: Displays,
+  bar: TitleBar,
+) -> Bool {
+  (x, y) = (over.x + (over.width - from.width) / 2, over.y + (over.height - from.height) / 2)
+  @is_shifted(from, x - from.x, y - from.y, displays, bar)
+}
+
 // Returns the nearest spot where the title bar is reachable. If that's so on several displays, the
 // window belongs to the one that shows the most of it.
 pub fn Spot.near(asked: Rect, displays: Displays, bar: TitleBar) -> Spot {

@@ -69,6 +69,7 @@ pub type Desktop {
   // that one owns.
   claim if @drag is some(held) {
     @placements.get(held.window)?.shown(@connected, @title_bar).rect == held.grabbed
+      and held.was_tiled == (@placements.get(held.window)?.tiling is not none)
   }
   claim if @drag is some(held) {
     every id in held.followers {
@@ -206,13 +207,13 @@ pub fn Desktop.window(self, id: WindowId) -> Window fails UnknownWindow {
       and result.rect.extent() == @resting_spot(id).rect.extent()
   }
 
-  // From the threshold on, a follower is shifted as far as the dragged window.
+  // From the threshold on, a follower goes with the dragged window.
   claim if succeeds
       and @drag is some(held)
       and held.pointer is not none
       and held.followers.has(id) {
     shown = Spot { display: @connected.stand_in_for(result.display), rect: result.rect }
-    @has_followed(id, Placement { floating: shown }, held.window, @placement_now(held.window))
+    @has_followed(@stack.get(id), Placement { floating: shown }, held.window, @leader_now(held))
   }
 
   @describe(@stack.get(id))
@@ -229,7 +230,7 @@ pub fn Desktop.window_at(self, point: Point) -> Window? {
   proof search_finds_the_window(self, showing, windows, point)
   proof search_skips_hidden(self, @stack.entries, point)
 
-  entry = try @stack.entries.last_where(each => @rect_of(each.id).has(point) and @stack.shows(each))
+  entry = try @stack.entries.last_where(each => @rect_of(each).has(point) and @stack.shows(each))
   @describe(entry)
 }
 
@@ -439,6 +440,7 @@ pub fn Desktop.begin_drag(edit self, point: Point) -> WindowId? {
     followers: @followers_of(window.id),
     tiles_at_edges: not @ignores_edges.has(window.id),
     grabbed: window.rect,
+    was_tiled: window.tile is not none,
     start: point,
     raised_at_start: @window_at(point)?.id,
   }
@@ -485,11 +487,18 @@ pub fn Desktop.end_drag(edit self, point: Point) {
 
   // A release short of the threshold places no follower, and any other places them all.
   claim if old @drag is some(held) {
-    every id in held.followers {
-      if held.is_short_of_threshold(point, @drag_settings) {
-        @placements[id] == (old @placements)[id]
-      } else {
-        (old self).has_followed(id, @placements[id], held.window, @placements[held.window])
+    every entry in @stack.entries {
+      if held.followers.has(entry.id) {
+        if held.is_short_of_threshold(point, @drag_settings) {
+          @placements[entry.id] == (old @placements)[entry.id]
+        } else {
+          (old self).has_followed(
+            entry,
+            @placements[entry.id],
+            held.window,
+            @placements[held.window],
+          )
+        }
       }
     }
   }
@@ -505,7 +514,7 @@ pub fn Desktop.end_drag(edit self, point: Point) {
   claim if old @drag is some(held)
       and (held.pointer == point or held.is_short_of_threshold(point, @drag_settings))
       and held.target(@connected, @drag_settings) is none {
-    @placements[held.window] == (old self).placement_now(held.window)
+    @placements[held.window] == (old self).leader_now(held)
   }
 
   @drag_to(point)
@@ -518,7 +527,7 @@ pub fn Desktop.end_drag(edit self, point: Point) {
   }
 
   @placements[held.window] = dropped
-  held.place_followers(edit @placements, dropped, @connected, @title_bar)
+  held.place_followers(edit @placements, @stack.entries, dropped, @connected, @title_bar)
 }
 
 // Puts the dragged window and its followers back as they were, though they stay raised.
@@ -657,32 +666,38 @@ fn Desktop.resting_spot(self, id: WindowId) -> Spot {
 }
 
 // A window that's being dragged, or following, is placed where it's been carried to.
-inline fn Desktop.placement_now(self, id: WindowId) -> Placement {
-  proved require @is_open(id)
+inline fn Desktop.placement_now(self, entry: stack.Entry) -> Placement {
+  proved require @is_open(entry.id)
 
-  var placement = @placement_of(id)
-  if @drag is some(held) and held.moves(id) { placement = @carried(held, id) }
+  var placement = @placement_of(entry.id)
+  if @drag is some(held) and held.moves(entry.id) { placement = @carried(held, entry) }
   placement
 }
 
-inline fn Desktop.carried(self, held: Drag, id: WindowId) -> Placement {
-  proved require @is_open(id) and @is_open(held.window)
+inline fn Desktop.leader_now(self, held: Drag) -> Placement {
+  proved require @is_open(held.window)
 
-  leader = held.carry(@placement_of(held.window), @connected, @title_bar)
-  if id == held.window { return leader }
-  held.bring_along(@placement_of(id), leader, @connected, @title_bar)
+  held.carry(@placement_of(held.window), @connected, @title_bar)
 }
 
-inline fn Desktop.rect_of(self, id: WindowId) -> Rect {
-  proved require @is_open(id)
+inline fn Desktop.carried(self, held: Drag, entry: stack.Entry) -> Placement {
+  proved require @is_open(entry.id) and @is_open(held.window)
 
-  @placement_now(id).shown(@connected, @title_bar).rect
+  leader = @leader_now(held)
+  if entry.id == held.window { return leader }
+  held.bring_along(@placement_of(entry.id), entry.blocks, leader, @connected, @title_bar)
+}
+
+inline fn Desktop.rect_of(self, entry: stack.Entry) -> Rect {
+  proved require @is_open(entry.id)
+
+  @placement_now(entry).shown(@connected, @title_bar).rect
 }
 
 inline fn Desktop.describe(self, entry: stack.Entry) -> Window {
   proved require @is_open(entry.id)
 
-  placement = @placement_now(entry.id)
+  placement = @placement_now(entry)
   shown = placement.shown(@connected, @title_bar)
   Window {
     id: entry.id,
@@ -723,8 +738,7 @@ fn Desktop.centered(self, extent: Extent, owner: WindowId?) -> Spot fails Unknow
     over = if owner is none { shown.work_area } else { neighbor.rect }
   }
 
-  x = over.x + (over.width - extent.width) / 2
-  y = over.y + (over.height - extent.height) / 2
+  (x, y) = over.corner_to_center(extent)
   Spot { display: shown, rect: fit_inside(shown.work_area, x, y, extent) }
 }
 
@@ -767,19 +781,24 @@ spec fn Desktop.follows_by_rule(
 }
 
 // With these two placements, the window floats as far from where it began as the leader is from
-// where that began.
+// where that began. If the leader was or is tiled, a blocking dialog is centered over it instead.
 spec fn Desktop.has_followed(
   self,
-  id: WindowId,
+  entry: stack.Entry,
   now: Placement,
   leader: WindowId,
   led_to: Placement,
 ) -> Bool {
-  began = @placements.get(id)?.shown(@connected, @title_bar).rect else return false
+  began = @placements.get(entry.id)?.shown(@connected, @title_bar).rect else return false
   from = @placements.get(leader)?.shown(@connected, @title_bar).rect else return false
   to = led_to.shown(@connected, @title_bar).rect
+  has_tile = @placements.get(leader)?.tiling is not none or led_to.tiling is not none
   now.tiling is none
-    and now.floating.is_shifted(began, to.x - from.x, to.y - from.y, @connected, @title_bar)
+    and if entry.blocks is not :nothing and has_tile {
+      now.floating.is_centered(began, to, @connected, @title_bar)
+    } else {
+      now.floating.is_shifted(began, to.x - from.x, to.y - from.y, @connected, @title_bar)
+    }
 }
 
 // A drag of one of these windows is over. Any other goes on, and has lost just these as followers.
@@ -847,8 +866,8 @@ proof fn search_skips_hidden(desktop: Desktop, entries: [stack.Entry], point: Po
   require every entry in entries { desktop.is_open(entry.id) }
   claim entries
       .filter(each => desktop.stack.shows(each))
-      .last_where(each => desktop.rect_of(each.id).has(point))
-    == entries.last_where(each => desktop.rect_of(each.id).has(point) and desktop.stack.shows(each))
+      .last_where(each => desktop.rect_of(each).has(point))
+    == entries.last_where(each => desktop.rect_of(each).has(point) and desktop.stack.shows(each))
 
   if entries.size > 0 {
     (behind, front) = (entries[..entries.size - 1], entries[entries.size - 1])
@@ -865,11 +884,11 @@ proof fn search_finds_the_window(
   require every entry in entries { desktop.is_open(entry.id) }
   require windows.size == entries.size
   require every at, entry in entries { windows[at] == desktop.describe(entry) }
-  claim if entries.last_where(each => desktop.rect_of(each.id).has(point)) is some(hit) {
+  claim if entries.last_where(each => desktop.rect_of(each).has(point)) is some(hit) {
     windows.last_where(window => window.rect.has(point)) == desktop.describe(hit)
   } else {
     windows.last_where(window => window.rect.has(point)) is none
   }
 
-  prove every at, entry in entries { windows[at].rect == desktop.rect_of(entry.id) }
+  prove every at, entry in entries { windows[at].rect == desktop.rect_of(entry) }
 }
