@@ -172,6 +172,38 @@ test "a window that's placed or opened during a drag doesn't follow" {
     == [(300, 200), (550, 300), (700, 500), (700, 100)]
 }
 
+test "a dialog that opens on the way follows, and a cancel takes it back with its owner" {
+  var desktop = Desktop([primary(), monitor()])
+  a = desktop.open(Extent(400, 300), at: Point(100, 100))
+  grab(edit desktop, a)
+  desktop.drag_to(Point(1450, 310))
+  first = open_dialog(edit desktop, a)
+  expect corner(desktop, first) == (1500, 400)
+  desktop.cancel_drag()
+  expect [a, first].map(id => corner(desktop, id)) == [(100, 100), (200, 200)]
+  _ = desktop.close(first)
+
+  grab(edit desktop, a)
+  desktop.drag_to(Point(1450, 310))
+  d = open_dialog(edit desktop, a)
+  desktop.end_drag(Point(1550, 310))
+  expect [a, d].map(id => corner(desktop, id)) == [(1500, 300), (1600, 400)]
+  expect desktop.window(d).display == 2
+}
+
+test "a new window only follows if it's centered over one that's carried" {
+  var (desktop, a, p) = editor_and_palette()
+  grab(edit desktop, a)
+  desktop.drag_to(Point(250, 160))
+  q = desktop.open(Extent(60, 40), owner: p)
+  expect corner(desktop, q) == (320, 270)
+  r = desktop.open(palette, at: Point(700, 100), owner: a)
+  n = desktop.open(Extent(300, 100))
+  desktop.end_drag(Point(350, 210))
+  expect [a, p, q, r, n].map(id => corner(desktop, id))
+    == [(300, 200), (400, 300), (420, 320), (700, 100), (350, 300)]
+}
+
 test "a follower's title bar stays in reach, and the nudge isn't kept or passed on" {
   var (desktop, a, _) = editor_and_palette()
   above = desktop.open(palette, at: Point(600, 20), owner: a)
