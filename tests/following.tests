@@ -407,10 +407,13 @@ test "followers go where the model puts them, and a cancel leaves no trace" (
     // An older window may be an owner, which would end the drag. A tile on another display is the
     // one call that a twin can't copy, and has its own test above.
     is_tiled_elsewhere = call is :tile(_) and desktop.window(id).display != twin.window(id).display
-    if Int(id) > Int(dragged) and not is_tiled_elsewhere {
+    if (Int(id) > Int(dragged) or call is :open(_, _)) and not is_tiled_elsewhere {
       make(edit desktop, call, id, edit ids)
       make(edit twin, call, id, edit ids)
       if call is :place(_) | :tile(_) | :restore { followers.retain(other => other != id) }
+      if call is :open(none, _) and (id == dragged or followers.has(id)) {
+        followers.push(ids[ids.size - 1])
+      }
     }
 
     expect desktop.dragged() == dragged
@@ -444,5 +447,33 @@ test "followers go where the model puts them, and a cancel leaves no trace" (
   }
 
   expect desktop.dragged() is none and desktop.layout() == twin.layout()
+  for id in ids { expect desktop.window(id) == twin.window(id) }
+}
+
+// This one needs no model of where a follower goes.
+test "windows that open on the way end up as if they'd opened before the drag" (
+  editor_tile: Tile?,
+  openings: [(Cell, u8, Blocks); 4],
+  last: Cell,
+) {
+  var (desktop, a, p) = editor_and_palette()
+  desktop.set_displays([primary(), monitor()])
+  if editor_tile is some(tile) { desktop.tile(a, tile) }
+  var twin = copy desktop, ids: List<WindowId> = [a, p]
+  (x, y) = corner(desktop, a)
+  start = Point(x, y)
+  expect desktop.begin_drag(start) == a
+  for (pointer, owner, blocks) in openings {
+    id = ids[Int(owner) % ids.size]
+    make(edit desktop, :open(none, blocks), id, edit ids)
+    make(edit twin, :open(none, blocks), id, edit ids)
+    desktop.drag_to(pointer.point())
+  }
+
+  expect twin.begin_drag(start) == a
+  for (pointer, _, _) in openings { twin.drag_to(pointer.point()) }
+  for id in ids { expect desktop.window(id) == twin.window(id) }
+  desktop.end_drag(last.point())
+  twin.end_drag(last.point())
   for id in ids { expect desktop.window(id) == twin.window(id) }
 }
