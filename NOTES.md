@@ -1,8 +1,7 @@
 # Notes
 
 ## Open questions about the spec
-- **Where is a window centered if it opens during a drag?** As if the drag hadn't moved anything: over the place where its owner began, or on the display where the active window began. It used to go by where they'd been carried, but a cancel would then strand it there, against rule 11. The price is that after a drop it's back where the drag began.
-- **Does a cancel undo the display that `tile` chose during the drag?** No. `tile` goes by where a dragged window shows, even though it cancels that drag, and the ticket asks the same for a follower. So either stays tiled on the display that it had been carried to. That's the one exception to rule 11. The alternative is to tile both on the display where they began.
+None.
 
 ## Rules that must always hold
 1. A window is never behind its owner, or behind a window of a lower layer.
@@ -15,7 +14,7 @@
 8. A window comes back with the place, tile and earlier size that it would have had if it had stayed showing.
 9. A drag moves only the dragged window and windows that it owns.
 10. Following never resizes or tiles a window.
-11. Canceling a drag leaves every window where it would have been without that drag.
+11. Canceling a drag leaves every window, even one that opened meanwhile, where it would have been without that drag. The one exception is that a dragged or following window that's tiled by a call stays on the display that it had been carried to.
 12. With no drag under way, a press is only reported as on the title bar or content of the window that I saw under the pointer.
 
 ## Other rules
@@ -47,7 +46,8 @@
 - The first `click` after a `begin_drag`, at the same point and short of the threshold, is part of that press, and goes to the window that's held. If another call has changed which window is in front there, it goes to that one, as any other click does.
 - A click on the background leaves the active window as it is.
 - `place`, `tile` and `restore` don't raise or activate a window. Nor do they take along what it owns.
-- A drag's followers are settled when it begins: each floating window that the dragged one owns, unless there's a tiled owner between them. A hidden window follows too, as does one that's minimized on the way (rule 8).
+- A drag begins with these followers: each floating window that the dragged one owns, unless there's a tiled owner between them. A hidden window follows too, as does one that's minimized on the way (rule 8).
+- A window that opens without a position, while its owner is dragged or following, is a follower, as if it had opened before the drag began. No other new window is. Any other that has no position is centered as if the drag had moved nothing (rule 11).
 - From the threshold on, a follower is shifted by as much as the dragged window's top left corner, even into or out of a tile. If that would put its title bar out of reach, it goes to the nearest place in reach (rule 3), and what it owns still gets the whole shift.
 - The exception is a follower that's a blocking dialog, of either kind, when the drag takes its window out of a tile or drops it into one. It's centered over the dragged window, even if it's owned through another, and is rounded as a new window is. It keeps its size and is nudged as any follower, and what it owns is still shifted. On the way to a tile, a floating window's dialog is shifted until the drop.
 - A drop places each follower at the size that it shows with, so a rescued one no longer goes back with its display. A release short of the threshold places none.

@@ -102,6 +102,7 @@ pub type Desktop {
   }
   // Each of these exceptions says for itself what becomes of a drag.
   claim every pub method except [
+    open,
     click,
     begin_drag,
     drag_to,
@@ -253,6 +254,8 @@ pub fn Desktop.blocker(self, id: WindowId) -> WindowId? fails UnknownWindow {
 // or else on the active window's display. It becomes active, unless a dialog blocks it. If its
 // owner is hidden, a blocking dialog brings its owners back, and any other window opens hidden.
 //
+// A window that's centered over one that a drag carries becomes a follower.
+//
 // Higher layers are in front, and a window is lifted to its owner's layer if that's higher.
 pub fn Desktop.open(
   edit self,
@@ -269,6 +272,12 @@ pub fn Desktop.open(
   claim if succeeds { @stack.has_presented(@stack.get(result), old @stack) }
   claim every other, placed in old @placements { @placements.get(other) == placed }
 
+  // A drag goes on, and gains just a window that's centered over one that it carries.
+  claim if succeeds {
+    is_led = at is none and owner is some(owner_id) and (old self).is_carried(owner_id)
+    has_joined(@drag, if is_led { result } else { none }, old @drag)
+  }
+
   spot = if at is some(corner) {
     Spot.near(Rect(corner.x, corner.y, extent.width, extent.height), @connected, @title_bar)
   } else {
@@ -278,6 +287,10 @@ pub fn Desktop.open(
   id = @stack.open(owner, layer, blocks)
   @placements[id] = Placement { floating: spot }
   if not tiles_at_edges { @ignores_edges.add(id) }
+  if at is none and owner is some(owner_id) and edit @drag is some(held) and held.moves(owner_id) {
+    held.followers.add(id)
+  }
+
   id
 }
 
@@ -724,7 +737,7 @@ fn Desktop.display_under(self, window: Window) -> Display {
   spot.settled(@connected, @title_bar).display
 }
 
-// This ignores any drag under way, or canceling that would strand the new window.
+// This ignores any drag under way, since a cancel puts the new window here.
 fn Desktop.centered(self, extent: Extent, owner: WindowId?) -> Spot fails UnknownWindow {
   claim if succeeds and (owner else @active()) is some(id) {
     @shows_most(result.display.id, @resting_spot(id).rect)
@@ -810,6 +823,15 @@ spec fn has_let_go(now: Drag?, ids: [WindowId], was: Drag?) -> Bool {
     and every id: WindowId {
       held.followers.has(id) == (before.followers.has(id) and not ids.has(id))
     }
+}
+
+// Any drag goes on, and has gained just this follower, if there is one.
+spec fn has_joined(now: Drag?, added: WindowId?, was: Drag?) -> Bool {
+  before = was else return now is none
+  held = now else return false
+  identical(held, Drag { ..before, followers: held.followers }) and every id: WindowId {
+    held.followers.has(id) == (before.followers.has(id) or added == id)
+  }
 }
 
 // Only this window's placement may have changed, and no drag moves it any more.

@@ -159,7 +159,7 @@ test "only drags take windows along" {
   expect corner(desktop, p) == (200, 200)
 }
 
-test "a window that's placed or opened during a drag doesn't follow" {
+test "a window that's placed during a drag, or opened at a point, doesn't follow" {
   var (desktop, a, p) = editor_and_palette()
   r = desktop.open(palette, at: Point(350, 200), owner: a)
   grab(edit desktop, a)
