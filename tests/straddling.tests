@@ -1,0 +1,52 @@
+// Windows that are across several displays, and report one that doesn't show the most of them.
+import winstack { Desktop, Display, Extent, Point, Rect, WindowId }
+
+const dialog = Extent(200, 100)
+
+fn primary() -> Display { Display(1, Rect(0, 0, 1000, 700)) }
+
+// Returns a window's rectangle, and the display that it reports.
+fn spot(desktop: Desktop, id: WindowId) -> (Rect, Int) {
+  window = desktop.window(id)
+  (window.rect, window.display)
+}
+
+test "a window with just its title bar on the display above is treated as on the lower one" {
+  var desktop = Desktop([primary(), Display(2, Rect(0, -1080, 1920, 1080))])
+  a = desktop.open(Extent(600, 500), at: Point(100, -28))
+  expect spot(desktop, a) == (Rect(100, -28, 600, 500), 2)
+  d = desktop.open(dialog, owner: a, blocks: :family)
+  expect spot(desktop, d) == (Rect(300, 172, 200, 100), 1)
+  _ = desktop.close(d)
+  n = desktop.open(dialog)
+  expect spot(desktop, n) == (Rect(400, 300, 200, 100), 1)
+  desktop.tile(a, :left)
+  expect spot(desktop, a) == (Rect(0, 0, 500, 700), 1)
+  desktop.restore(a)
+  expect spot(desktop, a) == (Rect(100, 0, 600, 500), 1)
+}
+
+test "a window whose title bar is under a display's panel is still treated as on that display" {
+  paneled = Display(2, Rect(1000, 0, 1920, 1080), Rect(1000, 24, 1920, 1056))
+  var desktop = Desktop([primary(), paneled])
+  a = desktop.open(Extent(1200, 600), at: Point(950, 20))
+  expect spot(desktop, a) == (Rect(950, 20, 1200, 600), 1)
+  d = desktop.open(dialog, owner: a, blocks: :family)
+  expect spot(desktop, d) == (Rect(1450, 270, 200, 100), 2)
+  desktop.tile(a, :maximized)
+  expect spot(desktop, a) == (paneled.work_area, 2)
+  desktop.restore(a)
+  expect spot(desktop, a) == (Rect(950, 24, 1200, 600), 2)
+}
+
+test "in a tie, the display that a window reports wins, and then the first listed" {
+  (left, right) = (Display(2, Rect(0, 700, 500, 700)), Display(3, Rect(500, 700, 500, 700)))
+  (first, second) = each((left, right), (right, left))
+  var desktop = Desktop([first, second, primary()])
+  (height, winner) = each((300, 1), (301, first.id))
+  a = desktop.open(Extent(400, height), at: Point(300, 600))
+  expect desktop.window(a).display == 1
+  expect desktop.window(desktop.open(dialog, owner: a)).display == winner
+  desktop.tile(a, :left)
+  expect desktop.window(a).display == winner
+}
