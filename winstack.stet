@@ -567,7 +567,8 @@ pub fn Desktop.tile(edit self, id: WindowId, tile: Tile) fails UnknownWindow {
   claim if succeeds { @has_moved_only(id, old self) } else { identical(self, old self) }
   claim if succeeds {
     now = @window(id)
-    now.tile == tile and @shows_most(now.display, (old self).window(id).rect)
+    was = (old self).window(id)
+    now.tile == tile and @shows_most(now.display, was.rect, was.display)
   }
 
   tiling = Tiling { display: @display_under(@window(id)).id, tile }
@@ -740,7 +741,7 @@ fn Desktop.display_under(self, window: Window) -> Display {
 // This ignores any drag under way, since a cancel puts the new window here.
 fn Desktop.centered(self, extent: Extent, owner: WindowId?) -> Spot fails UnknownWindow {
   claim if succeeds and (owner else @active()) is some(id) {
-    @shows_most(result.display.id, @resting_spot(id).rect)
+    @shows_most(result.display.id, @resting_spot(id).rect, @resting_spot(id).display.id)
   }
 
   var shown = @connected.all[0], over = shown.work_area
@@ -757,9 +758,18 @@ fn Desktop.centered(self, extent: Extent, owner: WindowId?) -> Spot fails Unknow
 
 internal spec fn Desktop.is_open(self, id: WindowId) -> Bool { @stack.is_open(id) }
 
-// Of the displays where a window's title bar is reachable, none shows more of it than this one.
-spec fn Desktop.shows_most(self, id: DisplayId, rect: Rect) -> Bool {
-  Spot { display: @connected.stand_in_for(id), rect }.is_settled(@connected, @title_bar)
+// No display shows more of a window than this one. A tie goes to the one that it reports, and then
+// to the first listed.
+spec fn Desktop.shows_most(self, id: DisplayId, rect: Rect, reported: DisplayId) -> Bool {
+  most = rect.overlap(@connected.stand_in_for(id).bounds)
+  wins_ties = id == reported
+    or (rect.overlap(@connected.stand_in_for(reported).bounds) < most
+      and any at, shown in @connected.all {
+        shown.id == id
+          and every earlier in @connected.all[..at] { rect.overlap(earlier.bounds) < most }
+      })
+
+  wins_ties and every other in @connected.all { rect.overlap(other.bounds) <= most }
 }
 
 // The window floats with the size that was asked for, and in that very place if it's in reach

@@ -1,6 +1,6 @@
 // Compares where a window goes with a search of every position, on displays of a few pixels. The
 // model only counts pixels, and uses none of the package's geometry.
-import winstack { Desktop, Display, DragSettings, Extent, Point, Rect, Tile, TitleBar }
+import winstack { Desktop, Display, DragSettings, Extent, Point, Rect, Tile, TitleBar, Window }
 
 type Offset = Int where -6 <= it <= 6
 type Side = Int where 1 <= it <= 5
@@ -83,16 +83,31 @@ test "a window goes to the nearest place in reach, on the display that shows the
 }
 
 // The ids of the displays that show the most of a window, of those where it's in reach.
-fn showing_most(window: Rect, desktop: Desktop) -> List<Int> {
+fn showing_most_in_reach(window: Rect, desktop: Desktop) -> List<Int> {
   in_reach = desktop.displays().filter(display => is_in_reach(window, display, desktop.title_bar))
   most = in_reach.map(display => shown_pixels(window, display)).max()
   in_reach.filter(display => shown_pixels(window, display) == most).map(display => display.id)
+}
+
+// The display that shows the most of a window. A tie goes to the one that it reports, and then to
+// the first listed.
+fn showing_most(window: Window, desktop: Desktop) -> Display {
+  most = desktop.displays().map(display => shown_pixels(window.rect, display)).max()
+  best = desktop.displays().filter(display => shown_pixels(window.rect, display) == most)
+  best.first_where(display => display.id == window.display) else best[0]
+}
+
+fn expect_nudged_onto(display: Display, earlier: Rect, now: Window, bar: TitleBar) {
+  expect now.display == display.id and now.rect.extent() == earlier.extent()
+  expect is_in_reach(now.rect, display, bar)
+  expect steps_between(earlier, now.rect) == fewest_steps_into_reach(earlier, [display], bar)
 }
 
 test "a window is treated by where it shows now, whatever displays it was put on" (
   earlier: Screen,
   first: Screen,
   second: Screen,
+  third: Screen?,
   grip: Side,
   asked: Patch,
   tile: Tile,
@@ -104,20 +119,22 @@ test "a window is treated by where it shows now, whatever displays it was put on
   )
 
   id = desktop.open(Extent(asked.width, asked.height), at: Point(asked.x, asked.y))
-  desktop.set_displays([first.display(0), second.display(1)])
+  var displays: List<Display> = [first.display(0), second.display(1)]
+  if third is some(screen) { displays.insert(0, screen.display(2)) }
+  desktop.set_displays(displays)
   rect = desktop.window(id).rect
-  best = showing_most(rect, desktop)
+  best = showing_most(desktop.window(id), desktop)
 
   for owner in [some(id), none] {
     var trial = copy desktop
-    expect best.has(trial.window(trial.open(Extent(1, 1), owner: owner)).display)
+    expect trial.window(trial.open(Extent(1, 1), owner: owner)).display == best.id
   }
 
   var tiled = copy desktop
   tiled.tile(id, tile)
-  expect best.has(tiled.window(id).display)
+  expect tiled.window(id).display == best.id
   tiled.restore(id)
-  expect tiled.window(id).rect == rect
+  expect_nudged_onto(best, rect, tiled.window(id), desktop.title_bar)
 
   for display in desktop.displays() {
     var dropped = copy desktop
@@ -125,7 +142,9 @@ test "a window is treated by where it shows now, whatever displays it was put on
     dropped.end_drag(Point(display.bounds.x, display.bounds.y))
     landed = dropped.window(id)
     dropped.restore(id)
-    if best == [landed.display] { expect dropped.window(id).rect == rect }
+    now = dropped.window(id)
+    if showing_most_in_reach(rect, desktop) == [landed.display] { expect now.rect == rect }
+    if landed.display == best.id { expect_nudged_onto(best, rect, now, desktop.title_bar) }
   }
 }
 
