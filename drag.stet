@@ -75,12 +75,12 @@ pub fn Drag.carry(self, before: Placement, displays: Displays, bar: TitleBar) ->
     return Placement { floating: @held_at(pointer, @grabbed.extent(), displays, bar) }
   }
 
-  earlier = before.floating
-  full_size = @held_at(pointer, earlier.rect.extent(), displays, bar)
-  fitted = @held_at(pointer, earlier.rect_on(full_size.display, bar).extent(), displays, bar)
+  earlier = before.floating.rect.extent()
+  full_size = @held_at(pointer, earlier, displays, bar)
+  fitted = @held_at(pointer, before.untiled_on(full_size.display, bar).extent(), displays, bar)
 
   // Shrinking toward the pointer can leave most of the window on a display that has room for it.
-  has_room = earlier.rect_on(fitted.display, bar).extent() == earlier.rect.extent()
+  has_room = before.untiled_on(fitted.display, bar).extent() == earlier
   Placement { floating: if has_room { full_size } else { fitted } }
 }
 

@@ -1,5 +1,6 @@
 // Whether a window floats or is tiled, and what it goes back to.
 import ./display { Display, DisplayId, Displays }
+import ./geometry { Rect }
 import ./spot { Spot }
 import ./tile { Tile }
 import ./title_bar { TitleBar }
@@ -7,7 +8,12 @@ import ./title_bar { TitleBar }
 pub data Tiling { display: DisplayId, tile: Tile }
 
 // A tiled window keeps its floating spot, so its earlier size is never worked out from a tile's.
-pub data Placement { floating: Spot, tiling: Tiling? = none }
+pub data Placement {
+  floating: Spot,
+  tiling: Tiling? = none,
+  // For a tiled window, the display that showed the most of it as it last floated.
+  mostly_on: Display? = none,
+}
 
 // The display that the window was put on, even if that's now missing.
 pub fn Placement.home(self) -> DisplayId { @tiling?.display else @floating.display.id }
@@ -23,13 +29,25 @@ pub fn Placement.shown(self, displays: Displays, bar: TitleBar) -> Spot {
 
 // A window that goes from tile to tile still remembers how it last floated.
 pub fn Placement.tiled(self, tiling: Tiling, displays: Displays, bar: TitleBar) -> Placement {
-  floating = if @tiling is none { @shown(displays, bar).settled(displays, bar) } else { @floating }
-  Placement { floating, tiling }
+  if @tiling is not none { return Placement { ..self, tiling } }
+  shown = @shown(displays, bar)
+  Placement { floating: shown.settled(displays, bar), tiling, mostly_on: shown.mostly_on(displays) }
+}
+
+// Returns the rectangle that a tiled window goes back to on a display. On one that it floated on,
+// that's the one that it had. On any other, it's the matching place.
+pub fn Placement.untiled_on(self, display: Display, bar: TitleBar) -> Rect {
+  claim bar.is_reachable(result, display.work_area)
+  claim if @floating.rect.fits(display.work_area) { result.extent() == @floating.rect.extent() }
+
+  var earlier = @floating
+  if @mostly_on is some(was) and was.id == display.id { earlier.display = was }
+  earlier.rect_on(display, bar)
 }
 
 // The window stays on the display where its tile shows.
 pub fn Placement.restored(self, displays: Displays, bar: TitleBar) -> Placement {
   if @tiling is none { return self }
   display = displays.stand_in_for(@home())
-  Placement { floating: Spot { display, rect: @floating.rect_on(display, bar) } }
+  Placement { floating: Spot { display, rect: @untiled_on(display, bar) } }
 }

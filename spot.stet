@@ -88,8 +88,15 @@ pub fn Spot.near_corner(
   Spot { display, rect: bar.keep_in_reach(display.work_area, x, y, extent) }
 }
 
-// Returns the same rectangle, on the display that shows the most of it now. That may be one that's
-// been plugged in or moved since the window was put there. In a tie, it keeps the one that it has.
+// Returns the display that shows the most of the window, even if its title bar is out of reach
+// there. A tie goes to the spot's own display, and then to the first listed.
+pub fn Spot.mostly_on(self, displays: Displays) -> Display {
+  best = displays.all.max_by(each => @rect.overlap(each.bounds)) else never
+  if @rect.overlap(best.bounds) > @rect.overlap(@display.bounds) { best } else { @display }
+}
+
+// Returns the same rectangle, on the display that it would belong to if it were put there now. That
+// may be one that's been plugged in or moved since. In a tie, it keeps the one that it has.
 pub fn Spot.settled(self, displays: Displays, bar: TitleBar) -> Spot {
   claim result.rect == @rect
   claim if displays.all.has(@display) and bar.is_reachable(@rect, @display.work_area) {

@@ -732,10 +732,10 @@ fn Desktop.showing_windows(self) -> List<Window> {
 }
 
 // Returns the display that shows the most of a window. The one that the window reports is the one
-// that it moves with, which may only show a sliver of it since the displays changed.
+// that it moves with, which may only show a sliver of it.
 fn Desktop.display_under(self, window: Window) -> Display {
   spot = Spot { display: @connected.stand_in_for(window.display), rect: window.rect }
-  spot.settled(@connected, @title_bar).display
+  spot.mostly_on(@connected)
 }
 
 // This ignores any drag under way, since a cancel puts the new window here.
@@ -748,7 +748,7 @@ fn Desktop.centered(self, extent: Extent, owner: WindowId?) -> Spot fails Unknow
   if (owner else @active()) is some(id) {
     _ = @stack.get(id)
     neighbor = @resting_spot(id)
-    shown = neighbor.settled(@connected, @title_bar).display
+    shown = neighbor.mostly_on(@connected)
     over = if owner is none { shown.work_area } else { neighbor.rect }
   }
 

@@ -331,6 +331,11 @@ fn would_follow(desktop: Desktop, id: WindowId, dragged: WindowId) -> Bool {
   window.tile is none and (owner == dragged or would_follow(desktop, owner, dragged))
 }
 
+fn tiled_on(take desktop: Desktop, id: WindowId) -> Int {
+  desktop.tile(id, :maximized)
+  desktop.window(id).display
+}
+
 // Each follower is where `place` would put it, and every other window is as the twin has it.
 fn expect_followed(
   desktop: Desktop,
@@ -406,7 +411,7 @@ test "followers go where the model puts them, and a cancel leaves no trace" (
 
     // An older window may be an owner, which would end the drag. A tile on another display is the
     // one call that a twin can't copy, and has its own test above.
-    is_tiled_elsewhere = call is :tile(_) and desktop.window(id).display != twin.window(id).display
+    is_tiled_elsewhere = call is :tile(_) and tiled_on(desktop, id) != tiled_on(twin, id)
     if (Int(id) > Int(dragged) or call is :open(_, _)) and not is_tiled_elsewhere {
       make(edit desktop, call, id, edit ids)
       make(edit twin, call, id, edit ids)
