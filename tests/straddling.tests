@@ -50,3 +50,49 @@ test "in a tie, the display that a window reports wins, and then the first liste
   desktop.tile(a, :left)
   expect desktop.window(a).display == winner
 }
+
+// Returns a window that hangs off display 1, with display 2 plugged in under most of it since.
+fn parked_then_docked() -> (Desktop, WindowId) {
+  var desktop = Desktop([primary()])
+  a = desktop.open(Extent(1200, 300), at: Point(850, 100))
+  desktop.set_displays([primary(), Display(2, Rect(1000, 0, 1920, 1080))])
+  (desktop, a)
+}
+
+fn drop_at_top_of_primary(edit desktop: Desktop, id: WindowId, start: Point) {
+  expect desktop.begin_drag(start) == id
+  desktop.end_drag(Point(500, 2))
+  expect spot(desktop, id) == (primary().work_area, 1)
+}
+
+test "plugging a display in doesn't change what a restore on the old one gives back" {
+  var (desktop, a) = parked_then_docked()
+  drop_at_top_of_primary(edit desktop, a, Point(900, 110))
+  desktop.restore(a)
+  expect spot(desktop, a) == (Rect(850, 100, 1200, 300), 1)
+  desktop.tile(a, :maximized)
+  expect spot(desktop, a) == (Rect(1000, 0, 1920, 1080), 2)
+  desktop.restore(a)
+  expect spot(desktop, a) == (Rect(850, 100, 1200, 300), 2)
+}
+
+test "nor does it shrink a window that's pulled out of a tile on the old one" {
+  var (desktop, a) = parked_then_docked()
+  drop_at_top_of_primary(edit desktop, a, Point(900, 110))
+  expect desktop.begin_drag(Point(500, 10)) == a
+  desktop.end_drag(Point(500, 210))
+  expect spot(desktop, a) == (Rect(-100, 200, 1200, 300), 1)
+}
+
+test "nor does a spell in a tile on the new one" {
+  var (desktop, a) = parked_then_docked()
+  desktop.tile(a, :maximized)
+  if each(true, false) {
+    desktop.set_displays([primary()])
+  } else {
+    drop_at_top_of_primary(edit desktop, a, Point(2000, 10))
+  }
+
+  desktop.restore(a)
+  expect spot(desktop, a) == (Rect(850, 100, 1200, 300), 1)
+}
