@@ -4,6 +4,7 @@ import ./winstack {
   Blocks, Desktop, Display, DisplayId, Extent, Point, Rect, Tile, Window, WindowId,
 }
 
+pub type Tiling = by_call(Tile) | by_drop(Point, Point)
 pub type WhileTiled = retile(Tile) | change_displays(List<Display>)
 
 spec fn WhileTiled.is_valid(self) -> Bool {
@@ -37,6 +38,45 @@ pub fn tile_then_restore(
   fits =
     desktop.displays().any(each => each.id == now.display and earlier.rect.fits(each.work_area))
   now.tile is none and (not fits or now.rect.extent() == earlier.rect.extent())
+}
+
+// A floating window that's tiled, by a call or a drop, and then restored on the display that it
+// reported, is exactly where it was. That's so whatever other tiles and displays came in between,
+// so long as its own display is as it was.
+pub fn restore_on_own_display(
+  edit desktop: Desktop,
+  id: WindowId,
+  tiling: Tiling,
+  events: [WhileTiled],
+) -> Bool {
+  claim if (old desktop).is_open(id) and events.all(event => event.is_valid()) { succeeds }
+  claim if succeeds { result }
+
+  earlier = desktop.window(id)
+  if earlier.tile is not none or desktop.dragged() is not none { return true }
+  own = desktop.displays().first_where(each => each.id == earlier.display) else return false
+  match tiling {
+    :by_call(tile) => desktop.tile(id, tile)
+    :by_drop(start, end) => {
+      if desktop.begin_drag(start) != id { return true }
+      desktop.end_drag(end)
+    }
+  }
+
+  if desktop.window(id).tile is none { return true }
+  for event in events {
+    invariant desktop.goes_back_to(id, earlier.rect, own)
+
+    match event {
+      :retile(next) => desktop.tile(id, next)
+      :change_displays(displays) => desktop.set_displays(displays)
+    }
+  }
+
+  if desktop.window(id).display != own.id or not desktop.displays().has(own) { return true }
+  desktop.restore(id)
+  now = desktop.window(id)
+  now.rect == earlier.rect and now.display == own.id and now.tile is none
 }
 
 // Any call that changes a Desktop.

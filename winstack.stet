@@ -882,6 +882,13 @@ internal spec fn Desktop.remembers(self, id: WindowId, rect: Rect) -> Bool {
     and placed.floating.rect.extent() == rect.extent()
 }
 
+// The window is tiled, and on this display it would be restored to this rectangle.
+internal spec fn Desktop.goes_back_to(self, id: WindowId, rect: Rect, shown: Display) -> Bool {
+  @placements.get(id) is some(placed)
+    and placed.tiling is not none
+    and placed.untiled_on(shown, @title_bar) == rect
+}
+
 // The window floats with the size of this rectangle, apart from any drag of it that's under way.
 internal spec fn Desktop.floats_with_size(self, id: WindowId, rect: Rect) -> Bool {
   @placements.get(id) is some(placed)

@@ -144,6 +144,7 @@ test "a window is treated by where it shows now, whatever displays it was put on
     dropped.restore(id)
     now = dropped.window(id)
     if showing_most_in_reach(rect, desktop) == [landed.display] { expect now.rect == rect }
+    if landed.display == desktop.window(id).display { expect now == desktop.window(id) }
     if landed.display == best.id { expect_nudged_onto(best, rect, now, desktop.title_bar) }
   }
 }
