@@ -59,5 +59,7 @@ None.
 - A window across several displays belongs to the one that showed the most of it when it was put there, of those where its title bar was reachable. It reports that display, and moves when that display does.
 - `tile`, and centering a new window, go by the display that shows the most of a window now, even if it belongs to another, or its title bar is out of reach there. A tie goes to the display that it reports, and then to the first listed.
 - A floating window that's tiled on the display that shows the most of it, by a call or a drop, is restored to the same rectangle, nudged just enough for its title bar to be reachable there. It then belongs to that display.
+- A floating window that's tiled on the display that it reports is restored to exactly the rectangle that it had, whatever other displays are plugged in, so long as its own hasn't changed.
+- Those two rules go by the display that a window is restored on, so they also hold after a spell in a tile on another. A window that's pulled out of its tile on either display gets its earlier size too, even if that doesn't fit.
 - On another display or at another resolution, a window keeps its relative position and is brought wholly into view. Until it's put somewhere again, it's kept wholly in view as the work area changes. Any other floating window only moves with the work area if its title bar would be out of reach on its own display.
 - A window whose display is missing follows the primary one, so it moves if another display is listed first.

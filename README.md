@@ -54,7 +54,7 @@ A call fails with `UnknownWindow` if an id isn't open, with `BadDisplays`, as fo
 - **Minimizing.** A window is hidden while it, or any owner above it, is minimized. It stays open, follows the displays and can be placed, tiled, restored or closed, and `window(id)` gives the rectangle that it would show with. Activating it un-minimizes it and its owners, and no others. A window that opens under a hidden owner is hidden too, unless it's a blocking dialog, which brings its owners back. A window that is or owns a blocking dialog can only be minimized if it has no owner, and none of those dialogs blocks everything.
 - **Following.** When a drag begins, each floating window that the dragged one owns, directly or not, becomes a follower, even if it's hidden. A tiled one stays, with all that it owns. From the threshold on, each follower is shifted as far as the dragged window's top left corner, and is nudged if its title bar would be out of reach. If the drag takes its window out of a tile, or drops it into one, a follower that's a blocking dialog is centered over that window instead. A drop places it there, and a cancel puts it back. Placing, tiling or restoring a follower stops it alone from following. A window that opens without a position, while its owner is dragged or following, follows as if it had opened before the drag began. Any other new window doesn't follow, and without a position is centered as if the drag had moved nothing.
 - **Edges.** A drop at a display's left or right edge fills that half, one at a corner fills that quarter, and one at the top maximizes. Dragging a tiled window away restores its size. The distances are `DragSettings { threshold: 4, edge: 8, corner: 64 }`.
-- **Across displays.** `tile`, and centering a new window, go by the display that shows the most of a window, even if its title bar is only reachable on another. If it's tiled there, it's restored to the rectangle that it had, nudged just enough for its title bar to be reachable on that display.
+- **Across displays.** `tile`, and centering a new window, go by the display that shows the most of a window, even if its title bar is only reachable on another. If it's tiled there, it's restored to the rectangle that it had, nudged just enough for its title bar to be reachable on that display. On the display that it reported, it's restored exactly, whatever other displays are plugged in.
 - **Title bars.** A window may hang off a display, but with `TitleBar { height: 28, grip: 48 }` a piece of its title bar that's 28 high and 48 wide stays in a work area, or as much as the window and the area allow.
 - **Displays.** A window whose display is missing is rescued: it shows on the primary one, shrunk if need be. It goes back when its display does, unless it's been dragged, taken along, placed, tiled or restored from a tile since.
 

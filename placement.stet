@@ -11,7 +11,9 @@ pub data Tiling { display: DisplayId, tile: Tile }
 pub data Placement {
   floating: Spot,
   tiling: Tiling? = none,
-  // For a tiled window, the display that showed the most of it as it last floated.
+  // For a tiled window, the display that it reported as it last floated, and the one that showed
+  // the most of it.
+  reported: Display? = none,
   mostly_on: Display? = none,
 }
 
@@ -31,7 +33,12 @@ pub fn Placement.shown(self, displays: Displays, bar: TitleBar) -> Spot {
 pub fn Placement.tiled(self, tiling: Tiling, displays: Displays, bar: TitleBar) -> Placement {
   if @tiling is not none { return Placement { ..self, tiling } }
   shown = @shown(displays, bar)
-  Placement { floating: shown.settled(displays, bar), tiling, mostly_on: shown.mostly_on(displays) }
+  Placement {
+    floating: shown.settled(displays, bar),
+    tiling,
+    reported: shown.display,
+    mostly_on: shown.mostly_on(displays),
+  }
 }
 
 // Returns the rectangle that a tiled window goes back to on a display. On one that it floated on,
@@ -42,6 +49,7 @@ pub fn Placement.untiled_on(self, display: Display, bar: TitleBar) -> Rect {
 
   var earlier = @floating
   if @mostly_on is some(was) and was.id == display.id { earlier.display = was }
+  if @reported is some(was) and was.id == display.id { earlier.display = was }
   earlier.rect_on(display, bar)
 }
 
