@@ -31,6 +31,12 @@ pub fn Placement.shown(self, displays: Displays, bar: TitleBar) -> Spot {
 
 // A window that goes from tile to tile still remembers how it last floated.
 pub fn Placement.tiled(self, tiling: Tiling, displays: Displays, bar: TitleBar) -> Placement {
+  claim result.tiling == tiling
+  claim if @tiling is none {
+    was = @shown(displays, bar)
+    result.untiled_on(was.display, bar) == was.rect
+  }
+
   if @tiling is not none { return Placement { ..self, tiling } }
   shown = @shown(displays, bar)
   Placement {

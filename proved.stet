@@ -65,7 +65,7 @@ pub fn restore_on_own_display(
 
   if desktop.window(id).tile is none { return true }
   for event in events {
-    invariant desktop.goes_back_to(id, earlier.rect, own)
+    invariant desktop.goes_back_to(id, earlier.rect, own) and desktop.dragged() is none
 
     match event {
       :retile(next) => desktop.tile(id, next)
@@ -170,6 +170,20 @@ fn make(edit desktop: Desktop, call: Call) {
       :set_displays(displays) => desktop.set_displays(displays)
     }
   } catch _ {}
+}
+
+// With no drag under way, a press answers and activates as its click alone would have. So it's only
+// reported as on the window that the user saw under the pointer.
+pub fn press_is_a_click(edit desktop: Desktop, point: Point) -> Bool {
+  claim result
+
+  if desktop.dragged() is not none { return true }
+  seen = desktop.window_at(point)
+  var twin = copy desktop
+  held = desktop.begin_drag(point)
+  answer = desktop.click(point)
+  if answer is :title_bar(id) | :content(id) and id != seen?.id { return false }
+  answer == twin.click(point) and desktop.active() == twin.active() and desktop.dragged() == held
 }
 
 // A drop fills the tile that was previewed. With no preview, the window stays as it was carried.

@@ -948,6 +948,34 @@ proof fn input_target_shows(entries: [Entry], minimized: Set<WindowId>, wanted: 
   claim not input_target(entries, wanted).is_hidden(minimized)
 }
 
+pub proof fn blocker_ignores_order(was: Stack, now: Stack, id: WindowId) {
+  require is_permutation(now.entries, was.entries), was.is_open(id)
+  claim now.get(id) == was.get(id) and now.blocker(id) == was.blocker(id)
+
+  prove now.get(id) == was.get(id)
+
+  input_target_ignores_order(was.entries, now.entries, was.get(id))
+}
+
+// The newest alert, and then the newest dialog of its family, are the same in any order.
+proof fn input_target_ignores_order(was: [Entry], now: [Entry], wanted: Entry) {
+  require is_permutation(now, was)
+  require was.all_distinct(entry => entry.id), now.all_distinct(entry => entry.id)
+  claim input_target(now, wanted) == input_target(was, wanted)
+
+  alerts_were = was.filter(entry => entry.blocks is :everything)
+  alerts = now.filter(entry => entry.blocks is :everything)
+  prove every entry in alerts { alerts_were.has(entry) }
+  prove every entry in alerts_were { alerts.has(entry) }
+  prove alerts.max_by(entry => Int(entry.id)) == alerts_were.max_by(entry => Int(entry.id))
+  family = alerts.max_by(entry => Int(entry.id))?.family() else wanted.family()
+  dialogs_were = was.filter(entry => entry.blocks_family(family))
+  dialogs = now.filter(entry => entry.blocks_family(family))
+  prove every entry in dialogs { dialogs_were.has(entry) }
+  prove every entry in dialogs_were { dialogs.has(entry) }
+  prove dialogs.max_by(entry => Int(entry.id)) == dialogs_were.max_by(entry => Int(entry.id))
+}
+
 proof fn blocking_ignores_order(was: [Entry], now: [Entry], window: Entry) {
   require is_permutation(now, was)
   claim is_unblocked(now, window) == is_unblocked(was, window)

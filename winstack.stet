@@ -64,7 +64,10 @@ pub type Desktop {
   claim every entry in @stack.entries { @placements.has(entry.id) }
   claim every id, _ in @placements { @stack.is_open(id) }
   claim every id in @ignores_edges { @stack.is_open(id) }
-  claim if @drag is some(held) { @stack.is_open(held.window) }
+  // A window that's being dragged shows.
+  claim if @drag is some(held) {
+    any entry in @stack.entries { entry.id == held.window and @stack.shows(entry) }
+  }
   // A drag is measured from where its window began, and its followers are floating windows that
   // that one owns.
   claim if @drag is some(held) {
@@ -285,6 +288,12 @@ pub fn Desktop.open(
   }
 
   id = @stack.open(owner, layer, blocks)
+  prove every entry in old @stack.entries { @stack.entries.has(entry) }
+  prove every other in @stack.minimized { (old @stack).minimized.has(other) }
+  prove every entry in old @stack.entries {
+    if (old @stack).shows(entry) { @stack.shows(entry) }
+  }
+
   @placements[id] = Placement { floating: spot }
   if not tiles_at_edges { @ignores_edges.add(id) }
   if at is none and owner is some(owner_id) and edit @drag is some(held) and held.moves(owner_id) {
@@ -397,7 +406,12 @@ pub fn Desktop.click(edit self, point: Point) -> Click {
   // A click on a window activates that window, unless it's blocked.
   claim if (old self).clicked_at(point) is some(hit) {
     if (old self).blocker(hit.id) is none {
-      result is :title_bar(id) | :content(id) and id == hit.id
+      result
+        == if point.y < hit.rect.y + @title_bar.height {
+          :title_bar(hit.id)
+        } else {
+          :content(hit.id)
+        }
     } else {
       result is :redirected(dialog) and dialog == (old self).blocker(hit.id)
     }
@@ -442,12 +456,45 @@ pub fn Desktop.begin_drag(edit self, point: Point) -> WindowId? {
       }
   }
 
+  // The click that follows finds the window that the user saw, blocked as it was.
+  claim if old @drag is none { @clicked_at(point) == (old self).window_at(point) }
+
+  claim if result is some(id) {
+    @blocker(id) == (old self).blocker(id)
+  } else {
+    identical(self, Desktop { ..old self, drag: none })
+  }
+
   @cancel_drag()
   window = try @window_at(point)
   if not @title_bar.within(window.rect).has(point) { return none }
 
   // A blocked window can be dragged too, or one in a higher layer could hide its dialog for good.
+  prove @window(window.id) == window and window.visibility is :showing
+  prove @stack.shows(@stack.get(window.id))
   _ = @activate(window.id) catch _ { never }
+  prove @stack.has_raised((old self).blocker(window.id) else window.id, old @stack.entries)
+  prove every id: WindowId { @stack.minimized.has(id) == (old @stack).minimized.has(id) }
+  proof stack.blocker_ignores_order(old @stack, @stack, window.id)
+  prove @window(window.id) == window
+  @take_hold(window, point)
+  window.id
+}
+
+fn Desktop.take_hold(edit self, window: Window, point: Point) {
+  proved require @drag is none and @is_open(window.id) and @window(window.id) == window
+  proved require window.visibility is :showing and window.rect.has(point)
+  claim identical(self, Desktop { ..old self, drag: @drag })
+  claim @drag is some(held)
+    and held.window == window.id
+    and held.pointer is none
+    and every entry in @stack.entries { @follows_by_rule(entry, window.id, held.followers) }
+
+  claim @clicked_at(point) == window
+
+  prove @stack.entries.has(@stack.get(window.id)) and @stack.shows(@stack.get(window.id))
+  prove @rect_of(@stack.get(window.id)).has(point)
+  prove @window_at(point) is not none
   @drag = Drag {
     window: window.id,
     followers: @followers_of(window.id),
@@ -458,7 +505,8 @@ pub fn Desktop.begin_drag(edit self, point: Point) -> WindowId? {
     raised_at_start: @window_at(point)?.id,
   }
 
-  window.id
+  proof holding_moves_nothing(old self, self, point)
+  prove @window(window.id) == window
 }
 
 // Moves the dragged window and its followers with the pointer. If there's no drag, this does
@@ -523,6 +571,8 @@ pub fn Desktop.end_drag(edit self, point: Point) {
     @placements[held.window].tiling == tiling
   }
 
+  claim if old @drag is some(held) { @keeps_way_back_of(held.window, old self) }
+
   // With no preview, it leaves the window as it was carried.
   claim if old @drag is some(held)
       and (held.pointer == point or held.is_short_of_threshold(point, @drag_settings))
@@ -571,6 +621,8 @@ pub fn Desktop.tile(edit self, id: WindowId, tile: Tile) fails UnknownWindow {
     now.tile == tile and @shows_most(now.display, was.rect, was.display)
   }
 
+  claim if succeeds { @keeps_way_back_of(id, old self) }
+
   tiling = Tiling { display: @display_under(@window(id)).id, tile }
   @set_placement(id, @placement_of(id).tiled(tiling, @connected, @title_bar))
 }
@@ -580,6 +632,10 @@ pub fn Desktop.restore(edit self, id: WindowId) fails UnknownWindow {
   claim succeeds == (old self).is_open(id)
   claim if succeeds { @has_moved_only(id, old self) } else { identical(self, old self) }
   claim if succeeds { @window(id).tile is none }
+
+  claim if succeeds and (old @placements)[id].tiling is not none {
+    (old self).goes_back_to(id, @window(id).rect, (old self).resting_spot(id).display)
+  }
 
   // It stays on the display that it was on, or goes back to the one that a drag took it from.
   claim if succeeds {
@@ -611,6 +667,14 @@ pub fn Desktop.set_displays(edit self, displays: [Display]) fails BadDisplays {
 // Returns the window that the user saw at a point. That's the frontmost, unless it only came there
 // as this same press took hold of a title bar.
 fn Desktop.clicked_at(self, point: Point) -> Window? {
+  claim result == @window_at(point)
+    or (@drag is some(held)
+      and held.start == point
+      and held.pointer is none
+      and held.raised_at_start is some(front)
+      and @window_at(point)?.id == front
+      and result == @window(held.window))
+
   front = try @window_at(point)
   if @drag is some(held) and held.is_own_press(point, front.id) {
     return @window(held.window) catch _ { never }
@@ -875,6 +939,17 @@ internal spec fn Desktop.keeps_size_of(self, id: WindowId, was: Desktop) -> Bool
   }
 }
 
+// A window that's just been tiled goes back exactly on the display that it reported. One that was
+// already tiled goes back as it would have before.
+spec fn Desktop.keeps_way_back_of(self, id: WindowId, was: Desktop) -> Bool {
+  before = was.placements.get(id) else return true
+  now = @placements.get(id) else return false
+  if now.tiling is none { return true }
+  if before.tiling is not none { return now == Placement { ..before, tiling: now.tiling } }
+  shown = before.shown(was.connected, was.title_bar)
+  @goes_back_to(id, shown.rect, shown.display)
+}
+
 // The window is tiled, and last floated with the size of this rectangle.
 internal spec fn Desktop.remembers(self, id: WindowId, rect: Rect) -> Bool {
   @placements.get(id) is some(placed)
@@ -898,6 +973,20 @@ internal spec fn Desktop.floats_with_size(self, id: WindowId, rect: Rect) -> Boo
 
 internal spec fn Desktop.was_put_on(self, id: WindowId, home: Display) -> Bool {
   @placements.get(id)?.home() == home.id
+}
+
+// Short of the threshold, every window shows as it did before the drag.
+proof fn holding_moves_nothing(was: Desktop, now: Desktop, point: Point) {
+  require was.drag is none, now.drag?.pointer is none
+  require identical(now.stack, was.stack), identical(now.placements, was.placements)
+  require now.connected == was.connected, now.title_bar == was.title_bar
+  claim every entry in now.stack.entries { now.describe(entry) == was.describe(entry) }
+  claim now.window_at(point) == was.window_at(point)
+
+  prove every entry in now.stack.entries { now.placement_now(entry) == was.placement_now(entry) }
+  prove every entry in now.stack.entries { now.describe(entry) == was.describe(entry) }
+  prove now.showing_windows() == was.showing_windows()
+  prove now.layout().windows == was.layout().windows
 }
 
 // Skipping the hidden windows in a search finds the same one as leaving them out first.
