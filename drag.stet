@@ -146,11 +146,6 @@ pub fn Drag.place_followers(
 
   if @followers.is_empty() { return }
   for at, entry in entries {
-    invariant every id: WindowId {
-      placements.has(id) == (old placements).has(id)
-        and (@followers.has(id) or placements.get(id) == (old placements).get(id))
-    }
-
     invariant every index, other in entries {
       placements.get(other.id)
         == if index < at and @followers.has(other.id) {

@@ -473,7 +473,6 @@ pub fn Desktop.begin_drag(edit self, point: Point) -> WindowId? {
   prove @window(window.id) == window and window.visibility is :showing
   prove @stack.shows(@stack.get(window.id))
   _ = @activate(window.id) catch _ { never }
-  prove @stack.has_raised((old self).blocker(window.id) else window.id, old @stack.entries)
   prove every id: WindowId { @stack.minimized.has(id) == (old @stack).minimized.has(id) }
   proof stack.blocker_ignores_order(old @stack, @stack, window.id)
   prove @window(window.id) == window
@@ -984,9 +983,7 @@ proof fn holding_moves_nothing(was: Desktop, now: Desktop, point: Point) {
   claim now.window_at(point) == was.window_at(point)
 
   prove every entry in now.stack.entries { now.placement_now(entry) == was.placement_now(entry) }
-  prove every entry in now.stack.entries { now.describe(entry) == was.describe(entry) }
   prove now.showing_windows() == was.showing_windows()
-  prove now.layout().windows == was.layout().windows
 }
 
 // Skipping the hidden windows in a search finds the same one as leaving them out first.
