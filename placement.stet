@@ -34,7 +34,9 @@ pub fn Placement.tiled(self, tiling: Tiling, displays: Displays, bar: TitleBar) 
   claim result.tiling == tiling
   claim if @tiling is none {
     was = @shown(displays, bar)
-    result.untiled_on(was.display, bar) == was.rect
+    result.floating.rect == was.rect and result.untiled_on(was.display, bar) == was.rect
+  } else {
+    result == Placement { ..self, tiling }
   }
 
   if @tiling is not none { return Placement { ..self, tiling } }

@@ -422,6 +422,9 @@ pub fn Desktop.click(edit self, point: Point) -> Click {
   clicked = @clicked_at(point)
   if edit @drag is some(held) { held.raised_at_start = none }
   window = clicked else return :background
+
+  // It shows, so activating it brings nothing back.
+  prove @stack.shows(@stack.get(window.id))
   active = @activate(window.id) catch _ { never }
   if active != window.id { return :redirected(active) }
   if @title_bar.within(window.rect).has(point) { :title_bar(active) } else { :content(active) }
@@ -469,9 +472,10 @@ pub fn Desktop.begin_drag(edit self, point: Point) -> WindowId? {
   window = try @window_at(point)
   if not @title_bar.within(window.rect).has(point) { return none }
 
-  // A blocked window can be dragged too, or one in a higher layer could hide its dialog for good.
   prove @window(window.id) == window and window.visibility is :showing
   prove @stack.shows(@stack.get(window.id))
+
+  // A blocked window can be dragged too, or one in a higher layer could hide its dialog for good.
   _ = @activate(window.id) catch _ { never }
   prove every id: WindowId { @stack.minimized.has(id) == (old @stack).minimized.has(id) }
   proof stack.blocker_ignores_order(old @stack, @stack, window.id)
@@ -480,6 +484,7 @@ pub fn Desktop.begin_drag(edit self, point: Point) -> WindowId? {
   window.id
 }
 
+// Begins a drag of a window whose family has just been raised.
 fn Desktop.take_hold(edit self, window: Window, point: Point) {
   proved require @drag is none and @is_open(window.id) and @window(window.id) == window
   proved require window.visibility is :showing and window.rect.has(point)
@@ -624,6 +629,9 @@ pub fn Desktop.tile(edit self, id: WindowId, tile: Tile) fails UnknownWindow {
 
   tiling = Tiling { display: @display_under(@window(id)).id, tile }
   @set_placement(id, @placement_of(id).tiled(tiling, @connected, @title_bar))
+
+  // No drag moves the window any more, so it keeps the size that it rested with.
+  prove not @is_carried(id) and @keeps_size_of(id, old self)
 }
 
 // Lets a tiled window float again, as it did before. A floating window is left alone.
