@@ -69,7 +69,9 @@ A call fails with `UnknownWindow` if an id isn't open, with `BadDisplays`, as fo
 
 **Activation.**
 - While any window shows, a showing one is active, and no dialog blocks it. When nothing shows, nothing is active. Only a family's newest blocking dialog counts within it, and only the newest that blocks everything counts for other families.
-- A click goes to the frontmost showing window at its point, and activates that window or the dialog that `blocker` names. A new window becomes active unless it's blocked or opens hidden.
+- A click goes to the frontmost showing window at its point, and activates that window or the dialog that `blocker` names. On a window that isn't blocked, it says whether it hit the title bar or the content. Only the first click after a `begin_drag`, at that point and short of the threshold, may go to the window that's held instead.
+- With no drag under way, `begin_drag` and then `click` answer and activate as the click alone would have, and take hold of any title bar at that point. So a press is only reported as on the title bar or content of the window that was in front there.
+- A new window becomes active unless it's blocked or opens hidden.
 - After a `close`, the active window stays so if it's still open. If it's closed, or hidden by `minimize`, the owner of the window that you named takes over. Neither holds if a dialog blocks the window that would be active.
 
 **Minimizing.**
@@ -82,6 +84,7 @@ A call fails with `UnknownWindow` if an id isn't open, with `BadDisplays`, as fo
 - In every layout, even during a drag, each title bar is reachable on one of your displays, by the `title_bar` that you gave. Other windows may cover it.
 - A window that leaves its tile, by `restore` or by a drag, has the exact size that it last floated with, if that fits the work area of the display that it reports. That holds whether it was tiled by `tile` or by a drop, and whatever is called in between, apart from a `place` of that window.
 - `tile` gives a window the tile that you asked for, on the display that shows the most of it. A tie goes to the display that it reports, and then to the first listed.
+- A floating window that's tiled, by `tile` or by a drop, is restored to exactly the rectangle that it had if its tile is then on the display that it reported, and that display is as it was. That holds whatever calls of `tile` and `set_displays` come in between. It leaves out a `tile` during a drag.
 - `place` makes a window float with the size that you asked for, and in that very place if its title bar is reachable there.
 - `restore`, or a drag as far as the threshold, does take a window out of its tile. `restore` leaves it on the display that it reported, unless it was being dragged or following, when it goes back to the one where it began.
 - A drop at the point of the last `drag_to` fills the tile that was previewed, or with no preview leaves the window where it showed.
@@ -92,8 +95,8 @@ A call fails with `UnknownWindow` if an id isn't open, with `BadDisplays`, as fo
 
 **Following.**
 - A drag moves only the dragged window and windows that it owns, on the way and at the drop. It never resizes or tiles any but the dragged one.
-- A window becomes a follower exactly if it floats when the drag begins, and its owner is the dragged window or a follower. While the drag lasts, it stops following only when it's placed, tiled, restored or closed, and no other window starts.
-- From the threshold on, and after the drop, a follower is as far from where it began as the dragged window's top left corner is, if its title bar is reachable there. It's on the display that shows the most of it, of those where that's reachable. A release short of the threshold places no follower.
+- A window becomes a follower exactly if it floats when the drag begins, and its owner is the dragged window or a follower. While the drag lasts, it stops following only when it's placed, tiled, restored or closed. Another starts exactly if it opens without a position, and its owner is the dragged window or a follower.
+- From the threshold on, and after the drop, a follower is as far from where it began as the dragged window's top left corner is, if its title bar is reachable there. If the dragged window began in a tile or is dropped into one, a follower that's a blocking dialog is centered over it instead, on the same condition. Either is on the display that shows the most of it, of those where that's reachable. A release short of the threshold places no follower.
 - Canceling a drag puts the dragged window and its followers back as they were. That leaves out a window that you placed, tiled or restored on the way.
 
 The rules on sizes go by the size that a window shows with. If a floating window has shrunk to fit after a change of displays, and is then tiled, dragged or taken along, the smaller size is the one that it keeps.
@@ -104,12 +107,12 @@ The rules that span several calls are in proved.stet. The proofs take the meanin
 
 ## What's only tested
 
-- Which of several dialogs takes a click, and whether a click is reported as on the title bar or the content.
+- Which of several dialogs takes a click. That `begin_drag` and then `click` leave the very same order as the click alone.
 - The order within a family, apart from owners. Who is active after a window opens blocked, after one with no owner closes or is minimized, or when the one that would take over is blocked.
 - The list that `families` returns, which dialog a refusal names, and whether a hidden window is reported as minimized or as hidden by its owner.
 - That a hidden window is placed, tiled, restored and rescued exactly as a showing one is. The rules under Placement that don't speak of a layout are proved for both.
-- Where new, dragged, restored and rescued windows go, and their sizes, except on leaving a tile. Where a window is nudged to if it's placed or taken along out of reach, and which display a new, placed, dragged or rescued window reports.
+- Where new, dragged and rescued windows go, and restored ones on any display but their own, and their sizes, except on leaving a tile. That a window that joins a drag is where it would be if it had opened before it. Where a window is nudged to if it's placed or taken along out of reach, and which display a new, placed, dragged or rescued window reports.
 - That a window that's opened, placed, tiled or restored during a drag is, after a cancel, where it would have been without that drag. The exception is that a window that's tiled while it's carried keeps the display that it had been carried to.
 - Which tile a pointer picks, given your `edge`, `corner` and `tiles_at_edges`, and each tile's rectangle. That a drop away from the last `drag_to` goes by its own point.
 
-tests/stacking.tests compares the order, the active window, what's hidden and the list of families with a slow model, and tests/pixels.tests compares placement with a search of every position. tests/sessions.tests plays generated sessions against the rules, with any settings, and compares a window that's minimized with one that never is. tests/following.tests compares generated drags with a twin that's never dragged.
+tests/stacking.tests compares the order, the active window, what's hidden and the list of families with a slow model, and tests/pixels.tests compares placement with a search of every position. tests/sessions.tests plays generated sessions against the rules, with any settings, and compares a window that's minimized with one that never is. tests/following.tests compares generated drags with a twin that's never dragged, and tests/pressing.tests compares generated presses with a twin that's only clicked.

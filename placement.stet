@@ -12,7 +12,7 @@ pub data Placement {
   floating: Spot,
   tiling: Tiling? = none,
   // For a tiled window, the display that it reported as it last floated, and the one that showed
-  // the most of it.
+  // the most of it. Either may differ from the spot's, which is for finding a place on any other.
   reported: Display? = none,
   mostly_on: Display? = none,
 }
