@@ -12,8 +12,8 @@ status=0
 
 # Reports that the current case failed, and goes on, so that one run shows every step that fails.
 fail() {
-  echo "$name: FAILED: $1"
-  sed 's/^/    /' "$work/log"
+  echo "$name: FAILED: $1" >&2
+  sed 's/^/    /' "$work/log" >&2
   status=1
 }
 
@@ -104,7 +104,34 @@ nothing is active
 restored: Rect { x: 1100, y: 50, width: 600, height: 400 }"
 }
 
-[ $# -gt 0 ] || set -- example demo one_drag no_drag upgrade every_call
+case_own_claims() {
+  new_project own_claims "$programs/own_claims.stet"
+  ship "$package" "Rect { x: 0, y: 0, width: 1000, height: 700 }"
+}
+
+# Proves a program that makes only the calls that are named, with nothing saved from another.
+prove_calls() {
+  name="some_calls ($*)"
+  echo "$name"
+  for call in "$@"; do
+    grep -F "desktop.$call(" "$work/each_call.stet" || fail "each_call.stet doesn't call $call"
+  done >"$work/lines"
+  { sed '/var desktop/q' "$work/each_call.stet" && cat "$work/lines" && echo "}"; } >src/main.stet
+  rm -rf proofs
+  step prove --fresh
+}
+
+# Tries each of the package's calls alone, and then five sets of them that are drawn at random.
+case_some_calls() {
+  new_project some_calls "$programs/each_call.stet"
+  cp src/main.stet "$work/each_call.stet"
+  step add "$package" ui/winstack
+  calls=$(sed -n 's/^pub fn Desktop\.\([a-z_]*\)(.*/\1/p' "$package/winstack.stet" | grep -vx new)
+  for alone in $calls; do prove_calls "$alone"; done
+  for count in 2 3 5 8 13; do prove_calls $(echo "$calls" | sort -R | head -n "$count"); done
+}
+
+[ $# -gt 0 ] || set -- example demo one_drag no_drag upgrade every_call own_claims some_calls
 for each in "$@"; do "case_$each"; done
 if [ "$status" = 0 ]; then echo "All passed."; else echo "Some failed."; fi
 exit "$status"
