@@ -944,7 +944,7 @@ pub proof fn showing_are_in_order(stack: Stack) {
 // the input of a showing window.
 proof fn input_target_shows(entries: [Entry], minimized: Set<WindowId>, wanted: Entry) {
   require entries.all_distinct(entry => entry.id), dialogs_hide_with_families(entries, minimized)
-  require not wanted.is_hidden(minimized)
+  require not wanted.is_hidden(minimized), entries.size <= Size.max_items()
   claim not input_target(entries, wanted).is_hidden(minimized)
 }
 
@@ -961,6 +961,9 @@ pub proof fn blocker_ignores_order(was: Stack, now: Stack, id: WindowId) {
 proof fn input_target_ignores_order(was: [Entry], now: [Entry], wanted: Entry) {
   require is_permutation(now, was)
   require was.all_distinct(entry => entry.id), now.all_distinct(entry => entry.id)
+
+  // Stet infers these limits in this project, but not in one that imports it.
+  require was.size <= Size.max_items(), now.size <= Size.max_items()
   claim input_target(now, wanted) == input_target(was, wanted)
 
   alerts_were = was.filter(entry => entry.blocks is :everything)
