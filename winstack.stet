@@ -330,6 +330,12 @@ pub fn Desktop.close(edit self, id: WindowId) -> List<WindowId> fails UnknownWin
     every other in held.followers { not closed.has(other) and @stack.owns(held.window, other) }
   }
 
+  // A dragged window that's still open still shows. An importer's search doesn't find that unaided.
+  prove every entry in @stack.entries { @stack.shows(entry) == (old @stack).shows(entry) }
+  prove if @drag is some(held) {
+    any entry in @stack.entries { entry.id == held.window and @stack.shows(entry) }
+  }
+
   for at, each in closed {
     invariant every other: WindowId {
       closed.has(other) or @placements.get(other) == (old @placements).get(other)
