@@ -450,7 +450,7 @@ pub fn Stack.open(edit self, owner: WindowId?, layer: Int, blocks: Blocks = :not
 
   prove is_as_declared(entry, owner, layer, blocks, @entries)
   prove lineages_agree(@entries + [entry])
-  @next_id += 1
+  @next_id = @next_id.checked_add(1) else panic("every window id has been used")
   if blocks is :nothing and not @shows(entry) { @add_hidden(entry) } else { @add_showing(entry) }
 
   // The entries were only reordered, so the new id still finds this one.
