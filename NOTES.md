@@ -16,6 +16,7 @@ None.
 10. Following never resizes or tiles a window.
 11. Canceling a drag leaves every window, even one that opened meanwhile, where it would have been without that drag. The one exception is that a dragged or following window that's tiled by a call stays on the display that it had been carried to.
 12. With no drag under way, a press is only reported as on the title bar or content of the window that I saw under the pointer.
+13. A program that imports the package as README.md says can add it, be proved and be released, whichever calls it makes, with no option, copied file or added line.
 
 ## Other rules
 - A title bar is reachable if its whole height, and 48 pixels of its width (a setting), are in one display's work area. Other windows may cover it.

@@ -116,3 +116,19 @@ The rules that span several calls are in proved.stet. The proofs take the meanin
 - Which tile a pointer picks, given your `edge`, `corner` and `tiles_at_edges`, and each tile's rectangle. That a drop away from the last `drag_to` goes by its own point.
 
 tests/stacking.tests compares the order, the active window, what's hidden and the list of families with a slow model, and tests/pixels.tests compares placement with a search of every position. tests/sessions.tests plays generated sessions against the rules, with any settings, and compares a window that's minimized with one that never is. tests/following.tests compares generated drags with a twin that's never dragged, and tests/pressing.tests compares generated presses with a twin that's only clicked.
+
+## Checking that it can be imported
+
+A project that adds the package proves some of its claims again, depending on the calls that it makes, and doesn't get proofs/found/. So a proof can pass here and fail there. After any change to the code or its proofs, run this from a clone that has the history:
+
+```sh
+slow/importers.sh
+```
+
+It takes about half an hour on four cores, so `stet test --scripts` leaves it out. To run only some cases, name them, as in `slow/importers.sh example one_drag`. Each gets a new project and an empty cache, and fails if a step exits with anything but 0, or reports something as unproved.
+
+| Case | What it does |
+|-|-|
+| `example`, `demo`, `one_drag`, `no_drag`, `every_call`, `own_claims` | Adds the package, and then proves, releases and runs the example above, the demo, or that program in slow/programs/. |
+| `upgrade` | Does the same with the example, first with the package of commit 316f449, and then with this one over it. |
+| `some_calls` | Adds the package, and proves a program for each call alone, and for five random sets of calls. |
