@@ -40,19 +40,24 @@ new_project() {
   sed 's|^import winstack |import ui/winstack |' "$2" >src/main.stet
 }
 
-# Takes the three steps with the package in a folder. The release has to print the given text.
-ship() {
+# Proves and releases the program, which has to print the given text.
+release() {
   rm -rf out
-  step add "$1" ui/winstack
   step prove
   step release
   if [ -x out/main ]; then
     out/main >"$work/printed" 2>"$work/log" || fail "the release exited with $?"
-    printf '%s\n' "$2" | diff - "$work/printed" >"$work/log" || fail "it printed something else"
+    printf '%s\n' "$1" | diff - "$work/printed" >"$work/log" || fail "it printed something else"
   else
     : >"$work/log"
     fail "there's no release"
   fi
+}
+
+# Takes all three steps with this package.
+ship() {
+  step add "$package" ui/winstack
+  release "$1"
 }
 
 sed -n '/^```stet$/,/^```$/p' "$package/README.md" | sed '/^```/d' >"$work/example.stet"
@@ -62,38 +67,40 @@ Rect { x: 810, y: 330, width: 300, height: 140 }"
 
 case_example() {
   new_project example "$work/example.stet"
-  ship "$package" "$example_prints"
+  ship "$example_prints"
 }
 
 case_demo() {
   demo_prints=$(cd "$package" && stet run demo/main.stet)
   new_project demo "$package/demo/main.stet"
-  ship "$package" "$demo_prints"
+  ship "$demo_prints"
 }
 
 case_one_drag() {
   new_project one_drag "$programs/one_drag.stet"
-  ship "$package" "on its title bar
+  ship "on its title bar
 Rect { x: 200, y: 200, width: 400, height: 300 }"
 }
 
 case_no_drag() {
   new_project no_drag "$programs/no_drag.stet"
-  ship "$package" "Rect { x: 300, y: 200, width: 400, height: 300 }"
+  ship "Rect { x: 300, y: 200, width: 400, height: 300 }"
 }
 
-# The older copy comes from this repository's history.
+# The older copy comes from this repository's history. Adding it passes, but reports a guard as
+# unproved, so that one step only has to exit with 0.
 case_upgrade() {
   mkdir "$work/older"
   git -C "$package" archive 316f449 | tar -x -C "$work/older"
   new_project upgrade "$work/example.stet"
-  ship "$work/older" "$example_prints"
-  ship "$package" "$example_prints"
+  stet add "$work/older" ui/winstack >"$work/log" 2>&1 || fail "the older copy wasn't added"
+  release "$example_prints"
+  ship "$example_prints"
 }
 
 case_every_call() {
   new_project every_call "$programs/every_call.stet"
-  ship "$package" "2 displays
+  ship "2 displays
 the dialog blocks the editor
 and takes its click
 1 closed
@@ -106,7 +113,7 @@ restored: Rect { x: 1100, y: 50, width: 600, height: 400 }"
 
 case_own_claims() {
   new_project own_claims "$programs/own_claims.stet"
-  ship "$package" "Rect { x: 0, y: 0, width: 1000, height: 700 }"
+  ship "Rect { x: 0, y: 0, width: 1000, height: 700 }"
 }
 
 # Proves a program that makes only the calls that are named, with nothing saved from another.
