@@ -1,13 +1,7 @@
-import ./fixtures { laptop, monitor }
-
-const medium = Extent(400, 300)
-
-fn two_displays() -> Desktop { Desktop([laptop(), monitor()]) }
-
-fn Desktop.order(self) -> List<WindowId> { @layout().windows.map(window => window.id) }
+import ./fixtures { docked_laptop, drag_between, laptop, medium, monitor, order }
 
 test "a new window is centered over its owner, or on the active window's display" {
-  var desktop = two_displays()
+  var desktop = docked_laptop()
   first = desktop.open(medium)
   expect desktop.window(first).rect == Rect(300, 160, 400, 300)
   editor = desktop.open(medium, at: Point(2900, 100))
@@ -18,7 +12,7 @@ test "a new window is centered over its owner, or on the active window's display
 }
 
 test "a centered window is centered in the work area, and kept wholly inside it" {
-  var desktop = two_displays()
+  var desktop = docked_laptop()
   editor = desktop.open(Extent(200, 100), at: Point(100, 20))
   expect desktop.window(desktop.open(medium)).rect == Rect(300, 160, 400, 300)
   expect desktop.window(desktop.open(medium, owner: editor)).rect == Rect(0, 20, 400, 300)
@@ -26,7 +20,7 @@ test "a centered window is centered in the work area, and kept wholly inside it"
 }
 
 test "a window reports its layer, or its owner's if that's higher" {
-  var desktop = two_displays()
+  var desktop = docked_laptop()
   clock = desktop.open(medium, layer: 5)
   alarm = desktop.open(medium, owner: clock, layer: -1)
   menu = desktop.open(medium, owner: alarm, layer: Int.max_value())
@@ -36,30 +30,30 @@ test "a window reports its layer, or its owner's if that's higher" {
 }
 
 test "a click raises the frontmost window at its point, and says which part it hit" {
-  var desktop = two_displays()
+  var desktop = docked_laptop()
   editor = desktop.open(medium, at: Point(100, 100))
   mail = desktop.open(medium, at: Point(200, 200))
   expect desktop.click(Point(250, 228)) == :content(mail)
   expect desktop.click(Point(100, 127)) == :title_bar(editor)
   expect desktop.click(Point(250, 228)) == :content(editor)
   expect desktop.click(Point(99, 100)) == :background
-  expect desktop.order() == [mail, editor] and desktop.layout().active == editor
+  expect order(desktop) == [mail, editor] and desktop.layout().active == editor
 }
 
 test "a click on a blocked window goes to its dialog, until that closes" {
-  var desktop = two_displays()
+  var desktop = docked_laptop()
   editor = desktop.open(medium, at: Point(100, 100))
   save = desktop.open(Extent(100, 80), owner: editor, blocks: :family)
   mail = desktop.open(medium, at: Point(200, 200))
   expect desktop.blocker(editor) == save and desktop.blocker(mail) is none
   expect desktop.click(Point(110, 150)) == :redirected(save)
-  expect desktop.order() == [mail, editor, save] and desktop.active() == save
+  expect order(desktop) == [mail, editor, save] and desktop.active() == save
   expect desktop.close(save) == [save]
   expect desktop.click(Point(110, 150)) == :content(editor)
 }
 
 test "windows are rescued from an unplugged display, and go back unless they were placed again" {
-  var desktop = two_displays()
+  var desktop = docked_laptop()
   mail = desktop.open(medium, at: Point(-300, 500))
   editor = desktop.open(Extent(1500, 900), at: Point(1100, 100))
   music = desktop.open(medium, at: Point(1800, 450))
@@ -74,7 +68,7 @@ test "windows are rescued from an unplugged display, and go back unless they wer
 }
 
 test "a rescued window is kept wholly in view when a dock appears, and others stay put" {
-  var desktop = two_displays()
+  var desktop = docked_laptop()
   mail = desktop.open(medium, at: Point(100, 300))
   music = desktop.open(medium, at: Point(2500, 900))
   desktop.set_displays([laptop()])
@@ -85,11 +79,11 @@ test "a rescued window is kept wholly in view when a dock appears, and others st
 }
 
 test "a rescued window still goes back after a restore or a press that changed nothing" {
-  var desktop = two_displays()
+  var desktop = docked_laptop()
   editor = desktop.open(Extent(1500, 900), at: Point(1100, 100))
   desktop.set_displays([laptop()])
   desktop.restore(editor)
-  desktop.drag_between(Point(500, 40), Point(501, 41))
+  drag_between(edit desktop, Point(500, 40), Point(501, 41))
   desktop.set_displays([laptop(), monitor()])
   expect desktop.window(editor).rect == Rect(1100, 100, 1500, 900)
 }
@@ -110,7 +104,7 @@ test "unplugging a display doesn't move the windows on others, even rescued ones
 }
 
 test "a call that's refused changes nothing" {
-  var desktop = two_displays()
+  var desktop = docked_laptop()
   _ = desktop.open(medium)
   gone = desktop.open(medium)
   _ = desktop.close(gone)
@@ -126,7 +120,7 @@ test "a call that's refused changes nothing" {
 }
 
 test "a window that's been through several tiles is restored exactly, even across two displays" {
-  var desktop = two_displays()
+  var desktop = docked_laptop()
   earlier = each(Rect(-77, 333, 401, 299), Rect(10, 100, 2900, 400))
   editor = desktop.open(earlier.extent(), at: Point(earlier.x, earlier.y))
   desktop.tile(editor, each(Tile.all))
@@ -137,7 +131,7 @@ test "a window that's been through several tiles is restored exactly, even acros
 }
 
 test "a tiled window keeps its tile when its display goes, and is restored as far as it fits" {
-  var desktop = two_displays()
+  var desktop = docked_laptop()
   (earlier, restored) = each((medium, medium), (Extent(1500, 580), Extent(1000, 580)))
   editor = desktop.open(earlier, at: Point(1100, 100))
   desktop.tile(editor, :right)
@@ -149,7 +143,7 @@ test "a tiled window keeps its tile when its display goes, and is restored as fa
 }
 
 test "a spell on a small display doesn't cost a tiled window its earlier size" {
-  var desktop = two_displays()
+  var desktop = docked_laptop()
   editor = desktop.open(Extent(1500, 900), at: Point(1100, 100))
   desktop.tile(editor, :right)
   desktop.set_displays([laptop()])
@@ -158,13 +152,8 @@ test "a spell on a small display doesn't cost a tiled window its earlier size" {
   expect desktop.window(editor).rect == Rect(1100, 100, 1500, 900)
 }
 
-fn Desktop.drag_between(edit self, start: Point, end: Point) {
-  expect @begin_drag(start) is not none
-  @end_drag(end)
-}
-
 test "a dragged window follows the pointer, and stays where it's dropped" {
-  var desktop = two_displays()
+  var desktop = docked_laptop()
   editor = desktop.open(medium, at: Point(100, 100))
   _mail = desktop.open(medium, at: Point(300, 50))
   expect desktop.begin_drag(each(Point(5, 5), Point(150, 128), Point(350, 110))) is none
@@ -181,17 +170,17 @@ test "a dragged window follows the pointer, and stays where it's dropped" {
 }
 
 test "a tiled window is only pulled out once the pointer passes the threshold" {
-  var desktop = two_displays()
+  var desktop = docked_laptop()
   editor = desktop.open(medium)
   desktop.tile(editor, :maximized)
-  desktop.drag_between(Point(750, 40), Point(753, 43))
+  drag_between(edit desktop, Point(750, 40), Point(753, 43))
   expect desktop.window(editor).tile == :maximized
-  desktop.drag_between(Point(750, 40), Point(750, 44))
+  drag_between(edit desktop, Point(750, 40), Point(750, 44))
   expect desktop.window(editor).rect == Rect(450, 24, 400, 300)
 }
 
 test "a window that's pulled out of a tile and across a small display gets its size back" {
-  var desktop = two_displays()
+  var desktop = docked_laptop()
   editor = desktop.open(Extent(1500, 900), at: Point(1100, 100))
   desktop.tile(editor, :maximized)
   _ = desktop.begin_drag(Point(2000, 10))
@@ -202,12 +191,12 @@ test "a window that's pulled out of a tile and across a small display gets its s
 }
 
 test "a window that's pulled out of a tile isn't shrunk onto a display where it fits" {
-  var desktop = two_displays()
+  var desktop = docked_laptop()
   editor = desktop.open(Extent(1900, 300), at: Point(1050, 100))
   desktop.tile(editor, :maximized)
 
   // At full size the laptop shows most of it, but at the laptop's width the monitor would.
-  desktop.drag_between(Point(2980, 10), Point(1850, 200))
+  drag_between(edit desktop, Point(2980, 10), Point(1850, 200))
   expect desktop.window(editor).rect == Rect(-31, 190, 1900, 300)
 }
 
@@ -215,7 +204,7 @@ test "a window that has to shrink as it's pulled out belongs to the display with
   var desktop = Desktop([laptop(), monitor(), Display(3, Rect(-1200, 0, 1200, 600))])
   editor = desktop.open(Extent(1900, 300), at: Point(1050, 100))
   desktop.tile(editor, :maximized)
-  desktop.drag_between(Point(1020, 10), Point(-850, 200))
+  drag_between(edit desktop, Point(1020, 10), Point(-850, 200))
   expect desktop.window(editor).rect == Rect(-860, 190, 1000, 300)
   expect desktop.window(editor).display == 3
 }
@@ -224,15 +213,15 @@ test "a window that was too wide for its display keeps that size if it's pulled 
   var desktop = Desktop([laptop(), Display(2, Rect(1000, 0, 800, 600))])
   editor = desktop.open(Extent(1900, 300), at: Point(-400, 100))
   desktop.tile(editor, :maximized)
-  desktop.drag_between(Point(0, 30), Point(550, 210))
+  drag_between(edit desktop, Point(0, 30), Point(550, 210))
   expect desktop.window(editor).rect == Rect(550, 200, 1900, 300)
 }
 
 test "a short window that's pulled out of a tile stays under the pointer" {
-  var desktop = two_displays()
+  var desktop = docked_laptop()
   ticker = desktop.open(Extent(400, 10))
   desktop.tile(ticker, :maximized)
-  desktop.drag_between(Point(500, 45), Point(500, 300))
+  drag_between(edit desktop, Point(500, 45), Point(500, 300))
   expect desktop.window(ticker).rect == Rect(300, 291, 400, 10)
 }
 
@@ -247,7 +236,7 @@ test "a dragged window follows the pointer over a panel, but not off the display
 }
 
 test "a drag is undone if it's canceled, or if the displays really change" {
-  var desktop = two_displays()
+  var desktop = docked_laptop()
   editor = desktop.open(medium)
   desktop.tile(editor, :left)
   before = desktop.layout()
@@ -261,7 +250,7 @@ test "a drag is undone if it's canceled, or if the displays really change" {
 }
 
 test "a drag ends if its window is closed" {
-  var desktop = two_displays()
+  var desktop = docked_laptop()
   editor = desktop.open(medium)
   find = desktop.open(medium, at: Point(100, 100), owner: editor)
   expect desktop.begin_drag(Point(150, 110)) == find
@@ -282,7 +271,7 @@ fn Desktop.apply(edit self, change: Change, id: WindowId) {
 }
 
 test "a drag goes on while other windows open, close or move" {
-  var desktop = two_displays()
+  var desktop = docked_laptop()
   mail = desktop.open(medium, at: Point(1500, 100))
   desktop.tile(mail, :left)
   editor = desktop.open(medium, at: Point(100, 100))
@@ -304,7 +293,7 @@ test "a drag goes on while other windows open, close or move" {
 }
 
 test "placing, tiling, restoring or closing the dragged window cancels its drag" {
-  var desktop = two_displays()
+  var desktop = docked_laptop()
   editor = desktop.open(medium, at: Point(100, 100))
   _ = desktop.begin_drag(Point(150, 110))
   desktop.drag_to(Point(1550, 210))
@@ -324,7 +313,7 @@ test "placing, tiling, restoring or closing the dragged window cancels its drag"
 }
 
 test "a new press cancels the drag under way, even if it misses every title bar" {
-  var desktop = two_displays()
+  var desktop = docked_laptop()
   mail = desktop.open(medium, at: Point(1500, 100))
   editor = desktop.open(medium, at: Point(100, 100))
   _ = desktop.begin_drag(Point(150, 110))
@@ -345,7 +334,7 @@ test "a new press cancels the drag under way, even if it misses every title bar"
 }
 
 test "a window dropped at an edge fills the preview, and is restored to where the drag began" {
-  var desktop = two_displays()
+  var desktop = docked_laptop()
   editor = desktop.open(medium, at: Point(100, 100))
   _ = desktop.begin_drag(Point(150, 110))
   desktop.drag_to(Point(50, 300))
@@ -359,33 +348,37 @@ test "a window dropped at an edge fills the preview, and is restored to where th
 }
 
 test "a window dragged from tile to tile, by way of a small display, keeps its earlier size" {
-  var desktop = two_displays()
+  var desktop = docked_laptop()
   editor = desktop.open(Extent(1500, 900), at: Point(1100, 100))
-  desktop.drag_between(Point(1200, 110), Point(999, 300))
+  drag_between(edit desktop, Point(1200, 110), Point(999, 300))
   expect desktop.window(editor).rect == Rect(500, 20, 500, 580)
-  desktop.drag_between(Point(600, 30), Point(1000, 300))
+  drag_between(edit desktop, Point(600, 30), Point(1000, 300))
   expect desktop.window(editor).rect == Rect(1000, 0, 1000, 1200)
   desktop.restore(editor)
   expect desktop.window(editor).rect == Rect(1100, 100, 1500, 900)
 }
 
 test "a window that was dropped at another display's edge is restored on that display" {
-  var desktop = two_displays()
+  var desktop = docked_laptop()
   editor = desktop.open(medium, at: Point(300, 150))
-  desktop.drag_between(Point(350, 160), Point(2999, 600))
+  drag_between(edit desktop, Point(350, 160), Point(2999, 600))
   desktop.restore(editor)
   expect desktop.window(editor).rect == Rect(1800, 450, 400, 300)
 }
 
 test "a window that's dropped at any edge and pulled out again has its exact size" {
-  var desktop = two_displays()
+  var desktop = docked_laptop()
   earlier = each(Extent(401, 299), Extent(1000, 580), Extent(1, 1))
   editor = desktop.open(earlier, at: Point(100, 100))
   edge = each(Point(0, 300), Point(500, 0), Point(999, 599), Point(1000, 0), Point(2999, 600))
-  desktop.drag_between(Point(100, 100), edge)
+  drag_between(edit desktop, Point(100, 100), edge)
   tiled = desktop.window(editor)
   expect tiled.tile is not none
-  desktop.drag_between(Point(tiled.rect.x, tiled.rect.y), each(Point(200, 200), Point(1500, 500)))
+  drag_between(
+    edit desktop,
+    Point(tiled.rect.x, tiled.rect.y),
+    each(Point(200, 200), Point(1500, 500)),
+  )
   expect desktop.window(editor).rect.extent() == earlier and desktop.window(editor).tile is none
 }
 
@@ -423,28 +416,28 @@ test "a window that's mostly on a new display has new windows centered there" {
 
 test "a window that's mostly on a new display is restored from a drop there to where it was" {
   var (desktop, editor) = parked_then_docked()
-  desktop.drag_between(Point(1300, 110), Point(2999, 600))
+  drag_between(edit desktop, Point(1300, 110), Point(2999, 600))
   expect desktop.window(editor).tile == :right
   desktop.restore(editor)
   expect desktop.window(editor).rect == Rect(900, 100, 800, 400)
 }
 
 test "a click on a title bar at the top edge doesn't maximize its window" {
-  var desktop = two_displays()
+  var desktop = docked_laptop()
   editor = desktop.open(medium, at: Point(100, 20))
-  desktop.drag_between(Point(200, 22), Point(201, 21))
+  drag_between(edit desktop, Point(200, 22), Point(201, 21))
   expect desktop.window(editor).rect == Rect(100, 20, 400, 300)
 }
 
 test "a window can opt out of being tiled at an edge" {
-  var desktop = two_displays()
+  var desktop = docked_laptop()
   about = desktop.open(medium, at: Point(100, 100), tiles_at_edges: false)
-  desktop.drag_between(Point(150, 110), Point(0, 300))
+  drag_between(edit desktop, Point(150, 110), Point(0, 300))
   expect desktop.window(about).rect == Rect(-50, 290, 400, 300)
 }
 
 test "whether a window tiles at edges is its own choice, and lasts as long as it's open" {
-  var desktop = two_displays()
+  var desktop = docked_laptop()
   (tiles_at_edges, tile): (Bool, Tile?) = each((true, :left), (false, none))
   editor = desktop.open(medium, tiles_at_edges: not tiles_at_edges)
   find = desktop.open(medium, owner: editor, tiles_at_edges: tiles_at_edges)
@@ -452,17 +445,17 @@ test "whether a window tiles at edges is its own choice, and lasts as long as it
   desktop.tile(find, :right)
   desktop.restore(find)
   desktop.place(find, Rect(100, 100, 400, 300))
-  desktop.drag_between(Point(150, 110), Point(250, 210))
-  desktop.drag_between(Point(250, 210), Point(0, 300))
+  drag_between(edit desktop, Point(150, 110), Point(250, 210))
+  drag_between(edit desktop, Point(250, 210), Point(0, 300))
   expect desktop.window(find).tile == tile
 }
 
 test "a blocked window that hides its dialog can be dragged off it" {
-  var desktop = two_displays()
+  var desktop = docked_laptop()
   clock = desktop.open(medium, layer: 1)
   sign_in = desktop.open(Extent(200, 100), blocks: :everything)
   expect desktop.window_at(Point(500, 300))?.id == clock
-  desktop.drag_between(Point(310, 170), Point(610, 170))
+  drag_between(edit desktop, Point(310, 170), Point(610, 170))
   expect desktop.window_at(Point(500, 300))?.id == sign_in and desktop.active() == sign_in
 }
 
@@ -473,7 +466,7 @@ test "the caller's title bar decides what can be grabbed, and what has to stay i
   expect desktop.click(Point(900, 599)) == :title_bar(editor)
   expect desktop.click(Point(900, 600)) == :content(editor)
   expect desktop.begin_drag(Point(900, 600)) is none
-  desktop.drag_between(Point(999, 599), Point(0, 300))
+  drag_between(edit desktop, Point(999, 599), Point(0, 300))
   expect desktop.window(editor).tile == :left
   desktop.place(editor, Rect(-5000, 5000, 400, 300))
   expect desktop.window(editor).rect == Rect(-250, 540, 400, 300)
@@ -485,7 +478,7 @@ test "a small title bar lets a window be restored to the very edge" {
   if each(true, false) {
     desktop.tile(editor, :left)
   } else {
-    desktop.drag_between(Point(995, 595), Point(0, 300))
+    drag_between(edit desktop, Point(995, 595), Point(0, 300))
   }
 
   expect desktop.window(editor).tile == :left
@@ -496,10 +489,10 @@ test "a small title bar lets a window be restored to the very edge" {
 test "the caller's threshold decides when a drag starts" {
   var desktop = Desktop([laptop()], drag_settings: DragSettings { threshold: 30 })
   editor = desktop.open(medium, at: Point(100, 100))
-  desktop.drag_between(Point(150, 110), Point(150 + each(-29, 29), 110 + each(-29, 29)))
+  drag_between(edit desktop, Point(150, 110), Point(150 + each(-29, 29), 110 + each(-29, 29)))
   expect desktop.window(editor).rect == Rect(100, 100, 400, 300)
   (across, down) = each((30, 0), (-30, 0), (0, 30), (0, -30))
-  desktop.drag_between(Point(150, 110), Point(150 + across, 110 + down))
+  drag_between(edit desktop, Point(150, 110), Point(150 + across, 110 + down))
   expect desktop.window(editor).rect == Rect(100 + across, 100 + down, 400, 300)
 }
 

@@ -1,11 +1,8 @@
 // Owned windows coming along in a drag, as a caller sees it.
 import winstack { Blocks, Desktop, DialogInTheWay, Display, Extent, Point, Rect, Tile, WindowId }
+import ../fixtures { corner, primary, secondary }
 
 const palette = Extent(100, 80)
-
-fn primary() -> Display { Display(1, Rect(0, 0, 1000, 700)) }
-
-fn monitor() -> Display { Display(2, Rect(1000, 0, 1920, 1080)) }
 
 // Returns a desktop with a window A, and a palette P that it owns.
 fn editor_and_palette() -> (Desktop, WindowId, WindowId) {
@@ -16,11 +13,6 @@ fn editor_and_palette() -> (Desktop, WindowId, WindowId) {
 }
 
 fn grab(edit desktop: Desktop, a: WindowId) { expect desktop.begin_drag(Point(150, 110)) == a }
-
-fn corner(desktop: Desktop, id: WindowId) -> (Int, Int) {
-  rect = desktop.window(id).rect
-  (rect.x, rect.y)
-}
 
 test "a family moves" {
   var (desktop, a, p) = editor_and_palette()
@@ -49,7 +41,7 @@ test "a branch moves" {
 
 test "a family goes to another display" {
   var (desktop, a, p) = editor_and_palette()
-  desktop.set_displays([primary(), monitor()])
+  desktop.set_displays([primary(), secondary()])
   d = desktop.open(Extent(200, 100), at: Point(200, 290), owner: a, blocks: :family)
   grab(edit desktop, a)
   desktop.end_drag(Point(1450, 310))
@@ -58,7 +50,7 @@ test "a family goes to another display" {
   expect dropped.windows.all(window => window.display == 2) and dropped.active == d
   desktop.set_displays([primary()])
   expect desktop.layout().windows.all(window => window.display == 1)
-  desktop.set_displays([primary(), monitor()])
+  desktop.set_displays([primary(), secondary()])
   expect desktop.layout() == dropped
 }
 
@@ -112,7 +104,7 @@ fn open_dialog(edit desktop: Desktop, owner: WindowId) -> WindowId {
 }
 
 test "a blocking dialog is centered over a window that's pulled out of a tile" {
-  var desktop = Desktop([primary(), monitor()])
+  var desktop = Desktop([primary(), secondary()])
   a = desktop.open(Extent(400, 300), at: Point(1400, 300))
   desktop.tile(a, :maximized)
   d = open_dialog(edit desktop, a)
@@ -173,7 +165,7 @@ test "a window that's placed during a drag, or opened at a point, doesn't follow
 }
 
 test "a dialog that opens on the way follows, and a cancel takes it back with its owner" {
-  var desktop = Desktop([primary(), monitor()])
+  var desktop = Desktop([primary(), secondary()])
   a = desktop.open(Extent(400, 300), at: Point(100, 100))
   grab(edit desktop, a)
   desktop.drag_to(Point(1450, 310))
@@ -232,7 +224,7 @@ test "a follower can be shifted past the last coordinate" {
 
 test "a canceled drag doesn't strand a window that was centered meanwhile" {
   var (desktop, a, p) = editor_and_palette()
-  desktop.set_displays([primary(), monitor()])
+  desktop.set_displays([primary(), secondary()])
   var twin = copy desktop
   owner: WindowId? = each(a, p, none)
   grab(edit desktop, a)
@@ -258,7 +250,7 @@ test "a hidden window follows, whether it was minimized before the drag or durin
 
 test "a follower is tiled where it's been carried, and what it owns still follows" {
   var (desktop, a, p) = editor_and_palette()
-  desktop.set_displays([primary(), monitor()])
+  desktop.set_displays([primary(), secondary()])
   q = desktop.open(Extent(60, 40), at: Point(250, 250), owner: p)
   grab(edit desktop, a)
   desktop.drag_to(Point(1450, 310))
@@ -272,7 +264,7 @@ test "a follower is tiled where it's been carried, and what it owns still follow
 
 test "a rescued follower keeps the size that it shows with, and is only placed by a real drag" {
   var (desktop, a, p) = editor_and_palette()
-  desktop.set_displays([primary(), monitor()])
+  desktop.set_displays([primary(), secondary()])
   desktop.place(p, Rect(1100, 490, 1500, 100))
   desktop.set_displays([primary()])
   expect desktop.window(p).rect == Rect(0, 300, 1000, 100)
@@ -281,7 +273,7 @@ test "a rescued follower keeps the size that it shows with, and is only placed b
   grab(edit desktop, a)
   desktop.drag_to(by_way_of)
   desktop.end_drag(Point(150, 110))
-  desktop.set_displays([primary(), monitor()])
+  desktop.set_displays([primary(), secondary()])
   expect desktop.window(p).rect == rect
 }
 
@@ -379,7 +371,7 @@ test "followers go where the model puts them, and a cancel leaves no trace" (
   ending: Ending,
 ) {
   var (desktop, a, p) = editor_and_palette()
-  desktop.set_displays([primary(), monitor()])
+  desktop.set_displays([primary(), secondary()])
   var ids: List<WindowId> = [a, p, desktop.open(palette)]
   if editor_tile is some(tile) { desktop.tile(a, tile) }
   has_dialogs = each(false, true)
@@ -462,7 +454,7 @@ test "windows that open on the way end up as if they'd opened before the drag" (
   last: Cell,
 ) {
   var (desktop, a, p) = editor_and_palette()
-  desktop.set_displays([primary(), monitor()])
+  desktop.set_displays([primary(), secondary()])
   if editor_tile is some(tile) { desktop.tile(a, tile) }
   var twin = copy desktop, ids: List<WindowId> = [a, p]
   (x, y) = corner(desktop, a)

@@ -2,13 +2,7 @@
 import winstack {
   Desktop, DialogInTheWay, Display, Extent, Layout, Point, Rect, UnknownWindow, WindowId,
 }
-
-const small = Extent(200, 100)
-const medium = Extent(400, 300)
-
-fn primary() -> Display { Display(1, Rect(0, 0, 1000, 700)) }
-
-fn order(desktop: Desktop) -> List<WindowId> { desktop.layout().windows.map(window => window.id) }
+import ../fixtures { medium, order, primary, secondary, small }
 
 // Each family, and whether it's minimized.
 fn list(desktop: Desktop) -> List<(WindowId, Bool)> {
@@ -88,7 +82,7 @@ test "a dialog that blocks everything can't go, but the windows that it blocks c
 }
 
 test "a hidden window follows the displays, and is restored without coming back" {
-  both: List<Display> = [primary(), Display(2, Rect(1000, 0, 1920, 1080))]
+  both: List<Display> = [primary(), secondary()]
   var desktop = Desktop(both)
   a = desktop.open(Extent(600, 400), at: Point(1200, 100))
   desktop.tile(a, :left)

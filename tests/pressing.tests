@@ -1,5 +1,6 @@
 // A press, forwarded as README.md says: `begin_drag`, and then `click`.
-import winstack { Blocks, Desktop, Display, Extent, Point, Rect, WindowId }
+import winstack { Blocks, Desktop, Extent, Point, WindowId }
+import ../fixtures { order, primary }
 
 // This is on P's title bar, with the dialog's content under it.
 const over_dialog = Point(350, 280)
@@ -7,7 +8,7 @@ const over_dialog = Point(350, 280)
 // Returns a desktop where a palette P covers part of the dialog D that blocks it, with the ids of
 // A, B, P and D.
 fn covered_dialog() -> (Desktop, WindowId, WindowId, WindowId, WindowId) {
-  var desktop = Desktop([Display(1, Rect(0, 0, 1000, 700))])
+  var desktop = Desktop([primary()])
   a = desktop.open(Extent(400, 300), at: Point(100, 100))
   d = desktop.open(Extent(200, 100), owner: a, blocks: :family)
   b = desktop.open(Extent(200, 100), at: Point(700, 500))
@@ -22,7 +23,7 @@ test "a press on a window that covers its dialog is redirected, and the next is 
   expect desktop.begin_drag(over_dialog) == p
   expect desktop.click(over_dialog) == :redirected(d)
   expect desktop.active() == d and desktop.dragged() == p
-  expect desktop.layout().windows.map(window => window.id) == [b, a, p, d]
+  expect order(desktop) == [b, a, p, d]
 
   desktop.end_drag(over_dialog)
   expect desktop.begin_drag(over_dialog) is none
@@ -82,7 +83,7 @@ test "a press answers, activates and raises as its click alone would" (
   meanwhile: [Opening; 2],
   is_alerted: Bool,
 ) {
-  var desktop = Desktop([Display(1, Rect(0, 0, 1000, 700))]), ids = List<WindowId>()
+  var desktop = Desktop([primary()]), ids = List<WindowId>()
   for opening in before { open_next(edit desktop, edit ids, opening) }
 
   // While another family's alert has the input, a dialog isn't kept in front of new windows.

@@ -2,6 +2,7 @@
 import winstack {
   Desktop, Display, DragSettings, Extent, Point, Rect, Tile, TitleBar, Window, WindowId,
 }
+import ../fixtures { laptop, monitor }
 
 // Most positions are on a grid around the displays, so that windows often meet each other's edges.
 type Column = Int where -12 <= it <= 32
@@ -36,12 +37,11 @@ fn Shape.extent(self) -> Extent {
 }
 
 fn Setup.displays(self) -> List<Display> {
-  laptop = Display(1, Rect(0, 0, 1000, 600), Rect(0, 20, 1000, 580))
   far = 1 << 30
   match self {
-    :laptop => [laptop]
-    :docked => [laptop, Display(2, Rect(1000, 0, 2000, 1200))]
-    :monitor_on_the_left => [Display(2, Rect(-1200, -300, 1200, 801)), laptop]
+    :laptop => [laptop()]
+    :docked => [laptop(), monitor()]
+    :monitor_on_the_left => [Display(2, Rect(-1200, -300, 1200, 801)), laptop()]
     :monitor_only => [Display(2, Rect(0, 0, 2000, 1200), Rect(60, 0, 1940, 1200))]
     :one_pixel => [Display(1, Rect(0, 0, 1, 1))]
     :far_apart => [Display(1, Rect(-far, -far, far, far)), Display(3, Rect(far - 9, far - 9, 9, 9))]

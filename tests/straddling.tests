@@ -1,42 +1,35 @@
 // Windows that are across several displays, and report one that doesn't show the most of them.
 import winstack { Desktop, Display, Extent, Point, Rect, WindowId }
+import ../fixtures { primary, rect_and_display, secondary }
 
 const dialog = Extent(200, 100)
-
-fn primary() -> Display { Display(1, Rect(0, 0, 1000, 700)) }
-
-// Returns a window's rectangle, and the display that it reports.
-fn spot(desktop: Desktop, id: WindowId) -> (Rect, Int) {
-  window = desktop.window(id)
-  (window.rect, window.display)
-}
 
 test "a window with just its title bar on the display above is treated as on the lower one" {
   var desktop = Desktop([primary(), Display(2, Rect(0, -1080, 1920, 1080))])
   a = desktop.open(Extent(600, 500), at: Point(100, -28))
-  expect spot(desktop, a) == (Rect(100, -28, 600, 500), 2)
+  expect rect_and_display(desktop, a) == (Rect(100, -28, 600, 500), 2)
   d = desktop.open(dialog, owner: a, blocks: :family)
-  expect spot(desktop, d) == (Rect(300, 172, 200, 100), 1)
+  expect rect_and_display(desktop, d) == (Rect(300, 172, 200, 100), 1)
   _ = desktop.close(d)
   n = desktop.open(dialog)
-  expect spot(desktop, n) == (Rect(400, 300, 200, 100), 1)
+  expect rect_and_display(desktop, n) == (Rect(400, 300, 200, 100), 1)
   desktop.tile(a, :left)
-  expect spot(desktop, a) == (Rect(0, 0, 500, 700), 1)
+  expect rect_and_display(desktop, a) == (Rect(0, 0, 500, 700), 1)
   desktop.restore(a)
-  expect spot(desktop, a) == (Rect(100, 0, 600, 500), 1)
+  expect rect_and_display(desktop, a) == (Rect(100, 0, 600, 500), 1)
 }
 
 test "a window whose title bar is under a display's panel is still treated as on that display" {
   paneled = Display(2, Rect(1000, 0, 1920, 1080), Rect(1000, 24, 1920, 1056))
   var desktop = Desktop([primary(), paneled])
   a = desktop.open(Extent(1200, 600), at: Point(950, 20))
-  expect spot(desktop, a) == (Rect(950, 20, 1200, 600), 1)
+  expect rect_and_display(desktop, a) == (Rect(950, 20, 1200, 600), 1)
   d = desktop.open(dialog, owner: a, blocks: :family)
-  expect spot(desktop, d) == (Rect(1450, 270, 200, 100), 2)
+  expect rect_and_display(desktop, d) == (Rect(1450, 270, 200, 100), 2)
   desktop.tile(a, :maximized)
-  expect spot(desktop, a) == (paneled.work_area, 2)
+  expect rect_and_display(desktop, a) == (paneled.work_area, 2)
   desktop.restore(a)
-  expect spot(desktop, a) == (Rect(950, 24, 1200, 600), 2)
+  expect rect_and_display(desktop, a) == (Rect(950, 24, 1200, 600), 2)
 }
 
 test "in a tie, the display that a window reports wins, and then the first listed" {
@@ -55,25 +48,25 @@ test "in a tie, the display that a window reports wins, and then the first liste
 fn parked_then_docked() -> (Desktop, WindowId) {
   var desktop = Desktop([primary()])
   a = desktop.open(Extent(1200, 300), at: Point(850, 100))
-  desktop.set_displays([primary(), Display(2, Rect(1000, 0, 1920, 1080))])
+  desktop.set_displays([primary(), secondary()])
   (desktop, a)
 }
 
 fn drop_at_top_of_primary(edit desktop: Desktop, id: WindowId, start: Point) {
   expect desktop.begin_drag(start) == id
   desktop.end_drag(Point(500, 2))
-  expect spot(desktop, id) == (primary().work_area, 1)
+  expect rect_and_display(desktop, id) == (primary().work_area, 1)
 }
 
 test "plugging a display in doesn't change what a restore on the old one gives back" {
   var (desktop, a) = parked_then_docked()
   drop_at_top_of_primary(edit desktop, a, Point(900, 110))
   desktop.restore(a)
-  expect spot(desktop, a) == (Rect(850, 100, 1200, 300), 1)
+  expect rect_and_display(desktop, a) == (Rect(850, 100, 1200, 300), 1)
   desktop.tile(a, :maximized)
-  expect spot(desktop, a) == (Rect(1000, 0, 1920, 1080), 2)
+  expect rect_and_display(desktop, a) == (Rect(1000, 0, 1920, 1080), 2)
   desktop.restore(a)
-  expect spot(desktop, a) == (Rect(850, 100, 1200, 300), 2)
+  expect rect_and_display(desktop, a) == (Rect(850, 100, 1200, 300), 2)
 }
 
 test "nor does it shrink a window that's pulled out of a tile on the old one" {
@@ -81,7 +74,7 @@ test "nor does it shrink a window that's pulled out of a tile on the old one" {
   drop_at_top_of_primary(edit desktop, a, Point(900, 110))
   expect desktop.begin_drag(Point(500, 10)) == a
   desktop.end_drag(Point(500, 210))
-  expect spot(desktop, a) == (Rect(-100, 200, 1200, 300), 1)
+  expect rect_and_display(desktop, a) == (Rect(-100, 200, 1200, 300), 1)
 }
 
 test "nor does a spell in a tile on the new one" {
@@ -94,5 +87,5 @@ test "nor does a spell in a tile on the new one" {
   }
 
   desktop.restore(a)
-  expect spot(desktop, a) == (Rect(850, 100, 1200, 300), 1)
+  expect rect_and_display(desktop, a) == (Rect(850, 100, 1200, 300), 1)
 }
