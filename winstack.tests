@@ -382,46 +382,6 @@ test "a window that's dropped at any edge and pulled out again has its exact siz
   expect desktop.window(editor).rect.extent() == earlier and desktop.window(editor).tile is none
 }
 
-// The window hangs off the laptop, and a monitor is then plugged in under most of it.
-fn parked_then_docked() -> (Desktop, WindowId) {
-  var desktop = Desktop([laptop()])
-  editor = desktop.open(Extent(800, 400), at: Point(900, 100))
-  desktop.set_displays([laptop(), monitor()])
-  (desktop, editor)
-}
-
-test "a window that's mostly on a new display is maximized there, and restored exactly" {
-  var (desktop, editor) = parked_then_docked()
-  desktop.tile(editor, :maximized)
-  expect desktop.window(editor).rect == monitor().work_area
-  desktop.restore(editor)
-  expect desktop.window(editor).rect == Rect(900, 100, 800, 400)
-}
-
-test "a window that's mostly on a new display still moves with its own" {
-  var (desktop, editor) = parked_then_docked()
-  (display, rect) =
-    each((laptop(), Rect(900, 100, 800, 400)), (monitor(), Rect(2200, 400, 800, 400)))
-  desktop.set_displays([display])
-  expect desktop.window(editor).rect == rect
-}
-
-test "a window that's mostly on a new display has new windows centered there" {
-  var (desktop, editor) = parked_then_docked()
-  (owner, rect): (WindowId?, Rect) =
-    each((editor, Rect(1100, 150, 400, 300)), (none, Rect(1800, 450, 400, 300)))
-
-  expect desktop.window(desktop.open(medium, owner: owner)).rect == rect
-}
-
-test "a window that's mostly on a new display is restored from a drop there to where it was" {
-  var (desktop, editor) = parked_then_docked()
-  drag_between(edit desktop, Point(1300, 110), Point(2999, 600))
-  expect desktop.window(editor).tile == :right
-  desktop.restore(editor)
-  expect desktop.window(editor).rect == Rect(900, 100, 800, 400)
-}
-
 test "a click on a title bar at the top edge doesn't maximize its window" {
   var desktop = docked_laptop()
   editor = desktop.open(medium, at: Point(100, 20))

@@ -1,6 +1,6 @@
 // Windows that are across several displays, and report one that doesn't show the most of them.
 import winstack { Desktop, Display, Extent, Point, Rect, WindowId }
-import ../fixtures { primary, rect_and_display, secondary }
+import ../fixtures { drag_between, laptop, medium, monitor, primary, rect_and_display, secondary }
 
 const dialog = Extent(200, 100)
 
@@ -44,12 +44,48 @@ test "in a tie, the display that a window reports wins, and then the first liste
   expect desktop.window(a).display == winner
 }
 
-// Returns a window that hangs off display 1, with display 2 plugged in under most of it since.
-fn parked_then_docked() -> (Desktop, WindowId) {
-  var desktop = Desktop([primary()])
-  a = desktop.open(Extent(1200, 300), at: Point(850, 100))
-  desktop.set_displays([primary(), secondary()])
-  (desktop, a)
+// These hang off the right of display 1.
+const narrower_than_own = Rect(900, 100, 800, 400)
+const wider_than_own = Rect(850, 100, 1200, 300)
+
+// Returns a window that opened on its own display, with another plugged in under most of it since.
+fn parked_then_docked(own: Display, added: Display, rect: Rect) -> (Desktop, WindowId) {
+  var desktop = Desktop([own])
+  id = desktop.open(rect.extent(), at: Point(rect.x, rect.y))
+  desktop.set_displays([own, added])
+  (desktop, id)
+}
+
+test "a window that's mostly on a new display is maximized there, and restored exactly" {
+  var (desktop, editor) = parked_then_docked(laptop(), monitor(), narrower_than_own)
+  desktop.tile(editor, :maximized)
+  expect desktop.window(editor).rect == monitor().work_area
+  desktop.restore(editor)
+  expect desktop.window(editor).rect == Rect(900, 100, 800, 400)
+}
+
+test "a window that's mostly on a new display still moves with its own" {
+  var (desktop, editor) = parked_then_docked(laptop(), monitor(), narrower_than_own)
+  (display, rect) =
+    each((laptop(), Rect(900, 100, 800, 400)), (monitor(), Rect(2200, 400, 800, 400)))
+  desktop.set_displays([display])
+  expect desktop.window(editor).rect == rect
+}
+
+test "a window that's mostly on a new display has new windows centered there" {
+  var (desktop, editor) = parked_then_docked(laptop(), monitor(), narrower_than_own)
+  (owner, rect): (WindowId?, Rect) =
+    each((editor, Rect(1100, 150, 400, 300)), (none, Rect(1800, 450, 400, 300)))
+
+  expect desktop.window(desktop.open(medium, owner: owner)).rect == rect
+}
+
+test "a window that's mostly on a new display is restored from a drop there to where it was" {
+  var (desktop, editor) = parked_then_docked(laptop(), monitor(), narrower_than_own)
+  drag_between(edit desktop, Point(1300, 110), Point(2999, 600))
+  expect desktop.window(editor).tile == :right
+  desktop.restore(editor)
+  expect desktop.window(editor).rect == Rect(900, 100, 800, 400)
 }
 
 fn drop_at_top_of_primary(edit desktop: Desktop, id: WindowId, start: Point) {
@@ -59,7 +95,7 @@ fn drop_at_top_of_primary(edit desktop: Desktop, id: WindowId, start: Point) {
 }
 
 test "plugging a display in doesn't change what a restore on the old one gives back" {
-  var (desktop, a) = parked_then_docked()
+  var (desktop, a) = parked_then_docked(primary(), secondary(), wider_than_own)
   drop_at_top_of_primary(edit desktop, a, Point(900, 110))
   desktop.restore(a)
   expect rect_and_display(desktop, a) == (Rect(850, 100, 1200, 300), 1)
@@ -70,7 +106,7 @@ test "plugging a display in doesn't change what a restore on the old one gives b
 }
 
 test "nor does it shrink a window that's pulled out of a tile on the old one" {
-  var (desktop, a) = parked_then_docked()
+  var (desktop, a) = parked_then_docked(primary(), secondary(), wider_than_own)
   drop_at_top_of_primary(edit desktop, a, Point(900, 110))
   expect desktop.begin_drag(Point(500, 10)) == a
   desktop.end_drag(Point(500, 210))
@@ -78,7 +114,7 @@ test "nor does it shrink a window that's pulled out of a tile on the old one" {
 }
 
 test "nor does a spell in a tile on the new one" {
-  var (desktop, a) = parked_then_docked()
+  var (desktop, a) = parked_then_docked(primary(), secondary(), wider_than_own)
   desktop.tile(a, :maximized)
   if each(true, false) {
     desktop.set_displays([primary()])
