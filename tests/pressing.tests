@@ -1,6 +1,29 @@
-// A press, forwarded as README.md says: `begin_drag`, and then `click`.
+// A click alone, and a press that is forwarded as README.md says: `begin_drag`, and then `click`.
 import winstack { Blocks, Desktop, Extent, Point, WindowId }
-import ../fixtures { order, primary }
+import ../fixtures { docked_laptop, medium, order, primary }
+
+test "a click raises the frontmost window at its point, and says which part it hit" {
+  var desktop = docked_laptop()
+  editor = desktop.open(medium, at: Point(100, 100))
+  mail = desktop.open(medium, at: Point(200, 200))
+  expect desktop.click(Point(250, 228)) == :content(mail)
+  expect desktop.click(Point(100, 127)) == :title_bar(editor)
+  expect desktop.click(Point(250, 228)) == :content(editor)
+  expect desktop.click(Point(99, 100)) == :background
+  expect order(desktop) == [mail, editor] and desktop.layout().active == editor
+}
+
+test "a click on a blocked window goes to its dialog, until that closes" {
+  var desktop = docked_laptop()
+  editor = desktop.open(medium, at: Point(100, 100))
+  save = desktop.open(Extent(100, 80), owner: editor, blocks: :family)
+  mail = desktop.open(medium, at: Point(200, 200))
+  expect desktop.blocker(editor) == save and desktop.blocker(mail) is none
+  expect desktop.click(Point(110, 150)) == :redirected(save)
+  expect order(desktop) == [mail, editor, save] and desktop.active() == save
+  expect desktop.close(save) == [save]
+  expect desktop.click(Point(110, 150)) == :content(editor)
+}
 
 // This is on P's title bar, with the dialog's content under it.
 const over_dialog = Point(350, 280)
