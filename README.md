@@ -115,7 +115,7 @@ The rules that span several calls are in proved.stet. The proofs take the meanin
 - That a window that's opened, placed, tiled or restored during a drag is, after a cancel, where it would have been without that drag. The exception is that a window that's tiled while it's carried keeps the display that it had been carried to.
 - Which tile a pointer picks, given your `edge`, `corner` and `tiles_at_edges`, and each tile's rectangle. That a drop away from the last `drag_to` goes by its own point.
 
-tests/stacking.tests compares the order, the active window, what's hidden and the list of families with a slow model, and tests/pixels.tests compares placement with a search of every position. tests/sessions.tests plays generated sessions against the rules, with any settings, and compares a window that's minimized with one that never is. tests/following.tests compares generated drags with a twin that's never dragged, and tests/pressing.tests compares generated presses with a twin that's only clicked.
+tests/generated/stacking.tests compares the order, the active window, what's hidden and the list of families with a slow model, and tests/generated/pixels.tests compares placement with a search of every position. tests/generated/sessions.tests plays generated sessions against the rules, with any settings, and compares a window that's minimized with one that never is. tests/generated/following_twin.tests compares generated drags with a twin that's never dragged, and tests/generated/pressing_twin.tests compares generated presses with a twin that's only clicked.
 
 ## Checking that it can be imported
 

@@ -1,6 +1,7 @@
 // The displays and helpers that several test files share.
 import ./winstack { Desktop, Display, Extent, Point, Rect, WindowId }
 
+pub const palette = Extent(100, 80)
 pub const small = Extent(200, 100)
 pub const medium = Extent(400, 300)
 
@@ -36,4 +37,12 @@ pub fn rect_and_display(desktop: Desktop, id: WindowId) -> (Rect, Int) {
 pub fn drag_between(edit desktop: Desktop, start: Point, end: Point) {
   expect desktop.begin_drag(start) is not none
   desktop.end_drag(end)
+}
+
+// Returns a desktop with a window A, and a palette P that it owns.
+pub fn editor_and_palette() -> (Desktop, WindowId, WindowId) {
+  var desktop = Desktop([primary()])
+  a = desktop.open(Extent(400, 300), at: Point(100, 100))
+  p = desktop.open(palette, at: Point(200, 200), owner: a)
+  (desktop, a, p)
 }

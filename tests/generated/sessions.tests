@@ -2,7 +2,7 @@
 import winstack {
   Desktop, Display, DragSettings, Extent, Point, Rect, Tile, TitleBar, Window, WindowId,
 }
-import ../fixtures { laptop, monitor }
+import ../../fixtures { laptop, monitor }
 
 // Most positions are on a grid around the displays, so that windows often meet each other's edges.
 type Column = Int where -12 <= it <= 32
