@@ -121,17 +121,17 @@ prove_calls() {
   name="some_calls ($*)"
   echo "$name"
   for call in "$@"; do
-    grep -F "desktop.$call(" "$work/each_call.stet" || fail "each_call.stet doesn't call $call"
+    grep -F "desktop.$call(" "$work/all_lines.stet" || fail "no line calls $call"
   done >"$work/lines"
-  { sed '/var desktop/q' "$work/each_call.stet" && cat "$work/lines" && echo "}"; } >src/main.stet
+  { sed '/var desktop/q' "$work/all_lines.stet" && cat "$work/lines" && echo "}"; } >src/main.stet
   rm -rf proofs
   step prove --fresh
 }
 
 # Tries each of the package's calls alone, and then five sets of them that are drawn at random.
 case_some_calls() {
-  new_project some_calls "$programs/each_call.stet"
-  cp src/main.stet "$work/each_call.stet"
+  new_project some_calls "$programs/one_call_per_line.stet"
+  cp src/main.stet "$work/all_lines.stet"
   step add "$package" ui/winstack
   calls=$(sed -n 's/^pub fn Desktop\.\([a-z_]*\)(.*/\1/p' "$package/winstack.stet" | grep -vx new)
   for alone in $calls; do prove_calls "$alone"; done
