@@ -46,3 +46,8 @@ pub fn editor_and_palette() -> (Desktop, WindowId, WindowId) {
   p = desktop.open(palette, at: Point(200, 200), owner: a)
   (desktop, a, p)
 }
+
+// Begins a drag of a window that's at (100,100).
+pub fn grab(edit desktop: Desktop, id: WindowId) {
+  expect desktop.begin_drag(Point(150, 110)) == id
+}

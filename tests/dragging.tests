@@ -1,6 +1,8 @@
 // Dragging one window by its title bar, and what ends a drag.
 import winstack { Desktop, Display, Extent, Layout, Point, Rect, WindowId }
-import ../fixtures { docked_laptop, drag_between, laptop, medium, monitor }
+import ../fixtures {
+  corner, docked_laptop, drag_between, grab, laptop, medium, monitor, order, primary,
+}
 
 test "a dragged window follows the pointer, and stays where it's dropped" {
   var desktop = docked_laptop()
@@ -134,4 +136,17 @@ test "a new press cancels the drag under way, even if it misses every title bar"
   expect desktop.active() == (grabbed else editor)
   desktop.end_drag(Point(350, 310))
   expect desktop.window(editor).rect == Rect(100, 100, 400, 300)
+}
+
+test "a second press during a drag takes hold of the window that the dragged one covered" {
+  var desktop = Desktop([primary()])
+  a = desktop.open(medium, at: Point(100, 100))
+  b = desktop.open(Extent(300, 200), at: Point(600, 400))
+  grab(edit desktop, a)
+  desktop.drag_to(Point(650, 410))
+  expect desktop.window_at(Point(650, 410))?.id == a
+  expect desktop.begin_drag(Point(650, 410)) == b
+  expect desktop.active() == b and order(desktop) == [a, b] and corner(desktop, a) == (100, 100)
+  desktop.end_drag(Point(660, 420))
+  expect corner(desktop, b) == (610, 410)
 }

@@ -1,8 +1,8 @@
 // Owned windows coming along in a drag, as a caller sees it.
 import winstack { Desktop, Display, Extent, Point, Rect, WindowId }
-import ../fixtures { corner, editor_and_palette, palette, primary, secondary }
-
-fn grab(edit desktop: Desktop, a: WindowId) { expect desktop.begin_drag(Point(150, 110)) == a }
+import ../fixtures {
+  corner, editor_and_palette, grab, palette, primary, rect_and_display, secondary,
+}
 
 test "a family moves" {
   var (desktop, a, p) = editor_and_palette()
@@ -87,6 +87,21 @@ test "a palette follows its owner into a tile and out" {
   desktop.end_drag(Point(500, 210))
   expect desktop.window(a).rect == Rect(300, 200, 400, 300)
   expect desktop.window(p).rect == Rect(400, 300, 100, 80)
+}
+
+test "a wobble at the top of a tile maximizes it from the threshold on, and its palette follows" {
+  var (desktop, a, p) = editor_and_palette()
+  desktop.tile(a, :right)
+  before = [a, p].map(id => desktop.window(id))
+  expect desktop.begin_drag(Point(750, 5)) == a
+  desktop.end_drag(Point(753, 5))
+  expect [a, p].map(id => desktop.window(id)) == before
+
+  expect desktop.begin_drag(Point(750, 5)) == a
+  desktop.end_drag(Point(754, 5))
+  expect desktop.window(a).tile == :maximized and corner(desktop, p) == (-52, 200)
+  desktop.restore(a)
+  expect desktop.window(a).rect == Rect(100, 100, 400, 300) and corner(desktop, p) == (-52, 200)
 }
 
 fn open_dialog(edit desktop: Desktop, owner: WindowId) -> WindowId {
@@ -250,6 +265,20 @@ test "a follower is tiled where it's been carried, and what it owns still follow
   if is_dropped { desktop.end_drag(Point(350, 210)) } else { desktop.cancel_drag() }
   expect desktop.window(p).rect == Rect(1000, 0, 960, 1080)
   expect corner(desktop, q) == if is_dropped { (450, 350) } else { (250, 250) }
+}
+
+test "a hidden follower that has shrunk keeps the smaller size, and stays on its new display" {
+  var desktop = Desktop([primary(), secondary()])
+  a = desktop.open(Extent(400, 300), at: Point(100, 100))
+  p = desktop.open(Extent(1600, 900), at: Point(1100, 150), owner: a)
+  desktop.set_displays([primary()])
+  expect desktop.window(p).rect == Rect(0, 0, 1000, 700)
+  _ = desktop.minimize(p)
+  grab(edit desktop, a)
+  desktop.end_drag(Point(154, 110))
+  desktop.set_displays([primary(), secondary()])
+  _ = desktop.activate(p)
+  expect rect_and_display(desktop, p) == (Rect(4, 0, 1000, 700), 1)
 }
 
 test "a rescued follower keeps the size that it shows with, and is only placed by a real drag" {

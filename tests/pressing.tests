@@ -1,6 +1,6 @@
 // A click alone, and a press that is forwarded as README.md says: `begin_drag`, and then `click`.
-import winstack { Desktop, Extent, Point, WindowId }
-import ../fixtures { docked_laptop, medium, order, primary }
+import winstack { Desktop, Extent, Point, Rect, WindowId }
+import ../fixtures { corner, docked_laptop, medium, order, primary, small }
 
 test "a click raises the frontmost window at its point, and says which part it hit" {
   var desktop = docked_laptop()
@@ -23,6 +23,20 @@ test "a click on a blocked window goes to its dialog, until that closes" {
   expect order(desktop) == [mail, editor, save] and desktop.active() == save
   expect desktop.close(save) == [save]
   expect desktop.click(Point(110, 150)) == :content(editor)
+}
+
+test "a dialog under a higher layer takes the clicks, but stays covered until that's dragged off" {
+  var desktop = Desktop([primary()])
+  a = desktop.open(medium, at: Point(100, 100), layer: 1)
+  desktop.tile(a, :maximized)
+  e = desktop.open(small, blocks: :everything)
+  expect corner(desktop, e) == (400, 300) and desktop.active() == e and order(desktop) == [e, a]
+  expect desktop.click(Point(500, 350)) == :redirected(e)
+  expect order(desktop) == [e, a]
+  expect desktop.begin_drag(Point(500, 10)) == a
+  desktop.end_drag(Point(200, 400))
+  expect desktop.window(a).rect == Rect(0, 390, 400, 300) and desktop.active() == e
+  expect desktop.click(Point(500, 350)) == :content(e)
 }
 
 // This is on P's title bar, with the dialog's content under it.

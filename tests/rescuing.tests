@@ -1,6 +1,8 @@
 // What becomes of windows as displays are unplugged and come back.
 import winstack { Desktop, Display, Extent, Point, Rect }
-import ../fixtures { docked_laptop, drag_between, laptop, medium, monitor }
+import ../fixtures {
+  corner, docked_laptop, drag_between, laptop, medium, monitor, primary, secondary, small,
+}
 
 test "windows are rescued from an unplugged display, and go back unless they were placed again" {
   var desktop = docked_laptop()
@@ -51,4 +53,17 @@ test "unplugging a display doesn't move the windows on others, even rescued ones
     == [(slides, 1), (mail, 1), (editor, 1)]
   desktop.set_displays([laptop()])
   expect desktop.layout() == before
+}
+
+test "a dialog that opens over a rescued window stays when that window goes back" {
+  var desktop = Desktop([primary(), secondary()])
+  a = desktop.open(medium, at: Point(1400, 300))
+  desktop.set_displays([primary()])
+  expect corner(desktop, a) == (112, 141)
+  d = desktop.open(small, owner: a, blocks: :family)
+  expect corner(desktop, d) == (212, 241)
+  desktop.set_displays([primary(), secondary()])
+  expect corner(desktop, a) == (1400, 300)
+  expect corner(desktop, d) == (212, 241) and desktop.window(d).display == 1
+  expect desktop.click(Point(1450, 500)) == :redirected(d)
 }
