@@ -1,0 +1,140 @@
+// The lemmas that the proofs about a Stack use. None of this runs.
+part of stack
+
+// Raising a new window's family and then a dialog's leaves the other families in their order.
+proof fn raised_twice(
+  was: [Entry],
+  added: Entry,
+  halfway: [Entry],
+  second: WindowId,
+  now: [Entry],
+) {
+  require was_raised(added.family(), was + [added], halfway), was_raised(second, halfway, now)
+  require layers_ascend(now)
+  claim were_raised(added.family(), second, was, now)
+}
+
+// Sorting one more window into its layer leaves the others in their order.
+proof fn sorted_in(was: [Entry], added: Entry, now: [Entry]) {
+  require layers_ascend(was), is_permutation(now, was + [added])
+  require layers_keep_order(was + [added], now)
+  claim keeps_order(was, now, added)
+}
+
+proof fn hidden_changes_no_activation(
+  was: [Entry],
+  added: Entry,
+  now: [Entry],
+  active: WindowId?,
+  minimized: Set<WindowId>,
+) {
+  require is_permutation(now, was + [added]), added.blocks is :nothing, added.is_hidden(minimized)
+  require is_fit_to_be_active(active, was, minimized)
+  claim is_fit_to_be_active(active, now, minimized)
+
+  prove every entry in now { entry == added or was.has(entry) }
+}
+
+// The active window shows, and so does the owner of any window that it is or is owned by.
+proof fn heirs_show(stack: Stack, top: Entry) {
+  require stack.entries.has(top)
+  claim every active in stack.entries {
+    if stack.active_id == active.id {
+      stack.shows(active)
+        and if top.leads(active) and top.owner() is some(id) {
+          any owner in stack.entries {
+            owner.id == id and stack.shows(owner) and not top.leads(owner)
+          }
+        } else {
+          true
+        }
+    }
+  }
+
+  prove every owner in stack.entries {
+    every entry in stack.entries {
+      if owner.leads(entry) and stack.shows(entry) { stack.shows(owner) }
+    }
+  }
+}
+
+pub proof fn ownership_lasts(was: Stack, now: Stack, closed: [WindowId]) {
+  require every entry in was.entries { now.entries.has(entry) or closed.has(entry.id) }
+  claim every owner: WindowId {
+    every id: WindowId {
+      if was.owns(owner, id) and not closed.has(id) { now.owns(owner, id) }
+    }
+  }
+}
+
+// A window's owner is behind it, and its owner's owners are its own.
+pub proof fn owners_come_first(stack: Stack) {
+  claim every front, entry in stack.entries {
+    every back, owner in stack.entries {
+      if entry.owner() == owner.id {
+        back < front and every id in owner.lineage { entry.lineage.has(id) }
+      }
+    }
+  }
+}
+
+// Leaving out the hidden windows orphans none, because a window is hidden whenever its owner is.
+pub proof fn showing_are_in_order(stack: Stack) {
+  spec showing = stack.entries.filter(entry => stack.shows(entry))
+
+  claim layers_ascend(showing)
+  claim every entry in showing { stack.entries.has(entry) and stack.shows(entry) }
+  claim every front, entry in showing {
+    entry.owner() is none or any back in 0..front { showing[back].id == entry.owner() }
+  }
+
+  prove every owner in stack.entries {
+    every entry in stack.entries {
+      if owner.leads(entry) and stack.shows(entry) { stack.shows(owner) }
+    }
+  }
+}
+
+// A dialog is only hidden by its family's root, which can't be minimized if the dialog has to take
+// the input of a showing window.
+proof fn input_target_shows(entries: [Entry], minimized: Set<WindowId>, wanted: Entry) {
+  require entries.all_distinct(entry => entry.id), dialogs_hide_with_families(entries, minimized)
+  require not wanted.is_hidden(minimized), entries.size <= Size.max_items()
+  claim not input_target(entries, wanted).is_hidden(minimized)
+}
+
+pub proof fn blocker_ignores_order(was: Stack, now: Stack, id: WindowId) {
+  require is_permutation(now.entries, was.entries), was.is_open(id)
+  claim now.get(id) == was.get(id) and now.blocker(id) == was.blocker(id)
+
+  prove now.get(id) == was.get(id)
+
+  input_target_ignores_order(was.entries, now.entries, was.get(id))
+}
+
+// The newest alert, and then the newest dialog of its family, are the same in any order.
+proof fn input_target_ignores_order(was: [Entry], now: [Entry], wanted: Entry) {
+  require is_permutation(now, was)
+  require was.all_distinct(entry => entry.id), now.all_distinct(entry => entry.id)
+
+  // Stet infers these limits in this project, but not in one that imports it.
+  require was.size <= Size.max_items(), now.size <= Size.max_items()
+  claim input_target(now, wanted) == input_target(was, wanted)
+
+  alerts_were = was.filter(entry => entry.blocks is :everything)
+  alerts = now.filter(entry => entry.blocks is :everything)
+  prove every entry in alerts { alerts_were.has(entry) }
+  prove every entry in alerts_were { alerts.has(entry) }
+  prove alerts.max_by(entry => Int(entry.id)) == alerts_were.max_by(entry => Int(entry.id))
+  family = alerts.max_by(entry => Int(entry.id))?.family() else wanted.family()
+  dialogs_were = was.filter(entry => entry.blocks_family(family))
+  dialogs = now.filter(entry => entry.blocks_family(family))
+  prove every entry in dialogs { dialogs_were.has(entry) }
+  prove every entry in dialogs_were { dialogs.has(entry) }
+  prove dialogs.max_by(entry => Int(entry.id)) == dialogs_were.max_by(entry => Int(entry.id))
+}
+
+proof fn blocking_ignores_order(was: [Entry], now: [Entry], window: Entry) {
+  require is_permutation(now, was)
+  claim is_unblocked(now, window) == is_unblocked(was, window)
+}
