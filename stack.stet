@@ -162,7 +162,7 @@ pub fn Stack.open(edit self, owner: WindowId?, layer: Int, blocks: Blocks = :not
 fn Stack.add_showing(edit self, entry: Entry) {
   proved require @can_add(entry) and (entry.blocks is not :nothing or @shows(entry))
   claim is_permutation(@entries, old @entries + [entry])
-  claim @has_brought_back(entry, old self) and @has_raised_both(entry.id, old self)
+  claim @has_brought_back(entry, old self) and @has_raised_with_blocker(entry.id, old self)
 
   bring_back(edit @minimized, entry)
   @entries.push(entry)
@@ -180,7 +180,7 @@ fn Stack.add_showing(edit self, entry: Entry) {
   give_activation(edit @entries, edit @history, edit @raised, active)
   @active_id = active.id
   proof raised_twice(old @entries, entry, halfway, active.family(), @entries)
-  proof blocking_ignores_order(halfway, @entries, entry)
+  proof unblocked_in_any_order(halfway, @entries, entry)
   prove is_permutation(@entries, old @entries + [entry])
   prove @entries.has(entry) and @entries.has(active)
   prove active == entry or not is_unblocked(@entries, entry)
@@ -213,9 +213,9 @@ pub fn Stack.activate(edit self, id: WindowId) -> WindowId fails UnknownWindow {
     succeeds
       and @has_brought_back(wanted, old self)
       and if (old self).shows(wanted) {
-        @has_raised(result, old @entries)
+        @has_activated(result, old @entries)
       } else {
-        @has_raised_both(id, old self)
+        @has_raised_with_blocker(id, old self)
       }
   }
 
@@ -236,12 +236,12 @@ pub fn Stack.activate(edit self, id: WindowId) -> WindowId fails UnknownWindow {
   }
 
   proof input_target_shows(old @entries, @minimized, asked)
-  proof blocking_ignores_order(old @entries, @entries, target)
+  proof unblocked_in_any_order(old @entries, @entries, target)
   spec halfway = @entries
   give_activation(edit @entries, edit @history, edit @raised, target)
-  proof blocking_ignores_order(old @entries, @entries, asked)
+  proof unblocked_in_any_order(old @entries, @entries, asked)
   prove if not (old self).shows(asked) {
-    were_raised(asked.family(), target.family(), old @entries, @entries)
+    others_stayed_behind(asked.family(), target.family(), old @entries, @entries)
   }
 
   @active_id = target.id
@@ -438,7 +438,7 @@ fn pass_activation(
     entries == old entries
   } else {
     any entry in entries {
-      entry.id == result and was_raised(entry.family(), old entries, entries)
+      entry.id == result and family_came_forward(entry.family(), old entries, entries)
     }
   }
 
@@ -454,7 +454,7 @@ fn pass_activation(
   target = input_target(entries, wanted)
   proof input_target_shows(entries, minimized, wanted)
   give_activation(edit entries, edit history, edit raised, target)
-  proof blocking_ignores_order(old entries, entries, asked)
+  proof unblocked_in_any_order(old entries, entries, asked)
   target.id
 }
 
@@ -471,10 +471,10 @@ fn give_activation(
   claim owners_are_behind(entries) and layers_ascend(entries)
   claim lists_all(history, entries) and owners_are_open(entries)
   claim entries.has(target) and is_unblocked(entries, target)
-  claim if layers_ascend(old entries) { was_raised(target.family(), old entries, entries) }
+  claim if layers_ascend(old entries) { family_came_forward(target.family(), old entries, entries) }
 
   raise(edit entries, target.lineage)
-  proof blocking_ignores_order(old entries, entries, target)
+  proof unblocked_in_any_order(old entries, entries, target)
   move_to_end(edit history, target.id)
   move_to_end(edit raised, target.family())
 }
@@ -516,7 +516,7 @@ fn raise(edit entries: [Entry], lineage: [WindowId]) {
   claim owners_are_behind(entries) and layers_ascend(entries)
   claim if owners_are_open(old entries) { owners_are_open(entries) }
   claim if others_are_in_layers(lineage[0], old entries) {
-    was_raised(lineage[0], old entries, entries)
+    family_came_forward(lineage[0], old entries, entries)
   }
 
   entries.sort_by(entry => (entry.layer, shared_depth(entry.lineage, lineage)))

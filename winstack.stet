@@ -380,9 +380,9 @@ pub fn Desktop.activate(edit self, id: WindowId) -> WindowId fails UnknownWindow
     succeeds
       and @stack.has_brought_back(wanted, old @stack)
       and if (old @stack).shows(wanted) {
-        @stack.has_raised(result, old @stack.entries)
+        @stack.has_activated(result, old @stack.entries)
       } else {
-        @stack.has_raised_both(id, old @stack)
+        @stack.has_raised_with_blocker(id, old @stack)
       }
   }
 
@@ -399,7 +399,7 @@ pub fn Desktop.activate(edit self, id: WindowId) -> WindowId fails UnknownWindow
 pub fn Desktop.click(edit self, point: Point) -> Click {
   claim match result {
     :background => @stack == old @stack
-    :title_bar(id) | :content(id) | :redirected(id) => @stack.has_raised(id, old @stack.entries)
+    :title_bar(id) | :content(id) | :redirected(id) => @stack.has_activated(id, old @stack.entries)
   }
 
   // A drag goes on, and has had its click.
@@ -441,7 +441,7 @@ pub fn Desktop.click(edit self, point: Point) -> Click {
 // it, apart from those under a tiled one.
 pub fn Desktop.begin_drag(edit self, point: Point) -> WindowId? {
   claim if result is some(id) {
-    @stack.has_raised((old self).blocker(id) else id, old @stack.entries)
+    @stack.has_activated((old self).blocker(id) else id, old @stack.entries)
   } else {
     @stack == old @stack
   }
@@ -484,7 +484,7 @@ pub fn Desktop.begin_drag(edit self, point: Point) -> WindowId? {
   // A blocked window can be dragged too, or one in a higher layer could hide its dialog for good.
   _ = @activate(window.id) catch _ { never }
   prove every id: WindowId { @stack.minimized.has(id) == (old @stack).minimized.has(id) }
-  proof stack.blocker_ignores_order(old @stack, @stack, window.id)
+  proof stack.raising_keeps_blocker(old @stack, @stack, window.id)
   prove @window(window.id) == window
   @take_hold(window, point)
   window.id

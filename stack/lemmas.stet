@@ -9,9 +9,10 @@ proof fn raised_twice(
   second: WindowId,
   now: [Entry],
 ) {
-  require was_raised(added.family(), was + [added], halfway), was_raised(second, halfway, now)
+  require family_came_forward(added.family(), was + [added], halfway),
+    family_came_forward(second, halfway, now)
   require layers_ascend(now)
-  claim were_raised(added.family(), second, was, now)
+  claim others_stayed_behind(added.family(), second, was, now)
 }
 
 // Sorting one more window into its layer leaves the others in their order.
@@ -103,17 +104,18 @@ proof fn input_target_shows(entries: [Entry], minimized: Set<WindowId>, wanted: 
   claim not input_target(entries, wanted).is_hidden(minimized)
 }
 
-pub proof fn blocker_ignores_order(was: Stack, now: Stack, id: WindowId) {
+// Raising only reorders the entries, so a window is declared and blocked as it was.
+pub proof fn raising_keeps_blocker(was: Stack, now: Stack, id: WindowId) {
   require is_permutation(now.entries, was.entries), was.is_open(id)
   claim now.get(id) == was.get(id) and now.blocker(id) == was.blocker(id)
 
   prove now.get(id) == was.get(id)
 
-  input_target_ignores_order(was.entries, now.entries, was.get(id))
+  same_dialog_is_newest(was.entries, now.entries, was.get(id))
 }
 
 // The newest alert, and then the newest dialog of its family, are the same in any order.
-proof fn input_target_ignores_order(was: [Entry], now: [Entry], wanted: Entry) {
+proof fn same_dialog_is_newest(was: [Entry], now: [Entry], wanted: Entry) {
   require is_permutation(now, was)
   require was.all_distinct(entry => entry.id), now.all_distinct(entry => entry.id)
 
@@ -134,7 +136,7 @@ proof fn input_target_ignores_order(was: [Entry], now: [Entry], wanted: Entry) {
   prove dialogs.max_by(entry => Int(entry.id)) == dialogs_were.max_by(entry => Int(entry.id))
 }
 
-proof fn blocking_ignores_order(was: [Entry], now: [Entry], window: Entry) {
+proof fn unblocked_in_any_order(was: [Entry], now: [Entry], window: Entry) {
   require is_permutation(now, was)
   claim is_unblocked(now, window) == is_unblocked(was, window)
 }

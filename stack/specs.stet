@@ -97,7 +97,7 @@ pub spec fn is_unblocked(entries: [Entry], window: Entry) -> Bool {
 
 // The family is in front of every other window of the same layer, no window was lost or changed,
 // and the windows outside the family are in the order that they had.
-pub spec fn was_raised(family: WindowId, was: [Entry], now: [Entry]) -> Bool {
+pub spec fn family_came_forward(family: WindowId, was: [Entry], now: [Entry]) -> Bool {
   is_permutation(now, was) and every front in 0..now.size {
     every back in 0..front {
       if now[front].family() != family {
@@ -112,14 +112,20 @@ pub spec fn was_raised(family: WindowId, was: [Entry], now: [Entry]) -> Bool {
 }
 
 // The window is active, and its family was raised.
-pub spec fn Stack.has_raised(self, id: WindowId, was: [Entry]) -> Bool {
-  @active() == id
-    and any entry in @entries { entry.id == id and was_raised(entry.family(), was, @entries) }
+pub spec fn Stack.has_activated(self, id: WindowId, was: [Entry]) -> Bool {
+  @active() == id and any entry in @entries {
+    entry.id == id and family_came_forward(entry.family(), was, @entries)
+  }
 }
 
 // The windows outside these two families are in the order that they had, and each is behind the
 // families' windows of the same layer.
-pub spec fn were_raised(first: WindowId, second: WindowId, was: [Entry], now: [Entry]) -> Bool {
+pub spec fn others_stayed_behind(
+  first: WindowId,
+  second: WindowId,
+  was: [Entry],
+  now: [Entry],
+) -> Bool {
   every front in 0..now.size {
     every back in 0..front {
       if now[front].family() != first and now[front].family() != second {
@@ -134,12 +140,12 @@ pub spec fn were_raised(first: WindowId, second: WindowId, was: [Entry], now: [E
 }
 
 // Only this window's family came forward, and then that of any dialog that blocks it.
-pub spec fn Stack.has_raised_both(self, id: WindowId, was: Stack) -> Bool {
+pub spec fn Stack.has_raised_with_blocker(self, id: WindowId, was: Stack) -> Bool {
   any entry in @entries {
     entry.id == id and any active in @entries {
       @active() == active.id
         and (active == entry or not is_unblocked(@entries, entry))
-        and were_raised(entry.family(), active.family(), was.entries, @entries)
+        and others_stayed_behind(entry.family(), active.family(), was.entries, @entries)
     }
   }
 }
@@ -153,7 +159,7 @@ pub spec fn Stack.has_presented(self, entry: Entry, was: Stack) -> Bool {
       and @raised == was.raised
       and keeps_order(was.entries, @entries, entry)
   } else {
-    @has_brought_back(entry, was) and @has_raised_both(entry.id, was)
+    @has_brought_back(entry, was) and @has_raised_with_blocker(entry.id, was)
   }
 }
 
@@ -214,7 +220,7 @@ pub spec fn Stack.has_minimized(self, id: WindowId, was: Stack) -> Bool {
     @minimized.has(other) == (other == id or was.minimized.has(other))
   }
     and if lost_active and @active() is some(heir) {
-      @has_raised(heir, was.entries)
+      @has_activated(heir, was.entries)
     } else {
       @entries == was.entries and (lost_active or @active() == was.active())
     }
@@ -223,7 +229,7 @@ pub spec fn Stack.has_minimized(self, id: WindowId, was: Stack) -> Bool {
 // Just this window and what it owns are gone, and only the active window's family came forward.
 pub spec fn Stack.has_closed(self, top: Entry, was: Stack) -> Bool {
   left = was.entries.filter(entry => not top.leads(entry))
-  if @active() is some(id) { @has_raised(id, left) } else { @entries == left }
+  if @active() is some(id) { @has_activated(id, left) } else { @entries == left }
 }
 
 // No window that's still open has been minimized or brought back.
