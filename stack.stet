@@ -159,51 +159,6 @@ pub fn Stack.open(edit self, owner: WindowId?, layer: Int, blocks: Blocks = :not
   id
 }
 
-fn Stack.add_showing(edit self, entry: Entry) {
-  proved require @can_add(entry) and (entry.blocks is not :nothing or @shows(entry))
-  claim is_permutation(@entries, old @entries + [entry])
-  claim @has_brought_back(entry, old self) and @has_raised_with_blocker(entry.id, old self)
-
-  bring_back(edit @minimized, entry)
-  @entries.push(entry)
-  @history.push(entry.id)
-  prove @entries == old @entries + [entry] and @entries.has(entry)
-  prove lists_all(@history, @entries)
-  prove dialogs_hide_with_families(@entries, @minimized)
-
-  // This puts it in its layer, even if a dialog then takes the activation.
-  raise(edit @entries, entry.lineage)
-  move_to_end(edit @raised, entry.family())
-  spec halfway = @entries
-  active = input_target(@entries, entry)
-  proof input_target_shows(@entries, @minimized, entry)
-  give_activation(edit @entries, edit @history, edit @raised, active)
-  @active_id = active.id
-  proof raised_twice(old @entries, entry, halfway, active.family(), @entries)
-  proof unblocked_in_any_order(halfway, @entries, entry)
-  prove is_permutation(@entries, old @entries + [entry])
-  prove @entries.has(entry) and @entries.has(active)
-  prove active == entry or not is_unblocked(@entries, entry)
-}
-
-fn Stack.add_hidden(edit self, entry: Entry) {
-  proved require @can_add(entry) and entry.blocks is :nothing and not @shows(entry)
-  claim is_permutation(@entries, old @entries + [entry])
-  claim @has_presented(entry, old self)
-
-  @entries.push(entry)
-  @history.push(entry.id)
-  prove @entries == old @entries + [entry] and @entries.has(entry)
-  prove lists_all(@history, @entries)
-
-  // The active window stays so, which makes it more recent than this one.
-  if @active_id is some(active) { move_to_end(edit @history, active) }
-  prove lists_all(@history, @entries)
-  sort_into_layers(edit @entries)
-  proof sorted_in(old @entries, entry, @entries)
-  proof hidden_changes_no_activation(old @entries, entry, @entries, @active_id, @minimized)
-}
-
 // Activates a window, or the dialog that blocks it, and returns which. A hidden window is brought
 // back first.
 pub fn Stack.activate(edit self, id: WindowId) -> WindowId fails UnknownWindow {
@@ -231,8 +186,7 @@ pub fn Stack.activate(edit self, id: WindowId) -> WindowId fails UnknownWindow {
   if not @shows(wanted) {
     returning = copy wanted
     bring_back(edit @minimized, returning)
-    raise(edit @entries, returning.lineage)
-    move_to_end(edit @raised, returning.family())
+    raise(edit @entries, edit @raised, returning)
   }
 
   proof input_target_shows(old @entries, @minimized, asked)
@@ -338,6 +292,50 @@ pub fn Stack.close(edit self, id: WindowId) -> List<WindowId> fails UnknownWindo
 
   @active_id = pass_activation(edit @entries, edit @history, edit @raised, @minimized, heir)
   closed
+}
+
+fn Stack.add_showing(edit self, entry: Entry) {
+  proved require @can_add(entry) and (entry.blocks is not :nothing or @shows(entry))
+  claim is_permutation(@entries, old @entries + [entry])
+  claim @has_brought_back(entry, old self) and @has_raised_with_blocker(entry.id, old self)
+
+  bring_back(edit @minimized, entry)
+  @entries.push(entry)
+  @history.push(entry.id)
+  prove @entries == old @entries + [entry] and @entries.has(entry)
+  prove lists_all(@history, @entries)
+  prove dialogs_hide_with_families(@entries, @minimized)
+
+  // This puts it in its layer, even if a dialog then takes the activation.
+  raise(edit @entries, edit @raised, entry)
+  spec halfway = @entries
+  active = input_target(@entries, entry)
+  proof input_target_shows(@entries, @minimized, entry)
+  give_activation(edit @entries, edit @history, edit @raised, active)
+  @active_id = active.id
+  proof raised_twice(old @entries, entry, halfway, active.family(), @entries)
+  proof unblocked_in_any_order(halfway, @entries, entry)
+  prove is_permutation(@entries, old @entries + [entry])
+  prove @entries.has(entry) and @entries.has(active)
+  prove active == entry or not is_unblocked(@entries, entry)
+}
+
+fn Stack.add_hidden(edit self, entry: Entry) {
+  proved require @can_add(entry) and entry.blocks is :nothing and not @shows(entry)
+  claim is_permutation(@entries, old @entries + [entry])
+  claim @has_presented(entry, old self)
+
+  @entries.push(entry)
+  @history.push(entry.id)
+  prove @entries == old @entries + [entry] and @entries.has(entry)
+  prove lists_all(@history, @entries)
+
+  // The active window stays so, which makes it more recent than this one.
+  if @active_id is some(active) { move_to_end(edit @history, active) }
+  prove lists_all(@history, @entries)
+  sort_into_layers(edit @entries)
+  proof sorted_in(old @entries, entry, @entries)
+  proof hidden_changes_no_activation(old @entries, entry, @entries, @active_id, @minimized)
 }
 
 // The helpers below take a Stack's fields, since their callers are partway through a change.
@@ -473,10 +471,9 @@ fn give_activation(
   claim entries.has(target) and is_unblocked(entries, target)
   claim if layers_ascend(old entries) { family_came_forward(target.family(), old entries, entries) }
 
-  raise(edit entries, target.lineage)
+  raise(edit entries, edit raised, target)
   proof unblocked_in_any_order(old entries, entries, target)
   move_to_end(edit history, target.id)
-  move_to_end(edit raised, target.family())
 }
 
 // The id is added if it isn't there yet.
@@ -506,20 +503,21 @@ fn input_target(entries: [Entry], wanted: Entry) -> Entry {
   if dialog.leads(wanted) { wanted } else { dialog }
 }
 
-// Brings each window of a family to the front of its layer, with the branch that has this lineage
-// foremost. Other families share none of the lineage, so the stable sort keeps their order. A
-// window shares at least as much as its owner does, so it stays in front of it.
-fn raise(edit entries: [Entry], lineage: [WindowId]) {
-  proved require owners_are_behind(entries) and lineage.size > 0
-  proved require layers_follow_owners(entries)
+// Brings each window of this one's family to the front of its layer, with this one's branch
+// foremost, and records the family as the last that was raised.
+fn raise(edit entries: [Entry], edit raised: List<WindowId>, window: Entry) {
+  proved require owners_are_behind(entries) and layers_follow_owners(entries)
   claim is_permutation(entries, old entries)
   claim owners_are_behind(entries) and layers_ascend(entries)
   claim if owners_are_open(old entries) { owners_are_open(entries) }
-  claim if others_are_in_layers(lineage[0], old entries) {
-    family_came_forward(lineage[0], old entries, entries)
+  claim if others_are_in_layers(window.family(), old entries) {
+    family_came_forward(window.family(), old entries, entries)
   }
 
-  entries.sort_by(entry => (entry.layer, shared_depth(entry.lineage, lineage)))
+  // Other families share none of the lineage, so the stable sort keeps their order. A window shares
+  // at least as much as its owner does, so it stays in front of it.
+  entries.sort_by(entry => (entry.layer, shared_depth(entry.lineage, window.lineage)))
+  move_to_end(edit raised, window.family())
 }
 
 // Takes a window that was added last to the front of its layer. The stable sort moves no other.
