@@ -43,7 +43,7 @@ pub fn Entry.family(self) -> WindowId { @lineage[0] }
 pub fn Entry.owner(self) -> WindowId? { @lineage.get(@lineage.size - 2) }
 
 // Whether the other window is this one, or is owned by it, directly or through other windows.
-pub fn Entry.leads(self, other: Entry) -> Bool {
+pub fn Entry.is_or_owns(self, other: Entry) -> Bool {
   @lineage.size <= other.lineage.size
     and every i in 0..@lineage.size { @lineage[i] == other.lineage[i] }
 }
@@ -53,8 +53,10 @@ fn Entry.blocks_family(self, family: WindowId) -> Bool {
 }
 
 // A dialog can only be hidden along with all that it blocks, so only with its whole family.
-fn Entry.prevents_minimizing(self, id: WindowId) -> Bool {
-  @blocks is not :nothing and @lineage.has(id) and (@blocks is :everything or @family() != id)
+fn Entry.prevents_minimizing(self, top: Entry) -> Bool {
+  @blocks is not :nothing
+    and top.is_or_owns(self)
+    and (@blocks is :everything or @family() != top.id)
 }
 
 inline fn Entry.is_hidden(self, minimized: Set<WindowId>) -> Bool {
@@ -136,7 +138,7 @@ pub fn Stack.open(edit self, owner: WindowId?, layer: Int, blocks: Blocks = :not
   claim fails == (owner is some(owner_id) and not (old self).is_open(owner_id))
   claim if fails { self == old self }
   claim if succeeds and owner is some(owner_id) {
-    @get(owner_id).leads(@get(result)) and result != owner_id
+    @get(owner_id).is_or_owns(@get(result)) and result != owner_id
   }
 
   claim if succeeds { @has_opened(result, owner, layer, blocks, old self) }
@@ -216,24 +218,24 @@ pub fn Stack.minimize(edit self, id: WindowId) -> List<WindowId>
   claim is_permutation(@entries, old @entries)
 
   top = copy @get(id)
-  dialogs = @entries.filter(entry => entry.prevents_minimizing(id))
+  dialogs = @entries.filter(entry => entry.prevents_minimizing(top))
   if dialogs.max_by(entry => Int(entry.id)) is some(newest) {
     fail DialogInTheWay { id, dialog: newest.id }
   }
 
-  hid = @entries.filter(entry => entry.lineage.has(id) and @shows(entry)).map(entry => entry.id)
-  proof filter_is(@entries, entry => entry.prevents_minimizing(id))
-  proof filter_is(@entries, entry => entry.lineage.has(id) and @shows(entry))
-  prove every entry in @entries {
-    hid.has(entry.id) == (entry.lineage.has(id) and @shows(entry))
-  }
+  hid = @entries.filter(entry => top.is_or_owns(entry) and @shows(entry)).map(entry => entry.id)
+  proof filter_is(@entries, entry => entry.prevents_minimizing(top))
+  proof branch_has_its_top(self, top)
+  proof heirs_show(self, top)
+  prove hid == @showing_under(id)
+  spec lost_active = any entry in @entries { @active_id == entry.id and entry.lineage.has(id) }
+  prove lost_active == (@active_id is some(active) and hid.has(active))
 
   @minimized.add(id)
   prove dialogs_hide_with_families(@entries, @minimized)
   if @active_id is some(active) and hid.has(active) {
-    prove (old self).shows(top)
-    prove every entry in @entries {
-      if top.owner() == entry.id { entry.leads(top) and not entry.lineage.has(id) }
+    prove top.owner() is none or any entry in @entries {
+      entry.id == top.owner() and (old self).shows(entry) and not entry.lineage.has(id)
     }
 
     @active_id =
@@ -251,7 +253,7 @@ pub fn Stack.close(edit self, id: WindowId) -> List<WindowId> fails UnknownWindo
   claim if (old self).get(id) returns top {
     succeeds
       and @has_closed(top, old self)
-      and result == (old @entries).filter(entry => top.leads(entry)).map(entry => entry.id)
+      and result == (old @entries).filter(entry => top.is_or_owns(entry)).map(entry => entry.id)
   }
 
   claim if (old self).get(id) returns top { @has_passed_activation(top, old self) }
@@ -268,9 +270,9 @@ pub fn Stack.close(edit self, id: WindowId) -> List<WindowId> fails UnknownWindo
   proof heirs_show(self, closing)
   closed = remove_branch(edit @entries, edit @history, edit @minimized, closing)
   if closing.owner() is none { @raised.retain(family => family != id) }
-  proof filter_is(old @entries, entry => not closing.leads(entry))
+  proof filter_is(old @entries, entry => not closing.is_or_owns(entry))
   prove every entry in old @entries {
-    @entries.any(other => other.id == entry.id) != closing.leads(entry)
+    @entries.any(other => other.id == entry.id) != closing.is_or_owns(entry)
   }
 
   // Even a window that stays active is checked again, since an older dialog may now block it.
@@ -281,11 +283,11 @@ pub fn Stack.close(edit self, id: WindowId) -> List<WindowId> fails UnknownWindo
   }
 
   prove heir is none or any entry in old @entries {
-    entry.id == heir and (old self).shows(entry) and not closing.leads(entry)
+    entry.id == heir and (old self).shows(entry) and not closing.is_or_owns(entry)
   }
 
   prove every entry in old @entries {
-    if (old self).shows(entry) and not closing.leads(entry) {
+    if (old self).shows(entry) and not closing.is_or_owns(entry) {
       @entries.has(entry) and not entry.is_hidden(@minimized)
     }
   }
@@ -353,39 +355,41 @@ fn remove_branch(
     every id in entry.lineage { not result.has(id) }
   }
 
-  claim every entry in old entries { result.has(entry.id) == top.leads(entry) }
-  claim entries == (old entries).filter(entry => not top.leads(entry))
+  claim every entry in old entries { result.has(entry.id) == top.is_or_owns(entry) }
+  claim entries == (old entries).filter(entry => not top.is_or_owns(entry))
   claim lists_all(history, entries) and owners_are_open(entries)
   claim if layers_ascend(old entries) { layers_ascend(entries) }
-  claim result == (old entries).filter(entry => top.leads(entry)).map(entry => entry.id)
+  claim result == (old entries).filter(entry => top.is_or_owns(entry)).map(entry => entry.id)
   claim every id: WindowId {
     minimized.has(id) == ((old minimized).has(id) and not result.has(id))
   }
 
-  removed = entries.filter(entry => top.leads(entry)).map(entry => entry.id)
+  removed = entries.filter(entry => top.is_or_owns(entry)).map(entry => entry.id)
 
-  proof filter_is(entries, entry => top.leads(entry))
-  prove every entry in entries { removed.has(entry.id) == top.leads(entry) }
+  proof filter_is(entries, entry => top.is_or_owns(entry))
+  prove every entry in entries { removed.has(entry.id) == top.is_or_owns(entry) }
 
   // Nothing is orphaned, because a window goes whenever its owner does.
   prove every owner in entries {
     every entry in entries {
-      if top.leads(owner) and owner.leads(entry) { top.leads(entry) }
+      if top.is_or_owns(owner) and owner.is_or_owns(entry) { top.is_or_owns(entry) }
     }
   }
 
-  proof filter_is(entries, entry => not top.leads(entry))
+  proof filter_is(entries, entry => not top.is_or_owns(entry))
 
-  entries.retain(entry => not top.leads(entry))
+  entries.retain(entry => not top.is_or_owns(entry))
 
   // No window that's left had a removed one as an owner.
   prove every id in removed {
-    any lost in old entries { lost.id == id and top.leads(lost) }
+    any lost in old entries { lost.id == id and top.is_or_owns(lost) }
   }
 
   prove every lost in old entries {
     every entry in entries {
-      if top.leads(lost) { not lost.leads(entry) and not entry.lineage.has(lost.id) }
+      if top.is_or_owns(lost) {
+        not lost.is_or_owns(entry) and not entry.lineage.has(lost.id)
+      }
     }
   }
 
@@ -500,7 +504,7 @@ fn input_target(entries: [Entry], wanted: Entry) -> Entry {
   family = alerts.max_by(entry => Int(entry.id))?.family() else wanted.family()
   dialogs = entries.filter(entry => entry.blocks_family(family))
   dialog = dialogs.max_by(entry => Int(entry.id)) else return wanted
-  if dialog.leads(wanted) { wanted } else { dialog }
+  if dialog.is_or_owns(wanted) { wanted } else { dialog }
 }
 
 // Brings each window of this one's family to the front of its layer, with this one's branch

@@ -311,7 +311,8 @@ pub fn Desktop.close(edit self, id: WindowId) -> List<WindowId> fails UnknownWin
     succeeds
       and @stack.has_closed(top, old @stack)
       and @stack.has_passed_activation(top, old @stack)
-      and result == (old @stack.entries).filter(entry => top.leads(entry)).map(entry => entry.id)
+      and result
+        == (old @stack.entries).filter(entry => top.is_or_owns(entry)).map(entry => entry.id)
   }
 
   claim @stack.hides_the_same(old @stack)

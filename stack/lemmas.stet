@@ -36,15 +36,34 @@ proof fn hidden_changes_no_activation(
   prove every entry in now { entry == added or was.has(entry) }
 }
 
+// The windows that one is or owns are those that have it in their lineage.
+proof fn branch_has_its_top(stack: Stack, top: Entry) {
+  require stack.entries.has(top)
+
+  spec ids = stack.showing_under(top.id)
+
+  claim every entry in stack.entries { top.is_or_owns(entry) == entry.lineage.has(top.id) }
+  claim stack.entries
+      .filter(entry => top.is_or_owns(entry) and stack.shows(entry))
+      .map(entry => entry.id)
+    == ids
+  claim every entry in stack.entries {
+    ids.has(entry.id) == (entry.lineage.has(top.id) and stack.shows(entry))
+  }
+
+  prove every entry in stack.entries { top.is_or_owns(entry) == entry.lineage.has(top.id) }
+  filter_is(stack.entries, entry => entry.lineage.has(top.id) and stack.shows(entry))
+}
+
 // The active window shows, and so does the owner of any window that it is or is owned by.
 proof fn heirs_show(stack: Stack, top: Entry) {
   require stack.entries.has(top)
   claim every active in stack.entries {
     if stack.active_id == active.id {
       stack.shows(active)
-        and if top.leads(active) and top.owner() is some(id) {
+        and if top.is_or_owns(active) and top.owner() is some(id) {
           any owner in stack.entries {
-            owner.id == id and stack.shows(owner) and not top.leads(owner)
+            owner.id == id and stack.shows(owner) and not top.is_or_owns(owner)
           }
         } else {
           true
@@ -54,7 +73,7 @@ proof fn heirs_show(stack: Stack, top: Entry) {
 
   prove every owner in stack.entries {
     every entry in stack.entries {
-      if owner.leads(entry) and stack.shows(entry) { stack.shows(owner) }
+      if owner.is_or_owns(entry) and stack.shows(entry) { stack.shows(owner) }
     }
   }
 }
@@ -91,7 +110,7 @@ pub proof fn showing_are_in_order(stack: Stack) {
 
   prove every owner in stack.entries {
     every entry in stack.entries {
-      if owner.leads(entry) and stack.shows(entry) { stack.shows(owner) }
+      if owner.is_or_owns(entry) and stack.shows(entry) { stack.shows(owner) }
     }
   }
 }

@@ -25,23 +25,24 @@ spec fn dialogs_hide_with_families(entries: [Entry], minimized: Set<WindowId>) -
 
 pub spec fn owners_are_behind(entries: [Entry]) -> Bool {
   every front in 0..entries.size {
-    every back in 0..front { not entries[front].leads(entries[back]) }
+    every back in 0..front { not entries[front].is_or_owns(entries[back]) }
   }
 }
 
 pub spec fn owners_are_open(entries: [Entry]) -> Bool {
   every entry in entries {
     if entry.owner() is some(id) {
-      id != entry.id and any owner in entries { owner.id == id and owner.leads(entry) }
+      id != entry.id and any owner in entries { owner.id == id and owner.is_or_owns(entry) }
     }
   }
 }
 
-// A lineage names just the window and its owners.
+// A lineage names just the window and its owners. So a claim that has only an owner's id can look
+// for it in a lineage, and mean the same as `is_or_owns`.
 pub spec fn lineages_agree(entries: [Entry]) -> Bool {
   every owner in entries {
     every entry in entries {
-      if entry.lineage.has(owner.id) { owner.leads(entry) }
+      if entry.lineage.has(owner.id) { owner.is_or_owns(entry) }
     }
   }
 }
@@ -73,7 +74,7 @@ spec fn others_are_in_layers(family: WindowId, entries: [Entry]) -> Bool {
 spec fn layers_follow_owners(entries: [Entry]) -> Bool {
   every owner in entries {
     every entry in entries {
-      if owner.leads(entry) { owner.layer <= entry.layer }
+      if owner.is_or_owns(entry) { owner.layer <= entry.layer }
     }
   }
 }
@@ -85,7 +86,7 @@ pub spec fn is_unblocked(entries: [Entry], window: Entry) -> Bool {
       any newer in entries {
         Int(newer.id) > Int(dialog.id) and newer.blocks is :everything
       }
-    } else if dialog.blocks_family(window.family()) and not dialog.leads(window) {
+    } else if dialog.blocks_family(window.family()) and not dialog.is_or_owns(window) {
       any newer in entries {
         Int(newer.id) > Int(dialog.id) and newer.blocks_family(window.family())
       }
@@ -228,7 +229,7 @@ pub spec fn Stack.has_minimized(self, id: WindowId, was: Stack) -> Bool {
 
 // Just this window and what it owns are gone, and only the active window's family came forward.
 pub spec fn Stack.has_closed(self, top: Entry, was: Stack) -> Bool {
-  left = was.entries.filter(entry => not top.leads(entry))
+  left = was.entries.filter(entry => not top.is_or_owns(entry))
   if @active() is some(id) { @has_activated(id, left) } else { @entries == left }
 }
 
@@ -242,7 +243,7 @@ pub spec fn Stack.hides_the_same(self, was: Stack) -> Bool {
 // The active window stays so if it's still open. If it closed along with `top`, the owner of `top`
 // takes over. Either way, a dialog may block it.
 pub spec fn Stack.has_passed_activation(self, top: Entry, was: Stack) -> Bool {
-  lost_active = any entry in was.entries { was.active() == entry.id and top.leads(entry) }
+  lost_active = any entry in was.entries { was.active() == entry.id and top.is_or_owns(entry) }
   heir = if lost_active { top.owner() } else { was.active() }
   every entry in @entries {
     if heir == entry.id and is_unblocked(@entries, entry) { @active() == entry.id }
