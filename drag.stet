@@ -61,27 +61,29 @@ pub fn Drag.carry(self, before: Placement, displays: Displays, bar: TitleBar) ->
   claim if @pointer is none {
     result == before
   } else {
-    result.tiling is none and result.floating.is_settled(displays, bar)
+    result is :floating(spot) and spot.is_settled(displays, bar)
   }
 
   // A window that's pulled out of a tile gets its earlier size, on any display where that fits.
-  claim if before.tiling is not none
-      and before.floating.rect.fits(result.floating.display.work_area) {
-    result.floating.rect.extent() == before.floating.rect.extent()
+  claim if before is :tiled(_, way_back)
+      and result is :floating(spot)
+      and way_back.rect.fits(spot.display.work_area) {
+    spot.rect.extent() == way_back.rect.extent()
   }
 
   pointer = @pointer else return before
-  if before.tiling is none {
-    return Placement { floating: @held_at(pointer, @grabbed.extent(), displays, bar) }
+  match before {
+    :floating(_) => :floating(@held_at(pointer, @grabbed.extent(), displays, bar))
+    :tiled(_, way_back) => {
+      earlier = way_back.rect.extent()
+      full_size = @held_at(pointer, earlier, displays, bar)
+      fitted = @held_at(pointer, way_back.rect_on(full_size.display, bar).extent(), displays, bar)
+
+      // Shrinking toward the pointer can leave most of the window on a display with room for it.
+      has_room = way_back.rect_on(fitted.display, bar).extent() == earlier
+      :floating(if has_room { full_size } else { fitted })
+    }
   }
-
-  earlier = before.floating.rect.extent()
-  full_size = @held_at(pointer, earlier, displays, bar)
-  fitted = @held_at(pointer, before.untiled_on(full_size.display, bar).extent(), displays, bar)
-
-  // Shrinking toward the pointer can leave most of the window on a display that has room for it.
-  has_room = before.untiled_on(fitted.display, bar).extent() == earlier
-  Placement { floating: if has_room { full_size } else { fitted } }
 }
 
 // Returns where a follower floats, given how it was placed before the drag, and how the dragged
@@ -101,24 +103,24 @@ pub fn Drag.bring_along(
   claim if @pointer is none {
     result == before
   } else {
-    result.tiling is none
-      and result.shown(displays, bar) == result.floating
-      and if blocks is not :nothing and (@was_tiled or leader.tiling is not none) {
-        result.floating.is_centered(from, to, displays, bar)
+    result is :floating(spot)
+      and result.shown(displays, bar) == spot
+      and if blocks is not :nothing and (@was_tiled or leader is :tiled(_, _)) {
+        spot.is_centered(from, to, displays, bar)
       } else {
-        result.floating.is_shifted(from, to.x - @grabbed.x, to.y - @grabbed.y, displays, bar)
+        spot.is_shifted(from, to.x - @grabbed.x, to.y - @grabbed.y, displays, bar)
       }
   }
 
   if @pointer is none { return before }
   (began, led_to) = (before.shown(displays, bar).rect, leader.shown(displays, bar).rect)
-  (x, y) = if blocks is not :nothing and (@was_tiled or leader.tiling is not none) {
+  (x, y) = if blocks is not :nothing and (@was_tiled or leader is :tiled(_, _)) {
     led_to.corner_to_center(began.extent())
   } else {
     (began.x + led_to.x - @grabbed.x, began.y + led_to.y - @grabbed.y)
   }
 
-  Placement { floating: Spot.near_corner(x, y, began.extent(), displays, bar) }
+  :floating(Spot.near_corner(x, y, began.extent(), displays, bar))
 }
 
 // Places each follower for good, given how the dragged window was dropped.

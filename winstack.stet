@@ -72,11 +72,11 @@ pub type Desktop {
   // that one owns.
   claim if @drag is some(held) {
     @placements.get(held.window)?.shown(@connected, @title_bar).rect == held.grabbed
-      and held.was_tiled == (@placements.get(held.window)?.tiling is not none)
+      and held.was_tiled == (@placements.get(held.window)?.tiling() is not none)
   }
   claim if @drag is some(held) {
     every id in held.followers {
-      @stack.owns(held.window, id) and @placements.get(id)?.tiling is none
+      @stack.owns(held.window, id) and @placements.get(id)?.tiling() is none
     }
   }
   // The settings stay as the caller gave them.
@@ -197,17 +197,17 @@ pub fn Desktop.window(self, id: WindowId) -> Window fails UnknownWindow {
   claim succeeds == @is_open(id)
 
   // A window that's being carried out of a tile already has its earlier size, if that fits.
-  claim if succeeds and result.tile is none and @placements[id].tiling is not none {
+  claim if succeeds and result.tile is none and @placements[id] is :tiled(_, way_back) {
     every shown in @connected.all {
-      if shown.id == result.display and @placements[id].floating.rect.fits(shown.work_area) {
-        result.rect.extent() == @placements[id].floating.rect.extent()
+      if shown.id == result.display and way_back.rect.fits(shown.work_area) {
+        result.rect.extent() == way_back.rect.extent()
       }
     }
   }
 
   // No drag of another window changes this one's size or tile.
   claim if succeeds and @dragged() != id {
-    result.tile == @placements[id].tiling?.tile
+    result.tile == @placements[id].tiling()?.tile
       and result.rect.extent() == @resting_spot(id).rect.extent()
   }
 
@@ -217,7 +217,7 @@ pub fn Desktop.window(self, id: WindowId) -> Window fails UnknownWindow {
       and held.pointer is not none
       and held.followers.has(id) {
     shown = Spot { display: @connected.stand_in_for(result.display), rect: result.rect }
-    @has_followed(@stack.get(id), Placement { floating: shown }, held.window, @leader_now(held))
+    @has_followed(@stack.get(id), :floating(shown), held.window, @leader_now(held))
   }
 
   @describe(@stack.get(id))
@@ -294,7 +294,7 @@ pub fn Desktop.open(
     if (old @stack).shows(entry) { @stack.shows(entry) }
   }
 
-  @placements[id] = Placement { floating: spot }
+  @placements[id] = :floating(spot)
   if not tiles_at_edges { @ignores_edges.add(id) }
   if at is none and owner is some(owner_id) and edit @drag is some(held) and held.moves(owner_id) {
     held.followers.add(id)
@@ -579,7 +579,7 @@ pub fn Desktop.end_drag(edit self, point: Point) {
   claim if old @drag is some(held)
       and held.pointer == point
       and held.target(@connected, @drag_settings) is some(tiling) {
-    @placements[held.window].tiling == tiling
+    @placements[held.window].tiling() == tiling
   }
 
   claim if old @drag is some(held) { @keeps_way_back_of(held.window, old self) }
@@ -595,7 +595,7 @@ pub fn Desktop.end_drag(edit self, point: Point) {
   held = @drag.take() else return
   before = @placement_of(held.window)
   dropped = if held.target(@connected, @drag_settings) is some(tiling) {
-    before.tiled(tiling, @connected, @title_bar)
+    before.in_tile(tiling, @connected, @title_bar)
   } else {
     held.carry(before, @connected, @title_bar)
   }
@@ -618,7 +618,7 @@ pub fn Desktop.place(edit self, id: WindowId, rect: Rect) fails UnknownWindow {
   claim if succeeds { @is_put_at(id, rect) }
 
   _ = @stack.get(id)
-  @set_placement(id, Placement { floating: Spot.near(rect, @connected, @title_bar) })
+  @set_placement(id, :floating(Spot.near(rect, @connected, @title_bar)))
 }
 
 // Tiles a window on the display that shows the most of it, as a maximize button or a shortcut
@@ -635,7 +635,7 @@ pub fn Desktop.tile(edit self, id: WindowId, tile: Tile) fails UnknownWindow {
   claim if succeeds { @keeps_way_back_of(id, old self) }
 
   tiling = Tiling { display: @display_under(@window(id)).id, tile }
-  @set_placement(id, @placement_of(id).tiled(tiling, @connected, @title_bar))
+  @set_placement(id, @placement_of(id).in_tile(tiling, @connected, @title_bar))
 
   // No drag moves the window any more, so it keeps the size that it rested with.
   prove not @is_carried(id) and @keeps_size_of(id, old self)
@@ -647,7 +647,7 @@ pub fn Desktop.restore(edit self, id: WindowId) fails UnknownWindow {
   claim if succeeds { @has_moved_only(id, old self) } else { identical(self, old self) }
   claim if succeeds { @window(id).tile is none }
 
-  claim if succeeds and (old @placements)[id].tiling is not none {
+  claim if succeeds and (old @placements)[id].tiling() is not none {
     (old self).goes_back_to(id, @window(id).rect, (old self).resting_spot(id).display)
   }
 
@@ -736,7 +736,7 @@ fn Desktop.followers_of(self, id: WindowId) -> Set<WindowId> {
     entry = @stack.entries[at]
     if entry.owner() is some(owner)
         and (owner == id or followers.has(owner))
-        and @placement_of(entry.id).tiling is none {
+        and @placement_of(entry.id).tiling() is none {
       followers.add(entry.id)
     }
   }
@@ -797,7 +797,7 @@ inline fn Desktop.describe(self, entry: stack.Entry) -> Window {
     owner: entry.owner(),
     layer: entry.layer,
     display: shown.display.id,
-    tile: placement.tiling?.tile,
+    tile: placement.tiling()?.tile,
     visibility: @stack.visibility(entry),
   }
 }
@@ -878,7 +878,7 @@ spec fn Desktop.follows_by_rule(
   followers: Set<WindowId>,
 ) -> Bool {
   is_led = entry.owner() is some(owner) and (owner == leader or followers.has(owner))
-  followers.has(entry.id) == (is_led and @placements.get(entry.id)?.tiling is none)
+  followers.has(entry.id) == (is_led and @placements.get(entry.id)?.tiling() is none)
 }
 
 // With these two placements, the window floats as far from where it began as the leader is from
@@ -893,12 +893,12 @@ spec fn Desktop.has_followed(
   began = @placements.get(entry.id)?.shown(@connected, @title_bar).rect else return false
   from = @placements.get(leader)?.shown(@connected, @title_bar).rect else return false
   to = led_to.shown(@connected, @title_bar).rect
-  has_tile = @placements.get(leader)?.tiling is not none or led_to.tiling is not none
-  now.tiling is none
+  has_tile = @placements.get(leader)?.tiling() is not none or led_to.tiling() is not none
+  now is :floating(spot)
     and if entry.blocks is not :nothing and has_tile {
-      now.floating.is_centered(began, to, @connected, @title_bar)
+      spot.is_centered(began, to, @connected, @title_bar)
     } else {
-      now.floating.is_shifted(began, to.x - from.x, to.y - from.y, @connected, @title_bar)
+      spot.is_shifted(began, to.x - from.x, to.y - from.y, @connected, @title_bar)
     }
 }
 
@@ -938,16 +938,15 @@ internal spec fn Desktop.keeps_size_of(self, id: WindowId, was: Desktop) -> Bool
   before = was.placements.get(id) else return true
   now = @placements.get(id) else return true
   if @is_carried(id) { return now == before and @connected == was.connected }
-  earlier = if before.tiling is none {
-    before.shown(was.connected, was.title_bar)
-  } else {
-    before.floating
+  earlier = match before {
+    :floating(_) => before.shown(was.connected, was.title_bar).rect
+    :tiled(_, way_back) => way_back.rect
   }
 
-  if now.tiling is not none { return now.floating.rect == earlier.rect }
+  if now is :tiled(_, way_back) { return way_back.rect == earlier }
   shown = now.shown(@connected, @title_bar)
-  if before.tiling is not none and earlier.rect.fits(shown.display.work_area) {
-    shown.rect.extent() == earlier.rect.extent()
+  if before.tiling() is not none and earlier.fits(shown.display.work_area) {
+    shown.rect.extent() == earlier.extent()
   } else {
     true
   }
@@ -958,30 +957,26 @@ internal spec fn Desktop.keeps_size_of(self, id: WindowId, was: Desktop) -> Bool
 spec fn Desktop.keeps_way_back_of(self, id: WindowId, was: Desktop) -> Bool {
   before = was.placements.get(id) else return true
   now = @placements.get(id) else return false
-  if now.tiling is none { return true }
-  if before.tiling is not none { return now == Placement { ..before, tiling: now.tiling } }
+  :tiled(_, way_back) = now else return true
+  if before is :tiled(_, earlier) { return way_back == earlier }
   shown = before.shown(was.connected, was.title_bar)
   @goes_back_to(id, shown.rect, shown.display)
 }
 
 // The window is tiled, and last floated with the size of this rectangle.
 internal spec fn Desktop.remembers(self, id: WindowId, rect: Rect) -> Bool {
-  @placements.get(id) is some(placed)
-    and placed.tiling is not none
-    and placed.floating.rect.extent() == rect.extent()
+  @placements.get(id) is some(:tiled(_, way_back)) and way_back.rect.extent() == rect.extent()
 }
 
 // The window is tiled, and on this display it would be restored to this rectangle.
 internal spec fn Desktop.goes_back_to(self, id: WindowId, rect: Rect, shown: Display) -> Bool {
-  @placements.get(id) is some(placed)
-    and placed.tiling is not none
-    and placed.untiled_on(shown, @title_bar) == rect
+  @placements.get(id) is some(:tiled(_, way_back)) and way_back.rect_on(shown, @title_bar) == rect
 }
 
 // The window floats with the size of this rectangle, apart from any drag of it that's under way.
 internal spec fn Desktop.floats_with_size(self, id: WindowId, rect: Rect) -> Bool {
   @placements.get(id) is some(placed)
-    and placed.tiling is none
+    and placed.tiling() is none
     and placed.shown(@connected, @title_bar).rect.extent() == rect.extent()
 }
 
