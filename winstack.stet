@@ -234,7 +234,8 @@ pub fn Desktop.window_at(self, point: Point) -> Window? {
   proof search_finds_the_window(self, showing, windows, point)
   proof search_skips_hidden(self, @stack.entries, point)
 
-  entry = try @stack.entries.last_where(each => @rect_of(each).has(point) and @stack.shows(each))
+  entry =
+    try @stack.entries.last_where(each => @spot_now(each).rect.has(point) and @stack.shows(each))
   @describe(entry)
 }
 
@@ -504,7 +505,7 @@ fn Desktop.take_hold(edit self, window: Window, point: Point) {
   claim @clicked_at(point) == window
 
   prove @stack.entries.has(@stack.get(window.id)) and @stack.shows(@stack.get(window.id))
-  prove @rect_of(@stack.get(window.id)).has(point)
+  prove @spot_now(@stack.get(window.id)).rect.has(point)
   prove @window_at(point) is not none
   @drag = Drag {
     window: window.id,
@@ -634,7 +635,7 @@ pub fn Desktop.tile(edit self, id: WindowId, tile: Tile) fails UnknownWindow {
 
   claim if succeeds { @keeps_way_back_of(id, old self) }
 
-  tiling = Tiling { display: @display_under(@window(id)).id, tile }
+  tiling = Tiling { display: @spot_now(@stack.get(id)).mostly_on(@connected).id, tile }
   @set_placement(id, @placement_of(id).in_tile(tiling, @connected, @title_bar))
 
   // No drag moves the window any more, so it keeps the size that it rested with.
@@ -780,10 +781,10 @@ inline fn Desktop.carried(self, held: Drag, entry: stack.Entry) -> Placement {
   held.bring_along(@placement_of(entry.id), entry.blocks, leader, @connected, @title_bar)
 }
 
-inline fn Desktop.rect_of(self, entry: stack.Entry) -> Rect {
+inline fn Desktop.spot_now(self, entry: stack.Entry) -> Spot {
   proved require @is_open(entry.id)
 
-  @placement_now(entry).shown(@connected, @title_bar).rect
+  @placement_now(entry).shown(@connected, @title_bar)
 }
 
 inline fn Desktop.describe(self, entry: stack.Entry) -> Window {
@@ -807,13 +808,6 @@ fn Desktop.showing_windows(self) -> List<Window> {
 
   if @stack.minimized.is_empty() { return @stack.entries.map(entry => @describe(entry)) }
   @stack.entries.filter(entry => @stack.shows(entry)).map(entry => @describe(entry))
-}
-
-// Returns the display that shows the most of a window. The one that the window reports is the one
-// that it moves with, which may only show a sliver of it.
-fn Desktop.display_under(self, window: Window) -> Display {
-  spot = Spot { display: @connected.stand_in_for(window.display), rect: window.rect }
-  spot.mostly_on(@connected)
 }
 
 // This ignores any drag under way, since a cancel puts the new window here.
@@ -1001,8 +995,10 @@ proof fn search_skips_hidden(desktop: Desktop, entries: [stack.Entry], point: Po
   require every entry in entries { desktop.is_open(entry.id) }
   claim entries
       .filter(each => desktop.stack.shows(each))
-      .last_where(each => desktop.rect_of(each).has(point))
-    == entries.last_where(each => desktop.rect_of(each).has(point) and desktop.stack.shows(each))
+      .last_where(each => desktop.spot_now(each).rect.has(point))
+    == entries.last_where(
+      each => desktop.spot_now(each).rect.has(point) and desktop.stack.shows(each)
+    )
 
   if entries.size > 0 {
     (behind, front) = (entries[..entries.size - 1], entries[entries.size - 1])
@@ -1019,11 +1015,11 @@ proof fn search_finds_the_window(
   require every entry in entries { desktop.is_open(entry.id) }
   require windows.size == entries.size
   require every at, entry in entries { windows[at] == desktop.describe(entry) }
-  claim if entries.last_where(each => desktop.rect_of(each).has(point)) is some(hit) {
+  claim if entries.last_where(each => desktop.spot_now(each).rect.has(point)) is some(hit) {
     windows.last_where(window => window.rect.has(point)) == desktop.describe(hit)
   } else {
     windows.last_where(window => window.rect.has(point)) is none
   }
 
-  prove every at, entry in entries { windows[at].rect == desktop.rect_of(entry) }
+  prove every at, entry in entries { windows[at].rect == desktop.spot_now(entry).rect }
 }
