@@ -13,6 +13,8 @@ import ./stack { Stack }
 import ./tile
 import ./title_bar
 
+part desktop/specs, desktop/lemmas
+
 pub type Coordinate = geometry.Coordinate
 pub type Length = geometry.Length
 pub type Point = geometry.Point
@@ -826,200 +828,4 @@ fn Desktop.centered(self, extent: Extent, owner: WindowId?) -> Spot fails Unknow
 
   (x, y) = over.corner_to_center(extent)
   Spot { display: shown, rect: fit_inside(shown.work_area, x, y, extent) }
-}
-
-internal spec fn Desktop.is_open(self, id: WindowId) -> Bool { @stack.is_open(id) }
-
-// No display shows more of a window than this one. A tie goes to the one that it reports, and then
-// to the first listed.
-spec fn Desktop.shows_most(self, id: DisplayId, rect: Rect, reported: DisplayId) -> Bool {
-  most = rect.overlap(@connected.stand_in_for(id).bounds)
-  wins_ties = id == reported
-    or (rect.overlap(@connected.stand_in_for(reported).bounds) < most
-      and any at, shown in @connected.all {
-        shown.id == id
-          and every earlier in @connected.all[..at] { rect.overlap(earlier.bounds) < most }
-      })
-
-  wins_ties and every other in @connected.all { rect.overlap(other.bounds) <= most }
-}
-
-// The window floats with the size that was asked for, and in that very place if it's in reach
-// there.
-spec fn Desktop.is_put_at(self, id: WindowId, asked: Rect) -> Bool {
-  now = @window(id) catch _ { return false }
-  is_in_reach = any shown in @connected.all { @title_bar.is_reachable(asked, shown.work_area) }
-  now.tile is none
-    and now.rect.width == asked.width
-    and now.rect.height == asked.height
-    and (not is_in_reach or now.rect == asked)
-}
-
-// Whether the window is being dragged, or is following one that is.
-internal spec fn Desktop.is_carried(self, id: WindowId) -> Bool {
-  @drag is some(held) and (held.window == id or held.followers.has(id))
-}
-
-internal spec fn Desktop.owns(self, owner: WindowId, id: WindowId) -> Bool {
-  @stack.owns(owner, id)
-}
-
-// The window is one of the followers just if it floats, and its owner is the leader or a follower.
-spec fn Desktop.follows_by_rule(
-  self,
-  entry: stack.Entry,
-  leader: WindowId,
-  followers: Set<WindowId>,
-) -> Bool {
-  is_led = entry.owner() is some(owner) and (owner == leader or followers.has(owner))
-  followers.has(entry.id) == (is_led and @placements.get(entry.id)?.tiling() is none)
-}
-
-// With these two placements, the window floats as far from where it began as the leader is from
-// where that began. If the leader was or is tiled, a blocking dialog is centered over it instead.
-spec fn Desktop.has_followed(
-  self,
-  entry: stack.Entry,
-  now: Placement,
-  leader: WindowId,
-  led_to: Placement,
-) -> Bool {
-  began = @placements.get(entry.id)?.shown(@connected, @title_bar).rect else return false
-  from = @placements.get(leader)?.shown(@connected, @title_bar).rect else return false
-  to = led_to.shown(@connected, @title_bar).rect
-  has_tile = @placements.get(leader)?.tiling() is not none or led_to.tiling() is not none
-  now is :floating(spot)
-    and if entry.blocks is not :nothing and has_tile {
-      spot.is_centered(began, to, @connected, @title_bar)
-    } else {
-      spot.is_shifted(began, to.x - from.x, to.y - from.y, @connected, @title_bar)
-    }
-}
-
-// A drag of one of these windows is over. Any other goes on, and has lost just these as followers.
-spec fn has_let_go(now: Drag?, ids: [WindowId], was: Drag?) -> Bool {
-  before = was else return now is none
-  held = now else return ids.has(before.window)
-  not ids.has(before.window)
-    and identical(held, Drag { ..before, followers: held.followers })
-    and every id: WindowId {
-      held.followers.has(id) == (before.followers.has(id) and not ids.has(id))
-    }
-}
-
-// Any drag goes on, and has gained just this follower, if there is one.
-spec fn has_joined(now: Drag?, added: WindowId?, was: Drag?) -> Bool {
-  before = was else return now is none
-  held = now else return false
-  identical(held, Drag { ..before, followers: held.followers }) and every id: WindowId {
-    held.followers.has(id) == (before.followers.has(id) or added == id)
-  }
-}
-
-// Only this window's placement may have changed, and no drag moves it any more.
-spec fn Desktop.has_moved_only(self, id: WindowId, was: Desktop) -> Bool {
-  @stack == was.stack
-    and @connected == was.connected
-    and has_let_go(@drag, [id], was.drag)
-    and every other: WindowId {
-      other == id or @placements.get(other) == was.placements.get(other)
-    }
-}
-
-// A window that's tiled remembers how it last floated, and one that leaves its tile has that size
-// if it fits. A window that's being carried isn't placed anew until the drag is over.
-internal spec fn Desktop.keeps_size_of(self, id: WindowId, was: Desktop) -> Bool {
-  before = was.placements.get(id) else return true
-  now = @placements.get(id) else return true
-  if @is_carried(id) { return now == before and @connected == was.connected }
-  earlier = match before {
-    :floating(_) => before.shown(was.connected, was.title_bar).rect
-    :tiled(_, way_back) => way_back.rect
-  }
-
-  if now is :tiled(_, way_back) { return way_back.rect == earlier }
-  shown = now.shown(@connected, @title_bar)
-  if before.tiling() is not none and earlier.fits(shown.display.work_area) {
-    shown.rect.extent() == earlier.extent()
-  } else {
-    true
-  }
-}
-
-// A window that's just been tiled goes back exactly on the display that it reported. One that was
-// already tiled goes back as it would have before.
-spec fn Desktop.keeps_way_back_of(self, id: WindowId, was: Desktop) -> Bool {
-  before = was.placements.get(id) else return true
-  now = @placements.get(id) else return false
-  :tiled(_, way_back) = now else return true
-  if before is :tiled(_, earlier) { return way_back == earlier }
-  shown = before.shown(was.connected, was.title_bar)
-  @goes_back_to(id, shown.rect, shown.display)
-}
-
-// The window is tiled, and last floated with the size of this rectangle.
-internal spec fn Desktop.remembers(self, id: WindowId, rect: Rect) -> Bool {
-  @placements.get(id) is some(:tiled(_, way_back)) and way_back.rect.extent() == rect.extent()
-}
-
-// The window is tiled, and on this display it would be restored to this rectangle.
-internal spec fn Desktop.goes_back_to(self, id: WindowId, rect: Rect, shown: Display) -> Bool {
-  @placements.get(id) is some(:tiled(_, way_back)) and way_back.rect_on(shown, @title_bar) == rect
-}
-
-// The window floats with the size of this rectangle, apart from any drag of it that's under way.
-internal spec fn Desktop.floats_with_size(self, id: WindowId, rect: Rect) -> Bool {
-  @placements.get(id) is some(placed)
-    and placed.tiling() is none
-    and placed.shown(@connected, @title_bar).rect.extent() == rect.extent()
-}
-
-internal spec fn Desktop.was_put_on(self, id: WindowId, home: Display) -> Bool {
-  @placements.get(id)?.home() == home.id
-}
-
-// Short of the threshold, every window shows as it did before the drag.
-proof fn holding_moves_nothing(was: Desktop, now: Desktop, point: Point) {
-  require was.drag is none, now.drag?.pointer is none
-  require identical(now.stack, was.stack), identical(now.placements, was.placements)
-  require now.connected == was.connected, now.title_bar == was.title_bar
-  claim every entry in now.stack.entries { now.describe(entry) == was.describe(entry) }
-  claim now.window_at(point) == was.window_at(point)
-
-  prove every entry in now.stack.entries { now.placement_now(entry) == was.placement_now(entry) }
-  prove now.showing_windows() == was.showing_windows()
-}
-
-// Skipping the hidden windows in a search finds the same one as leaving them out first.
-proof fn search_skips_hidden(desktop: Desktop, entries: [stack.Entry], point: Point) {
-  require every entry in entries { desktop.is_open(entry.id) }
-  claim entries
-      .filter(each => desktop.stack.shows(each))
-      .last_where(each => desktop.spot_now(each).rect.has(point))
-    == entries.last_where(
-      each => desktop.spot_now(each).rect.has(point) and desktop.stack.shows(each)
-    )
-
-  if entries.size > 0 {
-    (behind, front) = (entries[..entries.size - 1], entries[entries.size - 1])
-    search_skips_hidden(desktop, behind, point)
-  }
-}
-
-proof fn search_finds_the_window(
-  desktop: Desktop,
-  entries: [stack.Entry],
-  windows: [Window],
-  point: Point,
-) {
-  require every entry in entries { desktop.is_open(entry.id) }
-  require windows.size == entries.size
-  require every at, entry in entries { windows[at] == desktop.describe(entry) }
-  claim if entries.last_where(each => desktop.spot_now(each).rect.has(point)) is some(hit) {
-    windows.last_where(window => window.rect.has(point)) == desktop.describe(hit)
-  } else {
-    windows.last_where(window => window.rect.has(point)) is none
-  }
-
-  prove every at, entry in entries { windows[at].rect == desktop.spot_now(entry).rect }
 }
