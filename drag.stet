@@ -1,4 +1,5 @@
-// Dragging a window by its title bar, and dropping it at an edge.
+// Dragging a window by its title bar, and dropping it at an edge. The window under the pointer is
+// the dragged one, those that come along are its followers, and a drag moves them all.
 import ./display { Displays }
 import ./geometry { Extent, Length, Point, Rect }
 import ./placement { Placement, Tiling }
@@ -20,18 +21,17 @@ pub data DragSettings {
 // No Placement is changed until the drop, so canceling has nothing to undo.
 pub data Drag {
   window: WindowId,
-  // The windows that come along with it.
   followers: Set<WindowId>,
   tiles_at_edges: Bool,
-  // The window's rectangle when the drag began.
-  grabbed: Rect,
+  // The dragged window's rectangle when the drag began.
+  start_rect: Rect,
   was_tiled: Bool,
   start: Point,
   // This is none until the pointer has passed the threshold.
   pointer: Point? = none,
   // The window that taking hold left in front at `start`, until the click of that press comes.
   raised_at_start: WindowId? = none,
-} where grabbed.has(start)
+} where start_rect.has(start)
 
 // Whether the window is the dragged one or a follower.
 pub inline fn Drag.moves(self, id: WindowId) -> Bool {
@@ -56,8 +56,13 @@ pub fn Drag.move_to(edit self, point: Point, settings: DragSettings) {
   if @pointer is not none or distance >= settings.threshold { @pointer = point }
 }
 
-// Returns where the window floats now, given how it was placed before the drag.
-pub fn Drag.carry(self, before: Placement, displays: Displays, bar: TitleBar) -> Placement {
+// Returns where the dragged window floats now, given how it was placed before the drag.
+pub fn Drag.dragged_placement(
+  self,
+  before: Placement,
+  displays: Displays,
+  bar: TitleBar,
+) -> Placement {
   claim if @pointer is none {
     result == before
   } else {
@@ -73,11 +78,12 @@ pub fn Drag.carry(self, before: Placement, displays: Displays, bar: TitleBar) ->
 
   pointer = @pointer else return before
   match before {
-    :floating(_) => :floating(@held_at(pointer, @grabbed.extent(), displays, bar))
+    :floating(_) => :floating(@spot_under(pointer, @start_rect.extent(), displays, bar))
     :tiled(_, way_back) => {
       earlier = way_back.rect.extent()
-      full_size = @held_at(pointer, earlier, displays, bar)
-      fitted = @held_at(pointer, way_back.rect_on(full_size.display, bar).extent(), displays, bar)
+      full_size = @spot_under(pointer, earlier, displays, bar)
+      fitted =
+        @spot_under(pointer, way_back.rect_on(full_size.display, bar).extent(), displays, bar)
 
       // Shrinking toward the pointer can leave most of the window on a display with room for it.
       has_room = way_back.rect_on(fitted.display, bar).extent() == earlier
@@ -89,35 +95,35 @@ pub fn Drag.carry(self, before: Placement, displays: Displays, bar: TitleBar) ->
 // Returns where a follower floats, given how it was placed before the drag, and how the dragged
 // window is placed now. A tile changes that window's size, so a shift could leave a blocking dialog
 // far from it. The dialog is then centered over it instead.
-pub fn Drag.bring_along(
+pub fn Drag.follower_placement(
   self,
   before: Placement,
   blocks: Blocks,
-  leader: Placement,
+  dragged: Placement,
   displays: Displays,
   bar: TitleBar,
 ) -> Placement {
   spec from = before.shown(displays, bar).rect
-  spec to = leader.shown(displays, bar).rect
+  spec to = dragged.shown(displays, bar).rect
 
   claim if @pointer is none {
     result == before
   } else {
     result is :floating(spot)
       and result.shown(displays, bar) == spot
-      and if blocks is not :nothing and (@was_tiled or leader is :tiled(_, _)) {
+      and if blocks is not :nothing and (@was_tiled or dragged is :tiled(_, _)) {
         spot.is_centered(from, to, displays, bar)
       } else {
-        spot.is_shifted(from, to.x - @grabbed.x, to.y - @grabbed.y, displays, bar)
+        spot.is_shifted(from, to.x - @start_rect.x, to.y - @start_rect.y, displays, bar)
       }
   }
 
   if @pointer is none { return before }
-  (began, led_to) = (before.shown(displays, bar).rect, leader.shown(displays, bar).rect)
-  (x, y) = if blocks is not :nothing and (@was_tiled or leader is :tiled(_, _)) {
-    led_to.corner_to_center(began.extent())
+  (began, dragged_rect) = (before.shown(displays, bar).rect, dragged.shown(displays, bar).rect)
+  (x, y) = if blocks is not :nothing and (@was_tiled or dragged is :tiled(_, _)) {
+    dragged_rect.corner_to_center(began.extent())
   } else {
-    (began.x + led_to.x - @grabbed.x, began.y + led_to.y - @grabbed.y)
+    (began.x + dragged_rect.x - @start_rect.x, began.y + dragged_rect.y - @start_rect.y)
   }
 
   :floating(Spot.near_corner(x, y, began.extent(), displays, bar))
@@ -142,7 +148,7 @@ pub fn Drag.place_followers(
   claim every entry in entries {
     if @followers.has(entry.id) {
       placements[entry.id]
-        == @bring_along((old placements)[entry.id], entry.blocks, dropped, displays, bar)
+        == @follower_placement((old placements)[entry.id], entry.blocks, dropped, displays, bar)
     }
   }
 
@@ -151,7 +157,7 @@ pub fn Drag.place_followers(
     invariant every index, other in entries {
       placements.get(other.id)
         == if index < at and @followers.has(other.id) {
-          @bring_along((old placements)[other.id], other.blocks, dropped, displays, bar)
+          @follower_placement((old placements)[other.id], other.blocks, dropped, displays, bar)
         } else {
           (old placements).get(other.id)
         }
@@ -159,7 +165,7 @@ pub fn Drag.place_followers(
 
     if @followers.has(entry.id) {
       placements[entry.id] =
-        @bring_along(placements[entry.id], entry.blocks, dropped, displays, bar)
+        @follower_placement(placements[entry.id], entry.blocks, dropped, displays, bar)
     }
   }
 }
@@ -173,13 +179,19 @@ pub fn Drag.target(self, displays: Displays, settings: DragSettings) -> Tiling? 
 }
 
 // Returns the window of this size that has the pointer the same share of the way along its title
-// bar as when it was grabbed. A pointer that has left the displays counts as being at their edge.
-fn Drag.held_at(self, pointer: Point, extent: Extent, displays: Displays, bar: TitleBar) -> Spot {
+// bar as when the drag began. A pointer that has left the displays counts as being at their edge.
+fn Drag.spot_under(
+  self,
+  pointer: Point,
+  extent: Extent,
+  displays: Displays,
+  bar: TitleBar,
+) -> Spot {
   claim result.rect.extent() == extent and result.is_settled(displays, bar)
 
   hand = displays.nearest(pointer).bounds.nearest_to(pointer)
-  across = (@start.x - @grabbed.x) * extent.width / @grabbed.width
-  down = min(@start.y - @grabbed.y, extent.height - 1)
+  across = (@start.x - @start_rect.x) * extent.width / @start_rect.width
+  down = min(@start.y - @start_rect.y, extent.height - 1)
   Spot.near(Rect(hand.x - across, hand.y - down, extent.width, extent.height), displays, bar)
 }
 

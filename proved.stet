@@ -97,7 +97,7 @@ pub type Call =
 
 // A window that leaves its tile, by `restore` or by a drag, has the size that it last floated with,
 // if that fits its display. That's so however it was tiled, whatever was called in between, and
-// while it's still being carried. Only closing it, or a `place` that names a size, lets it off.
+// while it's still being dragged. Only closing it, or a `place` that names a size, lets it off.
 pub fn size_comes_back(edit desktop: Desktop, id: WindowId, calls: [Call]) -> Bool {
   claim if (old desktop).is_open(id) { succeeds and result }
 
@@ -180,27 +180,27 @@ pub fn press_is_a_click(edit desktop: Desktop, point: Point) -> Bool {
   if desktop.dragged() is not none { return true }
   seen = desktop.window_at(point)
   var twin = copy desktop
-  held = desktop.begin_drag(point)
+  dragged = desktop.begin_drag(point)
   answer = desktop.click(point)
   if answer is :title_bar(id) | :content(id) and id != seen?.id { return false }
-  answer == twin.click(point) and desktop.active() == twin.active() and desktop.dragged() == held
+  answer == twin.click(point) and desktop.active() == twin.active() and desktop.dragged() == dragged
 }
 
-// A drop fills the tile that was previewed. With no preview, the window stays as it was carried.
+// A drop fills the tile that was previewed. With no preview, the window stays where it showed.
 pub fn drag_then_drop(edit desktop: Desktop, point: Point) -> Bool {
   claim succeeds and result
 
   id = desktop.dragged() else return true
   desktop.drag_to(point)
-  (preview, carried) = (desktop.drop_preview(), desktop.window(id))
+  (preview, before_drop) = (desktop.drop_preview(), desktop.window(id))
   desktop.end_drag(point)
   now = desktop.window(id)
   prove if preview is some(rect) { now.rect == rect }
-  if preview is none { now == carried } else { now.rect == preview and now.tile is not none }
+  if preview is none { now == before_drop } else { now.rect == preview and now.tile is not none }
 }
 
 // Returns a window as it would be without the drag that's under way, and then as it is after the
-// pointer moves or lets go.
+// pointer moves or drops it.
 pub fn without_and_with_drag(
   edit desktop: Desktop,
   id: WindowId,
@@ -210,8 +210,8 @@ pub fn without_and_with_drag(
   claim succeeds == (old desktop).is_open(id)
 
   // A drag moves only the dragged window and windows that it owns.
-  claim if succeeds and (old desktop).dragged() is some(leader) and id != leader {
-    (old desktop).owns(leader, id) or result.1 == result.0
+  claim if succeeds and (old desktop).dragged() is some(dragged) and id != dragged {
+    (old desktop).owns(dragged, id) or result.1 == result.0
   }
 
   // Following never resizes or tiles a window.
@@ -266,9 +266,9 @@ pub fn change_other_displays(edit desktop: Desktop, id: WindowId, displays: [Dis
 }
 
 // Unplugging a display doesn't move a window that reports another, even one that's only there
-// because its own is missing. It does cancel a drag, which puts back the windows that that carried.
+// because its own is missing. It does cancel a drag, which puts back the windows that it moved.
 pub fn unplug_another(edit desktop: Desktop, id: WindowId, unplugged: DisplayId) -> Bool {
-  claim if (old desktop).is_open(id) { succeeds and (result or (old desktop).is_carried(id)) }
+  claim if (old desktop).is_open(id) { succeeds and (result or (old desktop).is_moved_by_drag(id)) }
 
   earlier = desktop.window(id)
   if earlier.display == unplugged { return true }

@@ -67,18 +67,18 @@ pub type Desktop {
   claim every id, _ in @placements { @stack.is_open(id) }
   claim every id in @ignores_edges { @stack.is_open(id) }
   // A window that's being dragged shows.
-  claim if @drag is some(held) {
-    any entry in @stack.entries { entry.id == held.window and @stack.shows(entry) }
+  claim if @drag is some(drag) {
+    any entry in @stack.entries { entry.id == drag.window and @stack.shows(entry) }
   }
   // A drag is measured from where its window began, and its followers are floating windows that
   // that one owns.
-  claim if @drag is some(held) {
-    @placements.get(held.window)?.shown(@connected, @title_bar).rect == held.grabbed
-      and held.was_tiled == (@placements.get(held.window)?.tiling() is not none)
+  claim if @drag is some(drag) {
+    @placements.get(drag.window)?.shown(@connected, @title_bar).rect == drag.start_rect
+      and drag.was_tiled == (@placements.get(drag.window)?.tiling() is not none)
   }
-  claim if @drag is some(held) {
-    every id in held.followers {
-      @stack.owns(held.window, id) and @placements.get(id)?.tiling() is none
+  claim if @drag is some(drag) {
+    every id in drag.followers {
+      @stack.owns(drag.window, id) and @placements.get(id)?.tiling() is none
     }
   }
   // The settings stay as the caller gave them.
@@ -198,7 +198,7 @@ pub fn Desktop.displays(self) -> [Display] { @connected.all }
 pub fn Desktop.window(self, id: WindowId) -> Window fails UnknownWindow {
   claim succeeds == @is_open(id)
 
-  // A window that's being carried out of a tile already has its earlier size, if that fits.
+  // A window that's being dragged out of a tile already has its earlier size, if that fits.
   claim if succeeds and result.tile is none and @placements[id] is :tiled(_, way_back) {
     every shown in @connected.all {
       if shown.id == result.display and way_back.rect.fits(shown.work_area) {
@@ -215,11 +215,11 @@ pub fn Desktop.window(self, id: WindowId) -> Window fails UnknownWindow {
 
   // From the threshold on, a follower goes with the dragged window.
   claim if succeeds
-      and @drag is some(held)
-      and held.pointer is not none
-      and held.followers.has(id) {
+      and @drag is some(drag)
+      and drag.pointer is not none
+      and drag.followers.has(id) {
     shown = Spot { display: @connected.stand_in_for(result.display), rect: result.rect }
-    @has_followed(@stack.get(id), :floating(shown), held.window, @leader_now(held))
+    @has_followed(@stack.get(id), :floating(shown), drag.window, @dragged_placement(drag))
   }
 
   @describe(@stack.get(id))
@@ -260,7 +260,7 @@ pub fn Desktop.blocker(self, id: WindowId) -> WindowId? fails UnknownWindow {
 // or else on the active window's display. It becomes active, unless a dialog blocks it. If its
 // owner is hidden, a blocking dialog brings its owners back, and any other window opens hidden.
 //
-// A window that's centered over one that a drag carries becomes a follower.
+// A window that's centered over one that a drag moves becomes a follower.
 //
 // Higher layers are in front, and a window is lifted to its owner's layer if that's higher.
 pub fn Desktop.open(
@@ -278,10 +278,10 @@ pub fn Desktop.open(
   claim if succeeds { @stack.has_presented(@stack.get(result), old @stack) }
   claim every other, placed in old @placements { @placements.get(other) == placed }
 
-  // A drag goes on, and gains just a window that's centered over one that it carries.
+  // A drag goes on, and gains just a window that's centered over one that it moves.
   claim if succeeds {
-    is_led = at is none and owner is some(owner_id) and (old self).is_carried(owner_id)
-    has_joined(@drag, if is_led { result } else { none }, old @drag)
+    is_follower = at is none and owner is some(owner_id) and (old self).is_moved_by_drag(owner_id)
+    has_joined_drag(@drag, if is_follower { result } else { none }, old @drag)
   }
 
   spot = if at is some(corner) {
@@ -299,8 +299,8 @@ pub fn Desktop.open(
 
   @placements[id] = :floating(spot)
   if not tiles_at_edges { @ignores_edges.add(id) }
-  if at is none and owner is some(owner_id) and edit @drag is some(held) and held.moves(owner_id) {
-    held.followers.add(id)
+  if at is none and owner is some(owner_id) and edit @drag is some(drag) and drag.moves(owner_id) {
+    drag.followers.add(id)
   }
 
   id
@@ -320,24 +320,24 @@ pub fn Desktop.close(edit self, id: WindowId) -> List<WindowId> fails UnknownWin
 
   claim @stack.hides_the_same(old @stack)
   claim every other, placed in @placements { (old @placements).get(other) == placed }
-  claim if succeeds { has_let_go(@drag, result, old @drag) }
+  claim if succeeds { has_left_drag(@drag, result, old @drag) }
 
   closed = @stack.close(id)
-  let_go(edit @drag, closed)
+  leave_drag(edit @drag, closed)
 
   // Whatever is kept here belongs to a window that's still open, or to one that the loop clears.
   prove every entry in @stack.entries { not closed.has(entry.id) and @placements.has(entry.id) }
   prove every other, _ in @placements { @stack.is_open(other) or closed.has(other) }
   prove every other in @ignores_edges { @stack.is_open(other) or closed.has(other) }
   proof stack.ownership_lasts(old @stack, @stack, closed)
-  prove if @drag is some(held) {
-    every other in held.followers { not closed.has(other) and @stack.owns(held.window, other) }
+  prove if @drag is some(drag) {
+    every other in drag.followers { not closed.has(other) and @stack.owns(drag.window, other) }
   }
 
   // A dragged window that's still open still shows. An importer's search doesn't find that unaided.
   prove every entry in @stack.entries { @stack.shows(entry) == (old @stack).shows(entry) }
-  prove if @drag is some(held) {
-    any entry in @stack.entries { entry.id == held.window and @stack.shows(entry) }
+  prove if @drag is some(drag) {
+    any entry in @stack.entries { entry.id == drag.window and @stack.shows(entry) }
   }
 
   for at, each in closed {
@@ -371,7 +371,7 @@ pub fn Desktop.minimize(edit self, id: WindowId) -> List<WindowId>
     == if succeeds and result.any(each => each == (old self).dragged()) { none } else { old @drag }
 
   hid = @stack.minimize(id)
-  if @drag is some(held) and hid.has(held.window) { @drag = none }
+  if @drag is some(drag) and hid.has(drag.window) { @drag = none }
   hid
 }
 
@@ -408,7 +408,7 @@ pub fn Desktop.click(edit self, point: Point) -> Click {
 
   // A drag goes on, and has had its click.
   claim if old @drag is some(was) {
-    @drag is some(held) and identical(held, Drag { ..was, raised_at_start: none })
+    @drag is some(drag) and identical(drag, Drag { ..was, raised_at_start: none })
   } else {
     @drag is none
   }
@@ -430,7 +430,7 @@ pub fn Desktop.click(edit self, point: Point) -> Click {
   }
 
   clicked = @clicked_at(point)
-  if edit @drag is some(held) { held.raised_at_start = none }
+  if edit @drag is some(drag) { drag.raised_at_start = none }
   window = clicked else return :background
 
   // It shows, so activating it brings nothing back.
@@ -454,8 +454,8 @@ pub fn Desktop.begin_drag(edit self, point: Point) -> WindowId? {
   claim @dragged() == result and @drag?.pointer is none
 
   // A window follows just if it floats, and its owner is dragged or follows.
-  claim if @drag is some(held) {
-    every entry in @stack.entries { @follows_by_rule(entry, held.window, held.followers) }
+  claim if @drag is some(drag) {
+    every entry in @stack.entries { @follows_by_rule(entry, drag.window, drag.followers) }
   }
 
   // A press on any title bar that shows takes hold of its window, even a blocked one.
@@ -499,10 +499,10 @@ fn Desktop.take_hold(edit self, window: Window, point: Point) {
   proved require @drag is none and @is_open(window.id) and @window(window.id) == window
   proved require window.visibility is :showing and window.rect.has(point)
   claim identical(self, Desktop { ..old self, drag: @drag })
-  claim @drag is some(held)
-    and held.window == window.id
-    and held.pointer is none
-    and every entry in @stack.entries { @follows_by_rule(entry, window.id, held.followers) }
+  claim @drag is some(drag)
+    and drag.window == window.id
+    and drag.pointer is none
+    and every entry in @stack.entries { @follows_by_rule(entry, window.id, drag.followers) }
 
   claim @clicked_at(point) == window
 
@@ -513,7 +513,7 @@ fn Desktop.take_hold(edit self, window: Window, point: Point) {
     window: window.id,
     followers: @followers_of(window.id),
     tiles_at_edges: not @ignores_edges.has(window.id),
-    grabbed: window.rect,
+    start_rect: window.rect,
     was_tiled: window.tile is not none,
     start: point,
     raised_at_start: @window_at(point)?.id,
@@ -530,48 +530,48 @@ pub fn Desktop.drag_to(edit self, point: Point) {
   claim @drag?.pointer is none or @drag?.pointer == point
   claim identical(self, Desktop { ..old self, drag: @drag })
   claim if old @drag is some(was) {
-    @drag is some(held)
-      and identical(held, Drag { ..was, pointer: held.pointer })
-      and (held.pointer is none) == was.is_short_of_threshold(point, @drag_settings)
+    @drag is some(drag)
+      and identical(drag, Drag { ..was, pointer: drag.pointer })
+      and (drag.pointer is none) == was.is_short_of_threshold(point, @drag_settings)
   }
 
   // Once the pointer has gone as far as the threshold, the window is out of any tile.
-  claim if old @drag is some(held)
-      and max((point.x - held.start.x).abs(), (point.y - held.start.y).abs())
+  claim if old @drag is some(drag)
+      and max((point.x - drag.start.x).abs(), (point.y - drag.start.y).abs())
         >= @drag_settings.threshold {
-    @window(held.window).tile is none
+    @window(drag.window).tile is none
   }
 
-  if edit @drag is some(held) { held.move_to(point, @drag_settings) }
+  if edit @drag is some(drag) { drag.move_to(point, @drag_settings) }
 }
 
 // Returns the tile that the dragged window would fill if it were dropped now, to draw as a hint.
 pub fn Desktop.drop_preview(self) -> Rect? {
-  held = try @drag
-  tiling = try held.target(@connected, @drag_settings)
+  drag = try @drag
+  tiling = try drag.target(@connected, @drag_settings)
   tiling.tile.rect_in(@connected.stand_in_for(tiling.display).work_area)
 }
 
-// Lets go of the dragged window, and tiles it if the pointer is at an edge. Its followers are
+// Drops the dragged window, and tiles it if the pointer is at an edge. Its followers are
 // placed where that takes them. If there's no drag, this does nothing.
 pub fn Desktop.end_drag(edit self, point: Point) {
   claim @drag is none and (old @drag is not none or identical(self, old self))
   claim every id: WindowId {
-    (old self).is_carried(id) or @placements.get(id) == (old @placements).get(id)
+    (old self).is_moved_by_drag(id) or @placements.get(id) == (old @placements).get(id)
   }
 
   // A release short of the threshold places no follower, and any other places them all.
-  claim if old @drag is some(held) {
+  claim if old @drag is some(drag) {
     every entry in @stack.entries {
-      if held.followers.has(entry.id) {
-        if held.is_short_of_threshold(point, @drag_settings) {
+      if drag.followers.has(entry.id) {
+        if drag.is_short_of_threshold(point, @drag_settings) {
           @placements[entry.id] == (old @placements)[entry.id]
         } else {
           (old self).has_followed(
             entry,
             @placements[entry.id],
-            held.window,
-            @placements[held.window],
+            drag.window,
+            @placements[drag.window],
           )
         }
       }
@@ -579,32 +579,32 @@ pub fn Desktop.end_drag(edit self, point: Point) {
   }
 
   // A drop where the pointer already is takes the tile that `drop_preview` shows.
-  claim if old @drag is some(held)
-      and held.pointer == point
-      and held.target(@connected, @drag_settings) is some(tiling) {
-    @placements[held.window].tiling() == tiling
+  claim if old @drag is some(drag)
+      and drag.pointer == point
+      and drag.target(@connected, @drag_settings) is some(tiling) {
+    @placements[drag.window].tiling() == tiling
   }
 
-  claim if old @drag is some(held) { @keeps_way_back_of(held.window, old self) }
+  claim if old @drag is some(drag) { @keeps_way_back_of(drag.window, old self) }
 
-  // With no preview, it leaves the window as it was carried.
-  claim if old @drag is some(held)
-      and (held.pointer == point or held.is_short_of_threshold(point, @drag_settings))
-      and held.target(@connected, @drag_settings) is none {
-    @placements[held.window] == (old self).leader_now(held)
+  // With no preview, it leaves the window where it showed.
+  claim if old @drag is some(drag)
+      and (drag.pointer == point or drag.is_short_of_threshold(point, @drag_settings))
+      and drag.target(@connected, @drag_settings) is none {
+    @placements[drag.window] == (old self).dragged_placement(drag)
   }
 
   @drag_to(point)
-  held = @drag.take() else return
-  before = @placement_of(held.window)
-  dropped = if held.target(@connected, @drag_settings) is some(tiling) {
+  drag = @drag.take() else return
+  before = @resting_placement(drag.window)
+  dropped = if drag.target(@connected, @drag_settings) is some(tiling) {
     before.in_tile(tiling, @connected, @title_bar)
   } else {
-    held.carry(before, @connected, @title_bar)
+    drag.dragged_placement(before, @connected, @title_bar)
   }
 
-  @placements[held.window] = dropped
-  held.place_followers(edit @placements, @stack.entries, dropped, @connected, @title_bar)
+  @placements[drag.window] = dropped
+  drag.place_followers(edit @placements, @stack.entries, dropped, @connected, @title_bar)
 }
 
 // Puts the dragged window and its followers back as they were, though they stay raised.
@@ -638,10 +638,10 @@ pub fn Desktop.tile(edit self, id: WindowId, tile: Tile) fails UnknownWindow {
   claim if succeeds { @keeps_way_back_of(id, old self) }
 
   tiling = Tiling { display: @spot_now(@stack.get(id)).mostly_on(@connected).id, tile }
-  @set_placement(id, @placement_of(id).in_tile(tiling, @connected, @title_bar))
+  @set_placement(id, @resting_placement(id).in_tile(tiling, @connected, @title_bar))
 
   // No drag moves the window any more, so it keeps the size that it rested with.
-  prove not @is_carried(id) and @keeps_size_of(id, old self)
+  prove not @is_moved_by_drag(id) and @keeps_size_of(id, old self)
 }
 
 // Lets a tiled window float again, as it did before. A floating window is left alone.
@@ -657,7 +657,7 @@ pub fn Desktop.restore(edit self, id: WindowId) fails UnknownWindow {
   // It stays on the display that it was on, or goes back to the one that a drag took it from.
   claim if succeeds {
     @window(id).display
-      == if (old self).is_carried(id) {
+      == if (old self).is_moved_by_drag(id) {
         (old self).resting_spot(id).display.id
       } else {
         (old self).window(id).display
@@ -665,7 +665,7 @@ pub fn Desktop.restore(edit self, id: WindowId) fails UnknownWindow {
   }
 
   _ = @stack.get(id)
-  @set_placement(id, @placement_of(id).restored(@connected, @title_bar))
+  @set_placement(id, @resting_placement(id).restored(@connected, @title_bar))
 }
 
 // Replaces the displays. A window whose display is missing shows on the primary one, and goes back
@@ -685,16 +685,16 @@ pub fn Desktop.set_displays(edit self, displays: [Display]) fails BadDisplays {
 // as this same press took hold of a title bar.
 fn Desktop.clicked_at(self, point: Point) -> Window? {
   claim result == @window_at(point)
-    or (@drag is some(held)
-      and held.start == point
-      and held.pointer is none
-      and held.raised_at_start is some(front)
+    or (@drag is some(drag)
+      and drag.start == point
+      and drag.pointer is none
+      and drag.raised_at_start is some(front)
       and @window_at(point)?.id == front
-      and result == @window(held.window))
+      and result == @window(drag.window))
 
   front = try @window_at(point)
-  if @drag is some(held) and held.is_own_press(point, front.id) {
-    return @window(held.window) catch _ { never }
+  if @drag is some(drag) and drag.is_own_press(point, front.id) {
+    return @window(drag.window) catch _ { never }
   }
 
   front
@@ -703,17 +703,17 @@ fn Desktop.clicked_at(self, point: Point) -> Window? {
 fn Desktop.set_placement(edit self, id: WindowId, placement: Placement) {
   proved require @is_open(id)
 
-  let_go(edit @drag, [id])
+  leave_drag(edit @drag, [id])
   @placements[id] = placement
 }
 
 // Cancels a drag of any of these windows. A drag of another goes on without them.
-fn let_go(edit under_way: Drag?, ids: [WindowId]) {
-  claim has_let_go(under_way, ids, old under_way)
+fn leave_drag(edit under_way: Drag?, ids: [WindowId]) {
+  claim has_left_drag(under_way, ids, old under_way)
 
-  if under_way is some(held) and ids.has(held.window) { under_way = none }
-  if edit under_way is some(held) {
-    for id in ids { _ = held.followers.swap_remove(id) }
+  if under_way is some(drag) and ids.has(drag.window) { under_way = none }
+  if edit under_way is some(drag) {
+    for id in ids { _ = drag.followers.swap_remove(id) }
   }
 }
 
@@ -739,7 +739,7 @@ fn Desktop.followers_of(self, id: WindowId) -> Set<WindowId> {
     entry = @stack.entries[at]
     if entry.owner() is some(owner)
         and (owner == id or followers.has(owner))
-        and @placement_of(entry.id).tiling() is none {
+        and @resting_placement(entry.id).tiling() is none {
       followers.add(entry.id)
     }
   }
@@ -747,7 +747,7 @@ fn Desktop.followers_of(self, id: WindowId) -> Set<WindowId> {
   followers
 }
 
-inline fn Desktop.placement_of(self, id: WindowId) -> Placement {
+inline fn Desktop.resting_placement(self, id: WindowId) -> Placement {
   proved require @is_open(id)
 
   @placements.get(id) else never
@@ -757,30 +757,36 @@ inline fn Desktop.placement_of(self, id: WindowId) -> Placement {
 fn Desktop.resting_spot(self, id: WindowId) -> Spot {
   proved require @is_open(id)
 
-  @placement_of(id).shown(@connected, @title_bar)
+  @resting_placement(id).shown(@connected, @title_bar)
 }
 
-// A window that's being dragged, or following, is placed where it's been carried to.
+// This is the resting placement, unless a drag is moving the window.
 inline fn Desktop.placement_now(self, entry: stack.Entry) -> Placement {
   proved require @is_open(entry.id)
 
-  var placement = @placement_of(entry.id)
-  if @drag is some(held) and held.moves(entry.id) { placement = @carried(held, entry) }
+  var placement = @resting_placement(entry.id)
+  if @drag is some(drag) and drag.moves(entry.id) { placement = @moved_placement(drag, entry) }
   placement
 }
 
-inline fn Desktop.leader_now(self, held: Drag) -> Placement {
-  proved require @is_open(held.window)
+inline fn Desktop.dragged_placement(self, drag: Drag) -> Placement {
+  proved require @is_open(drag.window)
 
-  held.carry(@placement_of(held.window), @connected, @title_bar)
+  drag.dragged_placement(@resting_placement(drag.window), @connected, @title_bar)
 }
 
-inline fn Desktop.carried(self, held: Drag, entry: stack.Entry) -> Placement {
-  proved require @is_open(entry.id) and @is_open(held.window)
+inline fn Desktop.moved_placement(self, drag: Drag, entry: stack.Entry) -> Placement {
+  proved require @is_open(entry.id) and @is_open(drag.window)
 
-  leader = @leader_now(held)
-  if entry.id == held.window { return leader }
-  held.bring_along(@placement_of(entry.id), entry.blocks, leader, @connected, @title_bar)
+  dragged = @dragged_placement(drag)
+  if entry.id == drag.window { return dragged }
+  drag.follower_placement(
+    @resting_placement(entry.id),
+    entry.blocks,
+    dragged,
+    @connected,
+    @title_bar,
+  )
 }
 
 inline fn Desktop.spot_now(self, entry: stack.Entry) -> Spot {

@@ -29,38 +29,38 @@ spec fn Desktop.is_put_at(self, id: WindowId, asked: Rect) -> Bool {
 }
 
 // Whether the window is being dragged, or is following one that is.
-internal spec fn Desktop.is_carried(self, id: WindowId) -> Bool {
-  @drag is some(held) and (held.window == id or held.followers.has(id))
+internal spec fn Desktop.is_moved_by_drag(self, id: WindowId) -> Bool {
+  @drag is some(drag) and (drag.window == id or drag.followers.has(id))
 }
 
 internal spec fn Desktop.owns(self, owner: WindowId, id: WindowId) -> Bool {
   @stack.owns(owner, id)
 }
 
-// The window is one of the followers just if it floats, and its owner is the leader or a follower.
+// The window is one of the followers just if it floats, and its owner is dragged or is a follower.
 spec fn Desktop.follows_by_rule(
   self,
   entry: stack.Entry,
-  leader: WindowId,
+  dragged: WindowId,
   followers: Set<WindowId>,
 ) -> Bool {
-  is_led = entry.owner() is some(owner) and (owner == leader or followers.has(owner))
-  followers.has(entry.id) == (is_led and @placements.get(entry.id)?.tiling() is none)
+  is_owner_moved = entry.owner() is some(owner) and (owner == dragged or followers.has(owner))
+  followers.has(entry.id) == (is_owner_moved and @placements.get(entry.id)?.tiling() is none)
 }
 
-// With these two placements, the window floats as far from where it began as the leader is from
-// where that began. If the leader was or is tiled, a blocking dialog is centered over it instead.
+// With these two placements, the window floats as far from where it began as the dragged one is
+// from where that began. If that was or is tiled, a blocking dialog is centered over it instead.
 spec fn Desktop.has_followed(
   self,
   entry: stack.Entry,
   now: Placement,
-  leader: WindowId,
-  led_to: Placement,
+  dragged: WindowId,
+  dragged_now: Placement,
 ) -> Bool {
   began = @placements.get(entry.id)?.shown(@connected, @title_bar).rect else return false
-  from = @placements.get(leader)?.shown(@connected, @title_bar).rect else return false
-  to = led_to.shown(@connected, @title_bar).rect
-  has_tile = @placements.get(leader)?.tiling() is not none or led_to.tiling() is not none
+  from = @placements.get(dragged)?.shown(@connected, @title_bar).rect else return false
+  to = dragged_now.shown(@connected, @title_bar).rect
+  has_tile = @placements.get(dragged)?.tiling() is not none or dragged_now.tiling() is not none
   now is :floating(spot)
     and if entry.blocks is not :nothing and has_tile {
       spot.is_centered(began, to, @connected, @title_bar)
@@ -70,22 +70,22 @@ spec fn Desktop.has_followed(
 }
 
 // A drag of one of these windows is over. Any other goes on, and has lost just these as followers.
-spec fn has_let_go(now: Drag?, ids: [WindowId], was: Drag?) -> Bool {
+spec fn has_left_drag(now: Drag?, ids: [WindowId], was: Drag?) -> Bool {
   before = was else return now is none
-  held = now else return ids.has(before.window)
+  drag = now else return ids.has(before.window)
   not ids.has(before.window)
-    and identical(held, Drag { ..before, followers: held.followers })
+    and identical(drag, Drag { ..before, followers: drag.followers })
     and every id: WindowId {
-      held.followers.has(id) == (before.followers.has(id) and not ids.has(id))
+      drag.followers.has(id) == (before.followers.has(id) and not ids.has(id))
     }
 }
 
 // Any drag goes on, and has gained just this follower, if there is one.
-spec fn has_joined(now: Drag?, added: WindowId?, was: Drag?) -> Bool {
+spec fn has_joined_drag(now: Drag?, added: WindowId?, was: Drag?) -> Bool {
   before = was else return now is none
-  held = now else return false
-  identical(held, Drag { ..before, followers: held.followers }) and every id: WindowId {
-    held.followers.has(id) == (before.followers.has(id) or added == id)
+  drag = now else return false
+  identical(drag, Drag { ..before, followers: drag.followers }) and every id: WindowId {
+    drag.followers.has(id) == (before.followers.has(id) or added == id)
   }
 }
 
@@ -93,18 +93,18 @@ spec fn has_joined(now: Drag?, added: WindowId?, was: Drag?) -> Bool {
 spec fn Desktop.has_moved_only(self, id: WindowId, was: Desktop) -> Bool {
   @stack == was.stack
     and @connected == was.connected
-    and has_let_go(@drag, [id], was.drag)
+    and has_left_drag(@drag, [id], was.drag)
     and every other: WindowId {
       other == id or @placements.get(other) == was.placements.get(other)
     }
 }
 
 // A window that's tiled remembers how it last floated, and one that leaves its tile has that size
-// if it fits. A window that's being carried isn't placed anew until the drag is over.
+// if it fits. A window that a drag moves isn't placed anew until the drag is over.
 internal spec fn Desktop.keeps_size_of(self, id: WindowId, was: Desktop) -> Bool {
   before = was.placements.get(id) else return true
   now = @placements.get(id) else return true
-  if @is_carried(id) { return now == before and @connected == was.connected }
+  if @is_moved_by_drag(id) { return now == before and @connected == was.connected }
   earlier = match before {
     :floating(_) => before.shown(was.connected, was.title_bar).rect
     :tiled(_, way_back) => way_back.rect

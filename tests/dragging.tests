@@ -103,7 +103,7 @@ test "placing, tiling, restoring or closing the dragged window cancels its drag"
   _ = desktop.begin_drag(Point(150, 110))
   desktop.drag_to(Point(1550, 210))
 
-  // The tile is on the monitor, since that's where the window shows as it's carried.
+  // The tile is on the monitor, since that's where the window shows as it's dragged.
   (change, rect): (Change, Rect?) = each(
     (:place, Rect(1200, 700, 200, 200)),
     (:tile, Rect(2000, 0, 1000, 1200)),
@@ -124,16 +124,16 @@ test "a new press cancels the drag under way, even if it misses every title bar"
   _ = desktop.begin_drag(Point(150, 110))
   desktop.drag_to(Point(650, 210))
 
-  // The third is on the editor's title bar as it's carried, which goes back before the press lands.
-  (point, grabbed): (Point, WindowId?) = each(
+  // The third is on the editor's title bar as it's dragged, which goes back before the press lands.
+  (point, dragged): (Point, WindowId?) = each(
     (Point(5, 5), none),
     (Point(1600, 300), none),
     (Point(650, 210), none),
     (Point(1600, 110), mail),
   )
 
-  expect desktop.begin_drag(point) == grabbed and desktop.dragged() == grabbed
-  expect desktop.active() == (grabbed else editor)
+  expect desktop.begin_drag(point) == dragged and desktop.dragged() == dragged
+  expect desktop.active() == (dragged else editor)
   desktop.end_drag(Point(350, 310))
   expect desktop.window(editor).rect == Rect(100, 100, 400, 300)
 }

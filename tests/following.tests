@@ -146,7 +146,7 @@ test "a blocking dialog is centered over a window that's dropped into a tile" {
   expect [a, d].map(id => corner(desktop, id)) == [(110, 120), (660, 320)]
 }
 
-test "only drags take windows along" {
+test "only drags have followers" {
   var (desktop, a, p) = editor_and_palette()
   desktop.place(a, Rect(300, 50, 400, 300))
   expect corner(desktop, p) == (200, 200)
@@ -188,7 +188,7 @@ test "a dialog that opens on the way follows, and a cancel takes it back with it
   expect desktop.window(d).display == 2
 }
 
-test "a new window only follows if it's centered over one that's carried" {
+test "a new window only follows if it's centered over one that the drag moves" {
   var (desktop, a, p) = editor_and_palette()
   grab(edit desktop, a)
   desktop.drag_to(Point(250, 160))
@@ -253,7 +253,7 @@ test "a hidden window follows, whether it was minimized before the drag or durin
   expect corner(desktop, p) == (400, 300)
 }
 
-test "a follower is tiled where it's been carried, and what it owns still follows" {
+test "a follower is tiled where the drag has moved it, and what it owns still follows" {
   var (desktop, a, p) = editor_and_palette()
   desktop.set_displays([primary(), secondary()])
   q = desktop.open(Extent(60, 40), at: Point(250, 250), owner: p)

@@ -19,13 +19,13 @@ fn open_next(edit desktop: Desktop, edit ids: List<WindowId>, opening: Opening) 
 fn expect_press_is_a_click(take desktop: Desktop, point: Point) {
   seen = desktop.window_at(point)
   var twin = copy desktop
-  held = desktop.begin_drag(point)
+  dragged = desktop.begin_drag(point)
   answer = desktop.click(point)
   if answer is :title_bar(id) | :content(id) { expect id == seen?.id }
   expect answer == twin.click(point)
   expect desktop.layout() == twin.layout() and desktop.families() == twin.families()
-  expect held == if seen?.rect.y == point.y { seen?.id } else { none }
-  expect desktop.dragged() == held
+  expect dragged == if seen?.rect.y == point.y { seen?.id } else { none }
+  expect desktop.dragged() == dragged
 }
 
 test "a press answers, activates and raises as its click alone would" (
