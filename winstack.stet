@@ -13,7 +13,7 @@ import ./stack { Stack }
 import ./tile
 import ./title_bar
 
-part desktop/specs, desktop/lemmas
+part desktop/placing, desktop/dragging, desktop/specs, desktop/lemmas
 
 pub type Coordinate = geometry.Coordinate
 pub type Length = geometry.Length
@@ -698,140 +698,4 @@ fn Desktop.clicked_at(self, point: Point) -> Window? {
   }
 
   front
-}
-
-fn Desktop.set_placement(edit self, id: WindowId, placement: Placement) {
-  proved require @is_open(id)
-
-  leave_drag(edit @drag, [id])
-  @placements[id] = placement
-}
-
-// Cancels a drag of any of these windows. A drag of another goes on without them.
-fn leave_drag(edit under_way: Drag?, ids: [WindowId]) {
-  claim has_left_drag(under_way, ids, old under_way)
-
-  if under_way is some(drag) and ids.has(drag.window) { under_way = none }
-  if edit under_way is some(drag) {
-    for id in ids { _ = drag.followers.swap_remove(id) }
-  }
-}
-
-// Returns the floating windows that this one owns, directly or through other floating ones.
-fn Desktop.followers_of(self, id: WindowId) -> Set<WindowId> {
-  proved require @is_open(id)
-  claim every entry in @stack.entries { @follows_by_rule(entry, id, result) }
-  claim every follower in result { @stack.owns(id, follower) }
-
-  // A window is in front of its owner, so one pass over those in front of this one finds them all.
-  position = @stack.entries.find_last_where(entry => entry.id == id) else never
-  var followers = Set<WindowId>()
-  proof stack.owners_come_first(@stack)
-  for at in position + 1..@stack.entries.size {
-    invariant every follower in followers {
-      any back in position + 1..at {
-        @stack.entries[back].id == follower and @stack.entries[back].lineage.has(id)
-      }
-    }
-
-    invariant every back in 0..at { @follows_by_rule(@stack.entries[back], id, followers) }
-
-    entry = @stack.entries[at]
-    if entry.owner() is some(owner)
-        and (owner == id or followers.has(owner))
-        and @resting_placement(entry.id).tiling() is none {
-      followers.add(entry.id)
-    }
-  }
-
-  followers
-}
-
-inline fn Desktop.resting_placement(self, id: WindowId) -> Placement {
-  proved require @is_open(id)
-
-  @placements.get(id) else never
-}
-
-// Returns where a window would show if no drag were under way.
-fn Desktop.resting_spot(self, id: WindowId) -> Spot {
-  proved require @is_open(id)
-
-  @resting_placement(id).shown(@connected, @title_bar)
-}
-
-// This is the resting placement, unless a drag is moving the window.
-inline fn Desktop.placement_now(self, entry: stack.Entry) -> Placement {
-  proved require @is_open(entry.id)
-
-  var placement = @resting_placement(entry.id)
-  if @drag is some(drag) and drag.moves(entry.id) { placement = @moved_placement(drag, entry) }
-  placement
-}
-
-inline fn Desktop.dragged_placement(self, drag: Drag) -> Placement {
-  proved require @is_open(drag.window)
-
-  drag.dragged_placement(@resting_placement(drag.window), @connected, @title_bar)
-}
-
-inline fn Desktop.moved_placement(self, drag: Drag, entry: stack.Entry) -> Placement {
-  proved require @is_open(entry.id) and @is_open(drag.window)
-
-  dragged = @dragged_placement(drag)
-  if entry.id == drag.window { return dragged }
-  drag.follower_placement(
-    @resting_placement(entry.id),
-    entry.blocks,
-    dragged,
-    @connected,
-    @title_bar,
-  )
-}
-
-inline fn Desktop.spot_now(self, entry: stack.Entry) -> Spot {
-  proved require @is_open(entry.id)
-
-  @placement_now(entry).shown(@connected, @title_bar)
-}
-
-inline fn Desktop.describe(self, entry: stack.Entry) -> Window {
-  proved require @is_open(entry.id)
-
-  placement = @placement_now(entry)
-  shown = placement.shown(@connected, @title_bar)
-  Window {
-    id: entry.id,
-    rect: shown.rect,
-    owner: entry.owner(),
-    layer: entry.layer,
-    display: shown.display.id,
-    tile: placement.tiling()?.tile,
-    visibility: @stack.visibility(entry),
-  }
-}
-
-fn Desktop.showing_windows(self) -> List<Window> {
-  claim result == @stack.entries.filter(entry => @stack.shows(entry)).map(entry => @describe(entry))
-
-  if @stack.minimized.is_empty() { return @stack.entries.map(entry => @describe(entry)) }
-  @stack.entries.filter(entry => @stack.shows(entry)).map(entry => @describe(entry))
-}
-
-// This ignores any drag under way, since a cancel puts the new window here.
-fn Desktop.centered(self, extent: Extent, owner: WindowId?) -> Spot fails UnknownWindow {
-  claim if succeeds and (owner else @active()) is some(id) {
-    @shows_most(result.display.id, @resting_spot(id).rect, @resting_spot(id).display.id)
-  }
-
-  var shown = @connected.all[0], over = shown.work_area
-  if (owner else @active()) is some(id) {
-    _ = @stack.get(id)
-    neighbor = @resting_spot(id)
-    shown = neighbor.mostly_on(@connected)
-    over = if owner is none { shown.work_area } else { neighbor.rect }
-  }
-
-  (x, y) = over.corner_to_center(extent)
-  Spot { display: shown, rect: fit_inside(shown.work_area, x, y, extent) }
 }
