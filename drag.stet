@@ -29,19 +29,14 @@ pub data Drag {
   start: Point,
   // This is none until the pointer has passed the threshold.
   pointer: Point? = none,
-  // The window that taking hold left in front at `start`, until the click of that press comes.
-  raised_at_start: WindowId? = none,
+  // The window in front at `start`, until the press has had its click. See desktop/pressing.stet.
+  front_at_press: WindowId? = none,
 } where start_rect.has(start)
 
 // Whether the window is the dragged one or a follower.
 pub inline fn Drag.moves(self, id: WindowId) -> Bool {
   // The second test spares a drag with no followers a lookup for each window in the layout.
   id == @window or (not @followers.is_empty() and @followers.has(id))
-}
-
-// Whether a click here is part of the press that began the drag, and that raised this window there.
-pub fn Drag.is_own_press(self, point: Point, front: WindowId) -> Bool {
-  @pointer is none and point == @start and @raised_at_start == front
 }
 
 // Even at this point, the pointer has never been as far as the threshold.

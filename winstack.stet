@@ -13,7 +13,7 @@ import ./stack { Stack }
 import ./tile
 import ./title_bar
 
-part desktop/placing, desktop/dragging, desktop/specs, desktop/lemmas
+part desktop/placing, desktop/dragging, desktop/pressing, desktop/specs, desktop/lemmas
 
 pub type Coordinate = geometry.Coordinate
 pub type Length = geometry.Length
@@ -406,12 +406,7 @@ pub fn Desktop.click(edit self, point: Point) -> Click {
     :title_bar(id) | :content(id) | :redirected(id) => @stack.has_activated(id, old @stack.entries)
   }
 
-  // A drag goes on, and has had its click.
-  claim if old @drag is some(was) {
-    @drag is some(drag) and identical(drag, Drag { ..was, raised_at_start: none })
-  } else {
-    @drag is none
-  }
+  claim has_had_click(@drag, old @drag)
 
   // A click on a window activates that window, unless it's blocked.
   claim if (old self).clicked_at(point) is some(hit) {
@@ -429,15 +424,13 @@ pub fn Desktop.click(edit self, point: Point) -> Click {
     result is :background
   }
 
-  clicked = @clicked_at(point)
-  if edit @drag is some(drag) { drag.raised_at_start = none }
-  window = clicked else return :background
+  window = @receive_click(point) else return :background
 
   // It shows, so activating it brings nothing back.
   prove @stack.shows(@stack.get(window.id))
   active = @activate(window.id) catch _ { never }
   if active != window.id { return :redirected(active) }
-  if @title_bar.within(window.rect).has(point) { :title_bar(active) } else { :content(active) }
+  if @is_on_title_bar(window, point) { :title_bar(active) } else { :content(active) }
 }
 
 // Takes hold of the title bar at a point, if there is one, and activates its window as a click
@@ -480,7 +473,7 @@ pub fn Desktop.begin_drag(edit self, point: Point) -> WindowId? {
 
   @cancel_drag()
   window = try @window_at(point)
-  if not @title_bar.within(window.rect).has(point) { return none }
+  if not @is_on_title_bar(window, point) { return none }
 
   prove @window(window.id) == window and window.visibility is :showing
   prove @stack.shows(@stack.get(window.id))
@@ -492,35 +485,6 @@ pub fn Desktop.begin_drag(edit self, point: Point) -> WindowId? {
   prove @window(window.id) == window
   @take_hold(window, point)
   window.id
-}
-
-// Begins a drag of a window whose family has just been raised.
-fn Desktop.take_hold(edit self, window: Window, point: Point) {
-  proved require @drag is none and @is_open(window.id) and @window(window.id) == window
-  proved require window.visibility is :showing and window.rect.has(point)
-  claim identical(self, Desktop { ..old self, drag: @drag })
-  claim @drag is some(drag)
-    and drag.window == window.id
-    and drag.pointer is none
-    and every entry in @stack.entries { @follows_by_rule(entry, window.id, drag.followers) }
-
-  claim @clicked_at(point) == window
-
-  prove @stack.entries.has(@stack.get(window.id)) and @stack.shows(@stack.get(window.id))
-  prove @spot_now(@stack.get(window.id)).rect.has(point)
-  prove @window_at(point) is not none
-  @drag = Drag {
-    window: window.id,
-    followers: @followers_of(window.id),
-    tiles_at_edges: not @ignores_edges.has(window.id),
-    start_rect: window.rect,
-    was_tiled: window.tile is not none,
-    start: point,
-    raised_at_start: @window_at(point)?.id,
-  }
-
-  proof holding_moves_nothing(old self, self, point)
-  prove @window(window.id) == window
 }
 
 // Moves the dragged window and its followers with the pointer. If there's no drag, this does
@@ -679,23 +643,4 @@ pub fn Desktop.set_displays(edit self, displays: [Display]) fails BadDisplays {
   if displays == @connected.all { return }
   @connected = Displays(displays)
   @drag = none
-}
-
-// Returns the window that the user saw at a point. That's the frontmost, unless it only came there
-// as this same press took hold of a title bar.
-fn Desktop.clicked_at(self, point: Point) -> Window? {
-  claim result == @window_at(point)
-    or (@drag is some(drag)
-      and drag.start == point
-      and drag.pointer is none
-      and drag.raised_at_start is some(front)
-      and @window_at(point)?.id == front
-      and result == @window(drag.window))
-
-  front = try @window_at(point)
-  if @drag is some(drag) and drag.is_own_press(point, front.id) {
-    return @window(drag.window) catch _ { never }
-  }
-
-  front
 }

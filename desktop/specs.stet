@@ -69,6 +69,26 @@ spec fn Desktop.has_followed(
     }
 }
 
+// The window that the user saw at a point. That's the frontmost, unless it only came there as this
+// same press took hold of a title bar.
+spec fn Desktop.clicked_at(self, point: Point) -> Window? {
+  front = try @window_at(point)
+  if @drag is some(drag)
+      and drag.start == point
+      and drag.pointer is none
+      and drag.front_at_press == front.id {
+    return @window(drag.window) catch _ { none }
+  }
+
+  front
+}
+
+// Any drag goes on, and its press has had its click.
+spec fn has_had_click(now: Drag?, was: Drag?) -> Bool {
+  before = was else return now is none
+  now is some(drag) and identical(drag, Drag { ..before, front_at_press: none })
+}
+
 // A drag of one of these windows is over. Any other goes on, and has lost just these as followers.
 spec fn has_left_drag(now: Drag?, ids: [WindowId], was: Drag?) -> Bool {
   before = was else return now is none
