@@ -1,4 +1,7 @@
 // Decides the stacking, activation and placement of overlapping windows.
+//
+// This file has the types that a caller sees, and each call on a Desktop with what it claims. The
+// lookups come first. The workings behind the calls, and the terms in the claims, are in desktop/.
 
 pub module
 
@@ -325,7 +328,7 @@ pub fn Desktop.close(edit self, id: WindowId) -> List<WindowId> fails UnknownWin
   closed = @stack.close(id)
   leave_drag(edit @drag, closed)
 
-  // Whatever is kept here belongs to a window that's still open, or to one that the loop clears.
+  // Whatever is kept here belongs to a window that's still open, or to one that's forgotten below.
   prove every entry in @stack.entries { not closed.has(entry.id) and @placements.has(entry.id) }
   prove every other, _ in @placements { @stack.is_open(other) or closed.has(other) }
   prove every other in @ignores_edges { @stack.is_open(other) or closed.has(other) }
@@ -340,19 +343,7 @@ pub fn Desktop.close(edit self, id: WindowId) -> List<WindowId> fails UnknownWin
     any entry in @stack.entries { entry.id == drag.window and @stack.shows(entry) }
   }
 
-  for at, each in closed {
-    invariant every other: WindowId {
-      closed.has(other) or @placements.get(other) == (old @placements).get(other)
-    }
-
-    invariant every entry in @stack.entries { @placements.has(entry.id) }
-    invariant every other, _ in @placements { @stack.is_open(other) or closed[at..].has(other) }
-    invariant every other in @ignores_edges { @stack.is_open(other) or closed[at..].has(other) }
-
-    _ = @placements.swap_remove(each)
-    _ = @ignores_edges.swap_remove(each)
-  }
-
+  forget(edit @placements, edit @ignores_edges, closed)
   closed
 }
 
@@ -406,23 +397,8 @@ pub fn Desktop.click(edit self, point: Point) -> Click {
     :title_bar(id) | :content(id) | :redirected(id) => @stack.has_activated(id, old @stack.entries)
   }
 
+  claim (old self).is_answer_to_click(result, point)
   claim has_had_click(@drag, old @drag)
-
-  // A click on a window activates that window, unless it's blocked.
-  claim if (old self).clicked_at(point) is some(hit) {
-    if (old self).blocker(hit.id) is none {
-      result
-        == if point.y < hit.rect.y + @title_bar.height {
-          :title_bar(hit.id)
-        } else {
-          :content(hit.id)
-        }
-    } else {
-      result is :redirected(dialog) and dialog == (old self).blocker(hit.id)
-    }
-  } else {
-    result is :background
-  }
 
   window = @receive_click(point) else return :background
 
@@ -452,15 +428,7 @@ pub fn Desktop.begin_drag(edit self, point: Point) -> WindowId? {
   }
 
   // A press on any title bar that shows takes hold of its window, even a blocked one.
-  claim if old @drag is none {
-    hit = (old self).window_at(point)
-    result
-      == if hit is some(window) and point.y < window.rect.y + @title_bar.height {
-        hit?.id
-      } else {
-        none
-      }
-  }
+  claim if old @drag is none { result == (old self).title_bar_at(point) }
 
   // The click that follows finds the window that the user saw, blocked as it was.
   claim if old @drag is none { @clicked_at(point) == (old self).window_at(point) }
@@ -524,39 +492,9 @@ pub fn Desktop.end_drag(edit self, point: Point) {
     (old self).is_moved_by_drag(id) or @placements.get(id) == (old @placements).get(id)
   }
 
-  // A release short of the threshold places no follower, and any other places them all.
-  claim if old @drag is some(drag) {
-    every entry in @stack.entries {
-      if drag.followers.has(entry.id) {
-        if drag.is_short_of_threshold(point, @drag_settings) {
-          @placements[entry.id] == (old @placements)[entry.id]
-        } else {
-          (old self).has_followed(
-            entry,
-            @placements[entry.id],
-            drag.window,
-            @placements[drag.window],
-          )
-        }
-      }
-    }
-  }
-
-  // A drop where the pointer already is takes the tile that `drop_preview` shows.
-  claim if old @drag is some(drag)
-      and drag.pointer == point
-      and drag.target(@connected, @drag_settings) is some(tiling) {
-    @placements[drag.window].tiling() == tiling
-  }
-
+  claim if old @drag is some(drag) { @has_dropped_window(drag, point, old self) }
+  claim if old @drag is some(drag) { @has_dropped_followers(drag, point, old self) }
   claim if old @drag is some(drag) { @keeps_way_back_of(drag.window, old self) }
-
-  // With no preview, it leaves the window where it showed.
-  claim if old @drag is some(drag)
-      and (drag.pointer == point or drag.is_short_of_threshold(point, @drag_settings))
-      and drag.target(@connected, @drag_settings) is none {
-    @placements[drag.window] == (old self).dragged_placement(drag)
-  }
 
   @drag_to(point)
   drag = @drag.take() else return

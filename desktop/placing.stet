@@ -77,3 +77,21 @@ fn Desktop.set_placement(edit self, id: WindowId, placement: Placement) {
   leave_drag(edit @drag, [id])
   @placements[id] = placement
 }
+
+// This takes a Desktop's fields, since `close` is partway through a change.
+fn forget(
+  edit placements: Map<WindowId, Placement>,
+  edit ignores_edges: Set<WindowId>,
+  closed: [WindowId],
+) {
+  claim every id: WindowId {
+    placements.get(id) == if closed.has(id) { none } else { (old placements).get(id) }
+  }
+
+  claim every id in ignores_edges { (old ignores_edges).has(id) and not closed.has(id) }
+
+  for id in closed {
+    _ = placements.swap_remove(id)
+    _ = ignores_edges.swap_remove(id)
+  }
+}

@@ -69,6 +69,54 @@ spec fn Desktop.has_followed(
     }
 }
 
+// A drop where the pointer already is takes the tile that `drop_preview` showed. With no preview,
+// it leaves the window where it showed, and so does a release short of the threshold.
+spec fn Desktop.has_dropped_window(self, drag: Drag, point: Point, was: Desktop) -> Bool {
+  now = @placements.get(drag.window) else return false
+  if drag.target(@connected, @drag_settings) is some(tiling) {
+    return drag.pointer != point or now.tiling() == tiling
+  }
+
+  if drag.pointer == point or drag.is_short_of_threshold(point, @drag_settings) {
+    was.is_open(drag.window) and now == was.dragged_placement(drag)
+  } else {
+    true
+  }
+}
+
+// A release short of the threshold places no follower, and any other places them all.
+spec fn Desktop.has_dropped_followers(self, drag: Drag, point: Point, was: Desktop) -> Bool {
+  dropped = @placements.get(drag.window) else return false
+  every entry in @stack.entries {
+    if drag.followers.has(entry.id) {
+      if drag.is_short_of_threshold(point, @drag_settings) {
+        @placements.get(entry.id) == was.placements.get(entry.id)
+      } else {
+        @placements.get(entry.id) is some(now)
+          and was.has_followed(entry, now, drag.window, dropped)
+      }
+    }
+  }
+}
+
+// A click says which part of its window it's on, or else which dialog blocks that window.
+spec fn Desktop.is_answer_to_click(self, answer: Click, point: Point) -> Bool {
+  hit = @clicked_at(point) else return answer is :background
+  blocker = @blocker(hit.id) catch _ { return false }
+  if blocker is some(dialog) { return answer == :redirected(dialog) }
+  answer == if @is_level_with_title_bar(hit, point) { :title_bar(hit.id) } else { :content(hit.id) }
+}
+
+// The frontmost window at a point, if the point is on its title bar.
+spec fn Desktop.title_bar_at(self, point: Point) -> WindowId? {
+  hit = try @window_at(point)
+  if @is_level_with_title_bar(hit, point) { hit.id } else { none }
+}
+
+spec fn Desktop.is_level_with_title_bar(self, window: Window, point: Point) -> Bool {
+  point.y < window.rect.y + @title_bar.height
+}
+
 // The window that the user saw at a point. That's the frontmost, unless it only came there as this
 // same press took hold of a title bar.
 spec fn Desktop.clicked_at(self, point: Point) -> Window? {
