@@ -446,7 +446,7 @@ pub fn Desktop.begin_drag(edit self, point: Point) -> WindowId? {
   prove @window(window.id) == window and window.visibility is :showing
   prove @stack.shows(@stack.get(window.id))
 
-  // A blocked window can be dragged too, or one in a higher layer could hide its dialog for good.
+  // A blocked window can be dragged too, or one in a higher layer could cover its dialog for good.
   _ = @activate(window.id) catch _ { never }
   prove every id: WindowId { @stack.minimized.has(id) == (old @stack).minimized.has(id) }
   proof stack.raising_keeps_blocker(old @stack, @stack, window.id)
@@ -484,8 +484,8 @@ pub fn Desktop.drop_preview(self) -> Rect? {
   tiling.tile.rect_in(@connected.stand_in_for(tiling.display).work_area)
 }
 
-// Drops the dragged window, and tiles it if the pointer is at an edge. Its followers are
-// placed where that takes them. If there's no drag, this does nothing.
+// Drops the dragged window, and tiles it if the pointer is at an edge. Its followers are placed
+// where that takes them. If there's no drag, this does nothing.
 pub fn Desktop.end_drag(edit self, point: Point) {
   claim @drag is none and (old @drag is not none or identical(self, old self))
   claim every id: WindowId {

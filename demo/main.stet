@@ -19,7 +19,9 @@ fn forward(edit desktop: Desktop, event: Event) {
 
   match event {
     :pressed(point) => {
-      // The click comes second, since it may raise a hidden dialog under the pointer.
+      // Either call can raise a covered dialog under the pointer. If the click came first, the drag
+      // could take hold of that dialog. In this order it can't, and the click is taken as part of
+      // the same press, so it still answers for the window that the user saw.
       _ = desktop.begin_drag(point)
       if desktop.click(point) is :redirected(_) { Console.print("  (the dialog flashes)") }
     }

@@ -74,7 +74,7 @@ test "a press on a blocked window's content doesn't drag the dialog that it unco
   _mail = desktop.open(Extent(50, 50), at: Point(900, 0))
   _ = desktop.close(warning)
 
-  // The dialog's title bar is hidden under this point.
+  // The dialog's title bar is covered at this point.
   expect desktop.window_at(Point(150, 210))?.id == tools
   forward(edit desktop, :pressed(Point(150, 210)))
   forward(edit desktop, :released(Point(0, 400)))

@@ -31,7 +31,7 @@ test "a dragged window follows the pointer over a panel, but not off the display
   expect desktop.window(editor).rect == Rect(-50, 300, 400, 300)
 }
 
-test "a blocked window that hides its dialog can be dragged off it" {
+test "a blocked window that covers its dialog can be dragged off it" {
   var desktop = docked_laptop()
   clock = desktop.open(medium, layer: 1)
   sign_in = desktop.open(Extent(200, 100), blocks: :everything)
