@@ -4,15 +4,16 @@ import ./winstack {
   Blocks, Desktop, Display, DisplayId, Extent, Point, Rect, Tile, Window, WindowId,
 }
 
-pub type Tiling = by_call(Tile) | by_drop(Point, Point)
+pub type WayIntoTile = by_call(Tile) | by_drop(Point, Point)
 pub type WhileTiled = retile(Tile) | change_displays(List<Display>)
 
 spec fn WhileTiled.is_valid(self) -> Bool {
   self is not :change_displays(displays) or are_valid(displays)
 }
 
-// Restoring a tiled window brings back its exact earlier size, if that fits where it ends up.
-pub fn tile_then_restore(
+// A window stays in a tile through other tiles and changes of displays, until a restore takes it
+// out, and none of those calls is refused. `size_comes_back` says what size it has then.
+pub fn tiled_until_restored(
   edit desktop: Desktop,
   id: WindowId,
   tile: Tile,
@@ -21,23 +22,20 @@ pub fn tile_then_restore(
   claim if (old desktop).is_open(id) and events.all(event => event.is_valid()) { succeeds }
   claim if succeeds { result }
 
-  earlier = desktop.window(id)
-  if earlier.tile is not none or desktop.dragged() is not none { return true }
   desktop.tile(id, tile)
   for event in events {
-    invariant desktop.remembers(id, earlier.rect)
+    invariant desktop.dragged() != id and desktop.window(id).tile is not none
 
     match event {
       :retile(next) => desktop.tile(id, next)
       :change_displays(displays) => desktop.set_displays(displays)
     }
+
+    if desktop.window(id).tile is none { return false }
   }
 
   desktop.restore(id)
-  now = desktop.window(id)
-  fits =
-    desktop.displays().any(each => each.id == now.display and earlier.rect.fits(each.work_area))
-  now.tile is none and (not fits or now.rect.extent() == earlier.rect.extent())
+  desktop.window(id).tile is none
 }
 
 // A floating window that's tiled, by a call or a drop, and then restored on the display that it
@@ -46,7 +44,7 @@ pub fn tile_then_restore(
 pub fn restore_on_own_display(
   edit desktop: Desktop,
   id: WindowId,
-  tiling: Tiling,
+  way_in: WayIntoTile,
   events: [WhileTiled],
 ) -> Bool {
   claim if (old desktop).is_open(id) and events.all(event => event.is_valid()) { succeeds }
@@ -55,7 +53,7 @@ pub fn restore_on_own_display(
   earlier = desktop.window(id)
   if earlier.tile is not none or desktop.dragged() is not none { return true }
   own = desktop.displays().first_where(each => each.id == earlier.display) else return false
-  match tiling {
+  match way_in {
     :by_call(tile) => desktop.tile(id, tile)
     :by_drop(start, end) => {
       if desktop.begin_drag(start) != id { return true }
