@@ -74,6 +74,9 @@ pub fn restore_on_own_display(
   if desktop.window(id).display != own.id or not desktop.displays().has(own) { return true }
   desktop.restore(id)
   now = desktop.window(id)
+
+  // This step makes the search much shorter.
+  prove now.display == own.id and now.rect == earlier.rect
   now.rect == earlier.rect and now.display == own.id and now.tile is none
 }
 

@@ -84,7 +84,8 @@ spec fn Desktop.has_dropped_window(self, drag: Drag, point: Point, was: Desktop)
   }
 }
 
-// A release short of the threshold places no follower, and any other places them all.
+// A release short of the threshold places no follower, and any other places them all, each with
+// the size that it showed with.
 spec fn Desktop.has_dropped_followers(self, drag: Drag, point: Point, was: Desktop) -> Bool {
   dropped = @placements.get(drag.window) else return false
   every entry in @stack.entries {
@@ -93,6 +94,8 @@ spec fn Desktop.has_dropped_followers(self, drag: Drag, point: Point, was: Deskt
         @placements.get(entry.id) == was.placements.get(entry.id)
       } else {
         @placements.get(entry.id) is some(now)
+          and now.shown(@connected, @title_bar).rect.extent()
+            == was.placements.get(entry.id)?.shown(@connected, @title_bar).rect.extent()
           and was.has_followed(entry, now, drag.window, dropped)
       }
     }
