@@ -50,9 +50,6 @@ proof fn branch_has_its_top(stack: Stack, top: Entry) {
   claim every entry in stack.entries {
     ids.has(entry.id) == (entry.lineage.has(top.id) and stack.shows(entry))
   }
-
-  prove every entry in stack.entries { top.is_or_owns(entry) == entry.lineage.has(top.id) }
-  filter_is(stack.entries, entry => entry.lineage.has(top.id) and stack.shows(entry))
 }
 
 // The active window shows, and so does the owner of any window that it is or is owned by.
