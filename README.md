@@ -103,7 +103,7 @@ The rules on sizes go by the size that a window shows with. If a floating window
 
 **Refusals.** A call on a Desktop is refused exactly when an id isn't open, a list of displays is empty or repeats an id, or a dialog prevents a `minimize` as above, and then it changes nothing. Arithmetic and indexes stay in range, and the package's own lookups always find their window. The one check that the package leaves to run time is on the 64-bit count of windows ever opened.
 
-The rules that span several calls are in proved.stet. The proofs take the meaning of "owns", "blocks" and "hidden" from a few short functions that the code uses too (`Entry.is_or_owns`, `family`, `owner`, `blocks_family` and `is_hidden`), and that of "shows the most" from another (`Rect.overlap`), so those are also tested against models that don't.
+The rules that span several calls are in proved.stet. The proofs take the meaning of "owns", "blocks" and "hidden" from a few short functions that the code uses too (`Entry.family`, `owner`, `blocks_family` and `is_hidden`), and that of "shows the most" from another (`Rect.overlap`), so those are also tested against models that don't.
 
 ## What's only tested
 

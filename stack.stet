@@ -42,11 +42,9 @@ pub fn Entry.family(self) -> WindowId { @lineage[0] }
 
 pub fn Entry.owner(self) -> WindowId? { @lineage.get(@lineage.size - 2) }
 
-// Whether the other window is this one, or is owned by it, directly or through other windows.
-pub fn Entry.is_or_owns(self, other: Entry) -> Bool {
-  @lineage.size <= other.lineage.size
-    and every i in 0..@lineage.size { @lineage[i] == other.lineage[i] }
-}
+// Whether this window is `top`, or is owned by it, directly or through other windows. A window has
+// the same position in every lineage that it's in, so there's only one place to look.
+fn Entry.is_in_branch(self, top: Entry) -> Bool { @lineage.get(top.lineage.size - 1) == top.id }
 
 fn Entry.blocks_family(self, family: WindowId) -> Bool {
   @blocks is not :nothing and @family() == family
@@ -54,9 +52,7 @@ fn Entry.blocks_family(self, family: WindowId) -> Bool {
 
 // A dialog can only be hidden along with all that it blocks, so only with its whole family.
 fn Entry.prevents_minimizing(self, top: Entry) -> Bool {
-  @blocks is not :nothing
-    and top.is_or_owns(self)
-    and (@blocks is :everything or @family() != top.id)
+  @blocks is not :nothing and @is_in_branch(top) and (@blocks is :everything or @family() != top.id)
 }
 
 inline fn Entry.is_hidden(self, minimized: Set<WindowId>) -> Bool {
@@ -223,9 +219,9 @@ pub fn Stack.minimize(edit self, id: WindowId) -> List<WindowId>
     fail DialogInTheWay { id, dialog: newest.id }
   }
 
-  hid = @entries.filter(entry => top.is_or_owns(entry) and @shows(entry)).map(entry => entry.id)
+  hid = @entries.filter(entry => entry.is_in_branch(top) and @shows(entry)).map(entry => entry.id)
   proof filter_is(@entries, entry => entry.prevents_minimizing(top))
-  proof branch_has_its_top(self, top)
+  proof minimize_finds_what_shows(self, top)
   proof heirs_show(self, top)
   prove hid == @showing_under(id)
   spec lost_active = any entry in @entries { @active_id == entry.id and entry.lineage.has(id) }
@@ -319,6 +315,9 @@ fn Stack.add_showing(edit self, entry: Entry) {
   proof unblocked_in_any_order(halfway, @entries, entry)
   prove is_permutation(@entries, old @entries + [entry])
   prove @entries.has(entry) and @entries.has(active)
+
+  // This step makes the search for the limit on ids much shorter.
+  prove every other in @entries { other == entry or (old @entries).has(other) }
   prove active == entry or not is_unblocked(@entries, entry)
 }
 
@@ -348,7 +347,7 @@ fn remove_branch(
   edit minimized: Set<WindowId>,
   top: Entry,
 ) -> List<WindowId> {
-  proved require lists_all(history, entries) and owners_are_open(entries)
+  proved require lists_all(history, entries) and owners_are_open(entries) and entries.has(top)
   proved require entries.all_distinct(entry => entry.id) and lineages_agree(entries)
   claim entries.all_distinct(entry => entry.id) and lineages_agree(entries)
   claim every entry in entries {
@@ -364,8 +363,9 @@ fn remove_branch(
     minimized.has(id) == ((old minimized).has(id) and not result.has(id))
   }
 
-  removed = entries.filter(entry => top.is_or_owns(entry)).map(entry => entry.id)
+  removed = entries.filter(entry => entry.is_in_branch(top)).map(entry => entry.id)
 
+  proof close_finds_all_it_owns(entries, top)
   proof filter_is(entries, entry => top.is_or_owns(entry))
   prove every entry in entries { removed.has(entry.id) == top.is_or_owns(entry) }
 
@@ -378,7 +378,8 @@ fn remove_branch(
 
   proof filter_is(entries, entry => not top.is_or_owns(entry))
 
-  entries.retain(entry => not top.is_or_owns(entry))
+  entries.retain(entry => not entry.is_in_branch(top))
+  prove entries == (old entries).filter(entry => not top.is_or_owns(entry))
 
   // No window that's left had a removed one as an owner.
   prove every id in removed {
@@ -426,14 +427,14 @@ fn pass_activation(
 ) -> WindowId? {
   proved require entries.all_distinct(entry => entry.id) and lists_all(history, entries)
   proved require owners_are_behind(entries) and layers_ascend(entries) and owners_are_open(entries)
-  proved require dialogs_hide_with_families(entries, minimized)
+  proved require dialogs_hide_with_families(entries, minimized) and lineages_agree(entries)
   proved require heir is none
     or any entry in entries { entry.id == heir and not entry.is_hidden(minimized) }
 
   claim is_permutation(entries, old entries) and lists_all(history, entries)
   claim owners_are_behind(entries) and layers_ascend(entries) and owners_are_open(entries)
   claim dialogs_hide_with_families(entries, minimized)
-  claim if lineages_agree(old entries) { lineages_agree(entries) }
+  claim lineages_agree(entries)
   claim entries.all_distinct(entry => entry.id)
   claim is_fit_to_be_active(result, entries, minimized)
   claim if result is none {
@@ -494,6 +495,7 @@ fn move_to_end(edit ids: List<WindowId>, id: WindowId) {
 // so two dialogs can never block each other.
 fn input_target(entries: [Entry], wanted: Entry) -> Entry {
   proved require entries.all_distinct(entry => entry.id)
+  proved require lineages_agree(entries) and entries.has(wanted)
   claim is_unblocked(entries, result) and (result == wanted or entries.has(result))
   claim if is_unblocked(entries, wanted) { result == wanted }
   claim result == wanted or result.blocks_family(wanted.family()) or any alert in entries {
@@ -504,7 +506,8 @@ fn input_target(entries: [Entry], wanted: Entry) -> Entry {
   family = alerts.max_by(entry => Int(entry.id))?.family() else wanted.family()
   dialogs = entries.filter(entry => entry.blocks_family(family))
   dialog = dialogs.max_by(entry => Int(entry.id)) else return wanted
-  if dialog.is_or_owns(wanted) { wanted } else { dialog }
+  prove wanted.is_in_branch(dialog) == dialog.is_or_owns(wanted)
+  if wanted.is_in_branch(dialog) { wanted } else { dialog }
 }
 
 // Brings each window of this one's family to the front of its layer, with this one's branch

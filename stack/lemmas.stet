@@ -36,15 +36,28 @@ proof fn hidden_changes_no_activation(
   prove every entry in now { entry == added or was.has(entry) }
 }
 
-// The windows that one is or owns are those that have it in their lineage.
-proof fn branch_has_its_top(stack: Stack, top: Entry) {
+// A window's branch is just itself and what it owns.
+proof fn close_finds_all_it_owns(entries: [Entry], top: Entry) {
+  require entries.has(top), lineages_agree(entries)
+  claim entries.filter(entry => entry.is_in_branch(top))
+    == entries.filter(entry => top.is_or_owns(entry))
+  claim entries.filter(entry => not entry.is_in_branch(top))
+    == entries.filter(entry => not top.is_or_owns(entry))
+}
+
+// The showing windows in one's branch are those that the claims find by their lineages.
+proof fn minimize_finds_what_shows(stack: Stack, top: Entry) {
   require stack.entries.has(top)
 
   spec ids = stack.showing_under(top.id)
 
-  claim every entry in stack.entries { top.is_or_owns(entry) == entry.lineage.has(top.id) }
+  claim every entry in stack.entries {
+    entry.is_in_branch(top) == entry.lineage.has(top.id)
+      and top.is_or_owns(entry) == entry.lineage.has(top.id)
+  }
+
   claim stack.entries
-      .filter(entry => top.is_or_owns(entry) and stack.shows(entry))
+      .filter(entry => entry.is_in_branch(top) and stack.shows(entry))
       .map(entry => entry.id)
     == ids
   claim every entry in stack.entries {
@@ -116,6 +129,7 @@ pub proof fn showing_are_in_order(stack: Stack) {
 // the input of a showing window.
 proof fn input_target_shows(entries: [Entry], minimized: Set<WindowId>, wanted: Entry) {
   require entries.all_distinct(entry => entry.id), dialogs_hide_with_families(entries, minimized)
+  require lineages_agree(entries), entries.has(wanted)
   require not wanted.is_hidden(minimized), entries.size <= Size.max_items()
   claim not input_target(entries, wanted).is_hidden(minimized)
 }
@@ -132,7 +146,7 @@ pub proof fn raising_keeps_blocker(was: Stack, now: Stack, id: WindowId) {
 
 // The newest alert, and then the newest dialog of its family, are the same in any order.
 proof fn same_dialog_is_newest(was: [Entry], now: [Entry], wanted: Entry) {
-  require is_permutation(now, was)
+  require is_permutation(now, was), lineages_agree(was), lineages_agree(now), was.has(wanted)
   require was.all_distinct(entry => entry.id), now.all_distinct(entry => entry.id)
 
   // Stet infers these limits in this project, but not in one that imports it.

@@ -1,6 +1,12 @@
 // The terms that the claims about a Stack use. None of this runs.
 part of stack
 
+// The other window is this one, or is owned by it, directly or through other windows.
+pub spec fn Entry.is_or_owns(self, other: Entry) -> Bool {
+  @lineage.size <= other.lineage.size
+    and every i in 0..@lineage.size { @lineage[i] == other.lineage[i] }
+}
+
 // While any window shows, a showing one is active, and no dialog blocks it. Otherwise none is.
 spec fn is_fit_to_be_active(id: WindowId?, entries: [Entry], minimized: Set<WindowId>) -> Bool {
   if id is none {
