@@ -60,10 +60,13 @@ ship() {
   release "$1"
 }
 
-sed -n '/^```stet$/,/^```$/p' "$package/README.md" | sed '/^```/d' >"$work/example.stet"
-example_prints="the dialog took the click
-Rect { x: 640, y: 24, width: 640, height: 776 }
-Rect { x: 810, y: 330, width: 300, height: 140 }"
+# Prints README.md's block in this language.
+readme_block() {
+  sed -n '/^```'"$1"'$/,/^```$/p' "$package/README.md" | sed '/^```/d'
+}
+
+readme_block stet >"$work/example.stet"
+example_prints=$(readme_block text)
 
 case_example() {
   new_project example "$work/example.stet"
