@@ -450,7 +450,6 @@ fn pass_activation(
   }
 
   hidden = Set.of(entries.filter(entry => entry.is_hidden(minimized)).map(entry => entry.id))
-  prove every entry in entries { hidden.has(entry.id) == entry.is_hidden(minimized) }
   next = try (heir else history.last_where(id => not hidden.has(id)))
   wanted = entries.first_where(entry => entry.id == next) else never
   spec asked = wanted
@@ -477,7 +476,6 @@ fn give_activation(
   claim if layers_ascend(old entries) { family_came_forward(target.family(), old entries, entries) }
 
   raise(edit entries, edit raised, target)
-  proof unblocked_in_any_order(old entries, entries, target)
   move_to_end(edit history, target.id)
 }
 

@@ -139,8 +139,6 @@ pub proof fn raising_keeps_blocker(was: Stack, now: Stack, id: WindowId) {
   require is_permutation(now.entries, was.entries), was.is_open(id)
   claim now.get(id) == was.get(id) and now.blocker(id) == was.blocker(id)
 
-  prove now.get(id) == was.get(id)
-
   same_dialog_is_newest(was.entries, now.entries, was.get(id))
 }
 
