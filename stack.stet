@@ -264,12 +264,13 @@ pub fn Stack.close(edit self, id: WindowId) -> List<WindowId> fails UnknownWindo
 
   closing = copy @get(id)
   proof heirs_show(self, closing)
-  closed = remove_branch(edit @entries, edit @history, edit @minimized, closing)
+  closed = remove_branch(edit @entries, closing)
+  forget(edit @history, edit @minimized, closed)
   if closing.owner() is none { @raised.retain(family => family != id) }
-  proof filter_is(old @entries, entry => not closing.is_or_owns(entry))
-  prove every entry in old @entries {
-    @entries.any(other => other.id == entry.id) != closing.is_or_owns(entry)
-  }
+  proof branch_and_rest_are_all(old @entries, closing, closed, @entries)
+  proof rest_stay_in_order(old @entries, closing, @entries)
+  proof none_is_orphaned(old @entries, closing, closed, @entries)
+  proof history_loses_the_same(old @entries, closed, @entries, old @history, @history)
 
   // Even a window that stays active is checked again, since an older dialog may now block it.
   heir = if @active_id is some(active) and closed.has(active) {
@@ -341,71 +342,30 @@ fn Stack.add_hidden(edit self, entry: Entry) {
 
 // The helpers below take a Stack's fields, since their callers are partway through a change.
 
-fn remove_branch(
-  edit entries: List<Entry>,
-  edit history: List<WindowId>,
-  edit minimized: Set<WindowId>,
-  top: Entry,
-) -> List<WindowId> {
-  proved require lists_all(history, entries) and owners_are_open(entries) and entries.has(top)
-  proved require entries.all_distinct(entry => entry.id) and lineages_agree(entries)
-  claim entries.all_distinct(entry => entry.id) and lineages_agree(entries)
-  claim every entry in entries {
-    every id in entry.lineage { not result.has(id) }
-  }
-
-  claim every entry in old entries { result.has(entry.id) == top.is_or_owns(entry) }
+// Removes a window and all that it owns, and returns their ids.
+fn remove_branch(edit entries: List<Entry>, top: Entry) -> List<WindowId> {
+  proved require entries.has(top) and lineages_agree(entries)
   claim entries == (old entries).filter(entry => not top.is_or_owns(entry))
-  claim lists_all(history, entries) and owners_are_open(entries)
-  claim if layers_ascend(old entries) { layers_ascend(entries) }
   claim result == (old entries).filter(entry => top.is_or_owns(entry)).map(entry => entry.id)
-  claim every id: WindowId {
-    minimized.has(id) == ((old minimized).has(id) and not result.has(id))
-  }
-
-  removed = entries.filter(entry => entry.is_in_branch(top)).map(entry => entry.id)
 
   proof close_finds_all_it_owns(entries, top)
-  proof filter_is(entries, entry => top.is_or_owns(entry))
-  prove every entry in entries { removed.has(entry.id) == top.is_or_owns(entry) }
-
-  // Nothing is orphaned, because a window goes whenever its owner does.
-  prove every owner in entries {
-    every entry in entries {
-      if top.is_or_owns(owner) and owner.is_or_owns(entry) { top.is_or_owns(entry) }
-    }
-  }
-
-  proof filter_is(entries, entry => not top.is_or_owns(entry))
-
+  removed = entries.filter(entry => entry.is_in_branch(top)).map(entry => entry.id)
   entries.retain(entry => not entry.is_in_branch(top))
-  prove entries == (old entries).filter(entry => not top.is_or_owns(entry))
+  removed
+}
 
-  // No window that's left had a removed one as an owner.
-  prove every id in removed {
-    any lost in old entries { lost.id == id and top.is_or_owns(lost) }
+fn forget(edit history: List<WindowId>, edit minimized: Set<WindowId>, closed: [WindowId]) {
+  claim every id: WindowId {
+    history.has(id) == ((old history).has(id) and not closed.has(id))
   }
 
-  prove every lost in old entries {
-    every entry in entries {
-      if top.is_or_owns(lost) {
-        not lost.is_or_owns(entry) and not entry.lineage.has(lost.id)
-      }
-    }
+  claim every id: WindowId {
+    minimized.has(id) == ((old minimized).has(id) and not closed.has(id))
   }
 
-  gone = Set.of(removed)
+  gone = Set.of(closed)
   history.retain(id => not gone.has(id))
   minimized.retain(id => not gone.has(id))
-
-  // The history and the entries lost the same windows.
-  prove every id in history { (old history).has(id) and not removed.has(id) }
-  prove every id in history {
-    any entry in entries { entry.id == id }
-  }
-
-  prove every entry in entries { history.has(entry.id) }
-  removed
 }
 
 fn bring_back(edit minimized: Set<WindowId>, entry: Entry) {

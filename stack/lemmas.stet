@@ -45,6 +45,58 @@ proof fn close_finds_all_it_owns(entries: [Entry], top: Entry) {
     == entries.filter(entry => not top.is_or_owns(entry))
 }
 
+// The next four are apart so that each search is short, even in a project that imports this one.
+proof fn branch_and_rest_are_all(was: [Entry], top: Entry, closed: [WindowId], now: [Entry]) {
+  require was.all_distinct(entry => entry.id)
+  require closed == was.filter(entry => top.is_or_owns(entry)).map(entry => entry.id)
+  require now == was.filter(entry => not top.is_or_owns(entry))
+  claim is_split(was, top, closed, now)
+  claim every entry in was {
+    now.any(other => other.id == entry.id) != top.is_or_owns(entry)
+  }
+
+  filter_is(was, entry => top.is_or_owns(entry))
+  filter_is(was, entry => not top.is_or_owns(entry))
+}
+
+proof fn rest_stay_in_order(was: [Entry], top: Entry, now: [Entry]) {
+  require was.all_distinct(entry => entry.id), layers_ascend(was), owners_are_behind(was)
+  require now == was.filter(entry => not top.is_or_owns(entry))
+  claim now.all_distinct(entry => entry.id) and layers_ascend(now) and owners_are_behind(now)
+}
+
+// A window goes whenever its owner does.
+proof fn none_is_orphaned(was: [Entry], top: Entry, closed: [WindowId], now: [Entry]) {
+  require owners_are_open(was), lineages_agree(was), is_split(was, top, closed, now)
+  claim owners_are_open(now) and lineages_agree(now)
+  claim every entry in now {
+    every id in entry.lineage { not closed.has(id) }
+  }
+
+  prove every owner in was {
+    every entry in was {
+      if top.is_or_owns(owner) and owner.is_or_owns(entry) { top.is_or_owns(entry) }
+    }
+  }
+}
+
+proof fn history_loses_the_same(
+  was: [Entry],
+  closed: [WindowId],
+  now: [Entry],
+  history_was: [WindowId],
+  history: [WindowId],
+) {
+  require lists_all(history_was, was)
+  require every entry in now { was.has(entry) and not closed.has(entry.id) }
+  require every entry in was { now.has(entry) or closed.has(entry.id) }
+  require every id: WindowId {
+    history.has(id) == (history_was.has(id) and not closed.has(id))
+  }
+
+  claim lists_all(history, now)
+}
+
 // The showing windows in one's branch are those that the claims find by their lineages.
 proof fn minimize_finds_what_shows(stack: Stack, top: Entry) {
   require stack.entries.has(top)

@@ -239,6 +239,17 @@ pub spec fn Stack.has_closed(self, top: Entry, was: Stack) -> Bool {
   if @active() is some(id) { @has_activated(id, left) } else { @entries == left }
 }
 
+// The ids are just those of this window and what it owns, and the other entries are left.
+spec fn is_split(was: [Entry], top: Entry, closed: [WindowId], left: [Entry]) -> Bool {
+  every entry in was {
+    closed.has(entry.id) == top.is_or_owns(entry) and left.has(entry) != top.is_or_owns(entry)
+  }
+    and every entry in left { was.has(entry) }
+    and every id in closed {
+      any entry in was { entry.id == id }
+    }
+}
+
 // No window that's still open has been minimized or brought back.
 pub spec fn Stack.hides_the_same(self, was: Stack) -> Bool {
   every entry in @entries {
