@@ -348,7 +348,6 @@ fn remove_branch(edit entries: List<Entry>, top: Entry) -> List<WindowId> {
   claim entries == (old entries).filter(entry => not top.is_or_owns(entry))
   claim result == (old entries).filter(entry => top.is_or_owns(entry)).map(entry => entry.id)
 
-  proof close_finds_all_it_owns(entries, top)
   removed = entries.filter(entry => entry.is_in_branch(top)).map(entry => entry.id)
   entries.retain(entry => not entry.is_in_branch(top))
   removed

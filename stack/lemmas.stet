@@ -36,15 +36,6 @@ proof fn hidden_changes_no_activation(
   prove every entry in now { entry == added or was.has(entry) }
 }
 
-// A window's branch is just itself and what it owns.
-proof fn close_finds_all_it_owns(entries: [Entry], top: Entry) {
-  require entries.has(top), lineages_agree(entries)
-  claim entries.filter(entry => entry.is_in_branch(top))
-    == entries.filter(entry => top.is_or_owns(entry))
-  claim entries.filter(entry => not entry.is_in_branch(top))
-    == entries.filter(entry => not top.is_or_owns(entry))
-}
-
 // The next four are apart so that each search is short, even in a project that imports this one.
 proof fn branch_and_rest_are_all(was: [Entry], top: Entry, closed: [WindowId], now: [Entry]) {
   require was.all_distinct(entry => entry.id)
@@ -54,9 +45,6 @@ proof fn branch_and_rest_are_all(was: [Entry], top: Entry, closed: [WindowId], n
   claim every entry in was {
     now.any(other => other.id == entry.id) != top.is_or_owns(entry)
   }
-
-  filter_is(was, entry => top.is_or_owns(entry))
-  filter_is(was, entry => not top.is_or_owns(entry))
 }
 
 proof fn rest_stay_in_order(was: [Entry], top: Entry, now: [Entry]) {
@@ -71,12 +59,6 @@ proof fn none_is_orphaned(was: [Entry], top: Entry, closed: [WindowId], now: [En
   claim owners_are_open(now) and lineages_agree(now)
   claim every entry in now {
     every id in entry.lineage { not closed.has(id) }
-  }
-
-  prove every owner in was {
-    every entry in was {
-      if top.is_or_owns(owner) and owner.is_or_owns(entry) { top.is_or_owns(entry) }
-    }
   }
 }
 
