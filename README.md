@@ -139,7 +139,7 @@ A project that adds the package proves some of its claims again, depending on th
 slow/importers.sh
 ```
 
-It takes about 20 minutes on four cores, so `stet test --scripts` leaves it out. To run only some cases, name them, as in `slow/importers.sh example one_drag`. Each gets a new project and an empty cache, and fails if a step exits with anything but 0, or reports something as unproved.
+It takes 20 to 30 minutes on four cores, so `stet test --scripts` leaves it out. To run only some cases, name them, as in `slow/importers.sh example one_drag`. Each gets a new project and an empty cache, and fails if a step exits with anything but 0, or reports something as unproved.
 
 | Case | What it does |
 |-|-|
